@@ -1,0 +1,2 @@
+# touchtargets
+A Stet package that grows small controls into larger, invisible hit areas.
