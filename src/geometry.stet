@@ -1,0 +1,53 @@
+// Points and rectangles, in whole pixels. x grows to the right, and y grows downward.
+
+// This leaves room to add and subtract a few coordinates in an Int.
+const farthest = 1 << 59
+
+pub type Coordinate = Int where -farthest <= it <= farthest
+pub type Length = Int where 0 <= it <= 2 * farthest
+
+pub data Point { x: Int, y: Int }
+
+// Holds the pixels on its left and top edges but not those on its right and bottom ones, so
+// rectangles that only touch don't overlap.
+pub data Rect { left: Coordinate, top: Coordinate, right: Coordinate, bottom: Coordinate }
+  where left <= right and top <= bottom
+
+pub const everywhere = Rect { left: -farthest, top: -farthest, right: farthest, bottom: farthest }
+
+pub fn Rect.new(x: Coordinate, y: Coordinate, width: Length, height: Length) -> Rect {
+  require x + width <= farthest, y + height <= farthest
+
+  Rect { left: x, top: y, right: x + width, bottom: y + height }
+}
+
+pub fn Rect.width(self) -> Length { @right - @left }
+
+pub fn Rect.height(self) -> Length { @bottom - @top }
+
+pub fn Rect.is_empty(self) -> Bool { @left == @right or @top == @bottom }
+
+pub fn Rect.has(self, point: Point) -> Bool {
+  @left <= point.x < @right and @top <= point.y < @bottom
+}
+
+pub fn Rect.contains(self, other: Rect) -> Bool {
+  @left <= other.left and other.right <= @right and @top <= other.top and other.bottom <= @bottom
+}
+
+// Whether the two have a pixel in common.
+pub fn Rect.overlaps(self, other: Rect) -> Bool {
+  max(@top, other.top) < min(@bottom, other.bottom)
+    and max(@left, other.left) < min(@right, other.right)
+}
+
+// Returns the pixels that are in both, which is an empty rectangle if there are none.
+pub fn Rect.intersection(self, other: Rect) -> Rect {
+  claim every point: Point { result.has(point) == (@has(point) and other.has(point)) }
+
+  left = max(@left, other.left)
+  top = max(@top, other.top)
+  right = max(left, min(@right, other.right))
+  bottom = max(top, min(@bottom, other.bottom))
+  Rect { left, top, right, bottom }
+}
