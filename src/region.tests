@@ -1,0 +1,18 @@
+test "a hole in the middle leaves a frame" {
+  expect without([Rect(0, 0, 9, 9)], Rect(3, 3, 3, 3))
+    == [Rect(0, 0, 9, 3), Rect(0, 3, 3, 3), Rect(6, 3, 3, 3), Rect(0, 6, 9, 3)]
+}
+
+test "each pixel outside the hole is left in exactly one piece" {
+  whole = Rect(1, 1, 3, 3)
+  hole = Rect(each(0..5), each(0..5), each(0..5), each(0..5))
+  pieces = without([whole], hole)
+  expect not pieces.any(piece => piece.is_empty())
+  for x in 0..5 {
+    for y in 0..5 {
+      point = geometry.Point { x, y }
+      expected = if whole.has(point) and not hole.has(point) { 1 } else { 0 }
+      expect pieces.count(piece => piece.has(point)) == expected
+    }
+  }
+}
