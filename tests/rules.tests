@@ -1,0 +1,36 @@
+// Checks the package's rules on random screens, a pixel at a time.
+
+import touchtargets { HitMap }
+import ./screens { Screen, canvas, paint, pixels, random_screen }
+
+fn map_of(screen: Screen) -> HitMap { HitMap(screen.controls, screen.covers) }
+
+test "no pixel is in two pieces, and a tap goes to the area that has it" (seed: u32) {
+  map = map_of(random_screen(seed))
+  var owners = Map<touchtargets.Point, Int>()
+  for index, area in map.areas {
+    for point in area.pieces.flat_map(pixels) {
+      expect not owners.has(point)
+      owners[point] = index
+    }
+  }
+
+  for point in pixels(canvas) { expect map.control_at(point) == owners.get(point) }
+}
+
+test "a tap on what can be seen of a control goes to it" (seed: u32) {
+  screen = random_screen(seed)
+  map = map_of(screen)
+  for point, index in paint(screen) { expect map.control_at(point) == index }
+}
+
+test "no area lies outside its clip or under a cover" (seed: u32) {
+  screen = random_screen(seed)
+  for index, area in map_of(screen).areas {
+    control = screen.controls[index]
+    for point in area.pieces.flat_map(pixels) {
+      expect control.clip.has(point)
+      expect not screen.covers.any(cover => cover.layer > control.layer and cover.bounds.has(point))
+    }
+  }
+}

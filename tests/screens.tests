@@ -1,0 +1,61 @@
+// Small, crowded screens for the tests, and a model that paints them a pixel at a time.
+
+import random
+import touchtargets { Control, Cover, Point, Rect }
+
+pub data Screen { controls: List<Control>, covers: List<Cover> }
+
+fn random_rect(edit rng: random.Rng, largest: Int) -> Rect {
+  width = rng.below(largest + 1)
+  height = rng.below(largest + 1)
+  Rect(rng.below(20) - width / 2, rng.below(20) - height / 2, width, height)
+}
+
+pub fn random_screen(seed: u32) -> Screen {
+  var rng = random.new(seed), controls = List<Control>(), covers = List<Cover>()
+  for _ in 0..rng.below(12) {
+    largest = if rng.below(8) == 0 { 16 } else { 6 }
+    bounds = random_rect(edit rng, largest)
+    var control = Control { bounds, layer: rng.below(3), is_risky: rng.below(4) == 0 }
+    if rng.below(3) == 0 { control.clip = random_rect(edit rng, 36) }
+    controls.push(control)
+  }
+
+  for _ in 0..rng.below(4) {
+    covers.push(Cover { bounds: random_rect(edit rng, 10), layer: rng.below(4) })
+  }
+
+  Screen { controls, covers }
+}
+
+// No random screen has a hit area outside this.
+pub const canvas = Rect(-12, -12, 44, 44)
+
+pub fn pixels(rect: Rect) -> List<Point> {
+  var points = List<Point>()
+  for y in rect.top..rect.bottom {
+    for x in rect.left..rect.right { points.push(Point { x, y }) }
+  }
+
+  points
+}
+
+// Paints the layers from the back, and returns the control that shows at each pixel.
+pub fn paint(screen: Screen) -> Map<Point, Int> {
+  var picture = Map<Point, Int>()
+  for layer in 0..4 {
+    for cover in screen.covers {
+      if cover.layer != layer { continue }
+      for point in pixels(cover.bounds) { _ = picture.swap_remove(point) }
+    }
+
+    for index, control in screen.controls {
+      if control.layer != layer { continue }
+      for point in pixels(control.bounds) {
+        if control.clip.has(point) { picture[point] = index }
+      }
+    }
+  }
+
+  picture
+}
