@@ -3,6 +3,9 @@
 pub module
 
 import ./src/geometry
+import ./src/growth
+import ./src/plot
+import ./src/region
 import ./src/scene
 
 pub type Length = geometry.Length
@@ -13,10 +16,23 @@ pub type Point = geometry.Point
 pub type Rect = geometry.Rect
 pub type Control = scene.Control
 pub type Cover = scene.Cover
+pub type MinimumSize = plot.MinimumSize
 
 // Where one control can be tapped.
 pub data HitArea {
-  pieces: List<Rect>,  // These don't overlap. There are none if the control is hidden.
+  // The rectangle that the control grew to, or none if it's hidden.
+  target: Rect?,
+  // The whole area, as rectangles that don't overlap. That's just the target, unless something in
+  // front leaves the control's visible part with a shape that isn't a rectangle.
+  pieces: List<Rect>,
+}
+
+fn hit_area(visible: [Rect], target: Rect) -> HitArea {
+  if visible.is_empty() { return HitArea { target: none, pieces: [] } }
+
+  var pieces = region.without(visible, target)
+  pieces.push(target)
+  HitArea { target, pieces }
 }
 
 pub fn HitArea.has(self, point: Point) -> Bool { @pieces.any(piece => piece.has(point)) }
@@ -25,12 +41,13 @@ pub fn HitArea.has(self, point: Point) -> Bool { @pieces.any(piece => piece.has(
 // from, and its area has the same index.
 pub type HitMap { pub readonly areas: List<HitArea> }
 
-pub fn HitMap.new(controls: [Control], covers: [Cover] = []) -> HitMap {
-  areas = List.filled_by(controls.size, index => HitArea {
-    pieces: scene.visible_part(controls, covers, index),
-  })
-
-  HitMap { areas }
+// Grows each control toward a square of the minimum size.
+pub fn HitMap.new(controls: [Control], minimum_size: MinimumSize, covers: [Cover] = []) -> HitMap {
+  count = controls.size
+  visible = List.filled_by(count, index => scene.visible_part(controls, covers, index))
+  plots = List.filled_by(count, at => plot.survey(controls, covers, visible, at, minimum_size))
+  targets = growth.grow(plots, minimum_size)
+  HitMap { areas: List.filled_by(count, index => hit_area(visible[index], targets[index])) }
 }
 
 // Returns the index of the control that a tap belongs to.

@@ -14,6 +14,7 @@ pub data Rect { left: Coordinate, top: Coordinate, right: Coordinate, bottom: Co
   where left <= right and top <= bottom
 
 pub const everywhere = Rect { left: -farthest, top: -farthest, right: farthest, bottom: farthest }
+pub const nowhere = Rect { left: 0, top: 0, right: 0, bottom: 0 }
 
 pub fn Rect.new(x: Coordinate, y: Coordinate, width: Length, height: Length) -> Rect {
   require x + width <= farthest, y + height <= farthest
@@ -50,4 +51,14 @@ pub fn Rect.intersection(self, other: Rect) -> Rect {
   right = max(left, min(@right, other.right))
   bottom = max(top, min(@bottom, other.bottom))
   Rect { left, top, right, bottom }
+}
+
+// Moves each edge out by a margin, but not past the limit.
+internal fn Rect.widened(self, margin: Length, limit: Rect) -> Rect {
+  Rect {
+    left: min(@left, max(@left - margin, limit.left)),
+    top: min(@top, max(@top - margin, limit.top)),
+    right: max(@right, min(@right + margin, limit.right)),
+    bottom: max(@bottom, min(@bottom + margin, limit.bottom)),
+  }
 }

@@ -3,7 +3,7 @@
 import touchtargets { HitMap }
 import ./screens { Screen, canvas, paint, pixels, random_screen }
 
-fn map_of(screen: Screen) -> HitMap { HitMap(screen.controls, screen.covers) }
+fn map_of(screen: Screen) -> HitMap { HitMap(screen.controls, screen.minimum, screen.covers) }
 
 test "no pixel is in two pieces, and a tap goes to the area that has it" (seed: u32) {
   map = map_of(random_screen(seed))
@@ -31,6 +31,22 @@ test "no area lies outside its clip or under a cover" (seed: u32) {
     for point in area.pieces.flat_map(pixels) {
       expect control.clip.has(point)
       expect not screen.covers.any(cover => cover.layer > control.layer and cover.bounds.has(point))
+    }
+  }
+}
+
+// A rectangle that touches the control and has no covered pixel can't have crossed a cover.
+test "an area is its visible part, and one rectangle that overlaps that" (seed: u32) {
+  screen = random_screen(seed)
+  picture = paint(screen)
+  map = map_of(screen)
+  for index, area in map.areas {
+    expect (area.target is not none) == picture.values().has(index)
+    in_target = area.target.map(pixels) else []
+    expect area.target is none or in_target.any(point => picture.get(point) == index)
+    expect in_target.all(point => map.control_at(point) == index)
+    for point in area.pieces.flat_map(pixels) {
+      expect picture.get(point) == index or in_target.has(point)
     }
   }
 }

@@ -3,7 +3,7 @@
 import random
 import touchtargets { Control, Cover, Point, Rect }
 
-pub data Screen { controls: List<Control>, covers: List<Cover> }
+pub data Screen { controls: List<Control>, covers: List<Cover>, minimum: Int }
 
 fn random_rect(edit rng: random.Rng, largest: Int) -> Rect {
   width = rng.below(largest + 1)
@@ -25,7 +25,7 @@ pub fn random_screen(seed: u32) -> Screen {
     covers.push(Cover { bounds: random_rect(edit rng, 10), layer: rng.below(4) })
   }
 
-  Screen { controls, covers }
+  Screen { controls, covers, minimum: 1 + rng.below(10) }
 }
 
 // No random screen has a hit area outside this.

@@ -1,0 +1,104 @@
+// Grows a rectangle for each control, which is called its target, and shares out the space that
+// several of them want.
+
+import ./geometry { Rect }
+import ./plot { MinimumSize, Plot }
+
+type Side = left | right | top | bottom
+
+// Each list has an item for each control.
+type Board {
+  minimum: MinimumSize,
+  plots: [Plot],
+  rivals: List<List<Size>>,  // The other controls that can reach some of the same pixels.
+  targets: List<Rect>,
+} where rivals.size == plots.size and targets.size == plots.size
+
+// Returns each plot's target, which is empty if the plot has no anchors.
+pub fn grow(plots: [Plot], minimum: MinimumSize) -> List<Rect> {
+  var board = Board {
+    minimum,
+    plots,
+    rivals: List.filled_by(plots.size, index => rivals_of(plots, index)),
+    targets: plots.map(own => first_target(own.anchors, minimum)),
+  }
+
+  var growers = List<Size>()
+  for index, own in plots {
+    if not own.anchors.is_empty() { growers.push(index) }
+  }
+
+  board.inflate(growers)
+  board.targets
+}
+
+// How many pixels of a finger's square fit in a target.
+fn comfort(target: Rect, minimum: MinimumSize) -> Int {
+  min(target.width(), minimum) * min(target.height(), minimum)
+}
+
+fn first_target(anchors: [Rect], minimum: MinimumSize) -> Rect {
+  anchors.max_by(anchor => comfort(anchor, minimum)) else geometry.nowhere
+}
+
+fn rivals_of(plots: [Plot], index: Size) -> List<Size> {
+  require index < plots.size
+
+  reach = plots[index].reach
+  var rivals = List<Size>()
+  if reach.is_empty() { return rivals }
+
+  for at, other in plots {
+    if other.reach.overlaps(reach) and at != index { rivals.push(at) }
+  }
+
+  rivals
+}
+
+// Moves every edge outward at the same speed, until it's blocked or its target is large enough.
+// So rivals meet in the middle of a gap, and a free edge makes up for a blocked one.
+//
+// All the left edges move, then all the right ones, and so on. Two edges that face the same way
+// can't want the same pixel, so the order of the controls makes no difference.
+fn Board.inflate(edit self, growers: [Size]) {
+  var edges = List<(Size, Side)>()
+  for side in Side.all {
+    for index in growers { edges.push((index, side)) }
+  }
+
+  for _ in 0..@minimum {
+    var still_moving = List<(Size, Side)>()
+    for (index, side) in edges {
+      if @advance(index, side) { still_moving.push((index, side)) }
+    }
+
+    edges = still_moving
+  }
+}
+
+// Moves one edge out by a pixel, or returns false if it can't or needn't move.
+fn Board.advance(edit self, index: Size, side: Side) -> Bool {
+  require index < @plots.size
+
+  target = @targets[index]
+  length = if side is :left | :right { target.width() } else { target.height() }
+  if length >= @minimum { return false }
+
+  wider = target.widened(1, @plots[index].reach)
+  grown = match side {
+    :left => Rect { ..target, left: wider.left }
+    :right => Rect { ..target, right: wider.right }
+    :top => Rect { ..target, top: wider.top }
+    :bottom => Rect { ..target, bottom: wider.bottom }
+  }
+
+  if grown == target or not @is_free(index, grown) { return false }
+  @targets[index] = grown
+  true
+}
+
+fn Board.is_free(self, index: Size, target: Rect) -> Bool {
+  require index < @plots.size
+
+  @plots[index].allows(target) and not @rivals[index].any(rival => @targets[rival].overlaps(target))
+}

@@ -1,0 +1,49 @@
+// The room that each control may grow in, before any of it is shared out.
+
+import ./geometry { Rect }
+import ./scene { Control, Cover }
+
+// The side of the square that a finger needs. Targets grow a pixel at a time, so the upper limit,
+// which is wider than any screen, bounds the work.
+pub type MinimumSize = Int where 1 <= it <= 65_535
+
+pub data Plot {
+  anchors: List<Rect>,  // Visible rectangles of the control. Its target has to contain one.
+  reach: Rect,          // The target stays inside this.
+  walls: List<Rect>,    // The target stays out of these.
+}
+
+pub fn Plot.allows(self, target: Rect) -> Bool {
+  @reach.contains(target) and not @walls.any(wall => wall.overlaps(target))
+}
+
+// Returns one control's plot, given the visible part of every control.
+pub fn survey(
+  controls: [Control],
+  covers: [Cover],
+  visible: [List<Rect>],
+  index: Size,
+  minimum: MinimumSize,
+) -> Plot {
+  require index < controls.size, visible.size == controls.size
+
+  if visible[index].is_empty() {
+    return Plot { anchors: [], reach: geometry.nowhere, walls: [] }
+  }
+
+  control = controls[index]
+  reach = control.clipped_bounds().widened(minimum, control.clip)
+  var walls = List<Rect>()
+  for cover in covers {
+    if cover.is_over(control) and cover.bounds.overlaps(reach) { walls.push(cover.bounds) }
+  }
+
+  for other, pieces in visible {
+    if other == index { continue }
+    for piece in pieces {
+      if piece.overlaps(reach) { walls.push(piece) }
+    }
+  }
+
+  Plot { anchors: visible[index], reach, walls }
+}
