@@ -23,13 +23,20 @@ pub fn grow(plots: [Plot], minimum: MinimumSize) -> List<Rect> {
     targets: plots.map(own => first_target(own.anchors, minimum)),
   }
 
+  // Risky controls get only what the safe ones have left.
+  board.grow_group(is_risky: false)
+  board.grow_group(is_risky: true)
+  board.targets
+}
+
+// Grows either the safe controls or the risky ones.
+fn Board.grow_group(edit self, is_risky: Bool) {
   var growers = List<Size>()
-  for index, own in plots {
-    if not own.anchors.is_empty() { growers.push(index) }
+  for index, own in @plots {
+    if own.is_risky == is_risky and not own.anchors.is_empty() { growers.push(index) }
   }
 
-  board.inflate(growers)
-  board.targets
+  @inflate(growers)
 }
 
 // How many pixels of a finger's square fit in a target.

@@ -11,6 +11,7 @@ pub data Plot {
   anchors: List<Rect>,  // Visible rectangles of the control. Its target has to contain one.
   reach: Rect,          // The target stays inside this.
   walls: List<Rect>,    // The target stays out of these.
+  is_risky: Bool = false,
 }
 
 pub fn Plot.allows(self, target: Rect) -> Bool {
@@ -32,7 +33,8 @@ pub fn survey(
   }
 
   control = controls[index]
-  reach = control.clipped_bounds().widened(minimum, control.clip)
+  face = control.clipped_bounds()
+  reach = face.widened(minimum, control.clip)
   var walls = List<Rect>()
   for cover in covers {
     if cover.is_over(control) and cover.bounds.overlaps(reach) { walls.push(cover.bounds) }
@@ -40,10 +42,15 @@ pub fn survey(
 
   for other, pieces in visible {
     if other == index { continue }
+
+    // A near miss on a safe control mustn't set off a risky one, even if the safe one is so large
+    // that it has no use for its half of the gap.
+    keeps_away = control.is_risky and not controls[other].is_risky
     for piece in pieces {
-      if piece.overlaps(reach) { walls.push(piece) }
+      wall = if keeps_away { piece.halfway_to(face) } else { piece }
+      if wall.overlaps(reach) { walls.push(wall) }
     }
   }
 
-  Plot { anchors: visible[index], reach, walls }
+  Plot { anchors: visible[index], reach, walls, is_risky: control.is_risky }
 }

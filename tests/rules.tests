@@ -1,13 +1,13 @@
 // Checks the package's rules on random screens, a pixel at a time.
 
-import touchtargets { HitMap }
+import touchtargets { Control, HitMap, Point }
 import ./screens { Screen, canvas, paint, pixels, random_screen }
 
 fn map_of(screen: Screen) -> HitMap { HitMap(screen.controls, screen.minimum, screen.covers) }
 
 test "no pixel is in two pieces, and a tap goes to the area that has it" (seed: u32) {
   map = map_of(random_screen(seed))
-  var owners = Map<touchtargets.Point, Int>()
+  var owners = Map<Point, Int>()
   for index, area in map.areas {
     for point in area.pieces.flat_map(pixels) {
       expect not owners.has(point)
@@ -48,5 +48,19 @@ test "an area is its visible part, and one rectangle that overlaps that" (seed: 
     for point in area.pieces.flat_map(pixels) {
       expect picture.get(point) == index or in_target.has(point)
     }
+  }
+}
+
+test "safe controls get just what they would if the risky ones couldn't grow" (seed: u32) {
+  screen = random_screen(seed)
+  pinned = screen.controls.map(control => if control.is_risky {
+    Control { ..control, clip: control.clip.intersection(control.bounds) }
+  } else {
+    control
+  })
+
+  unopposed = map_of(Screen { ..screen, controls: pinned })
+  for index, area in map_of(screen).areas {
+    expect screen.controls[index].is_risky or area == unopposed.areas[index]
   }
 }
