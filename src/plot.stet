@@ -1,6 +1,7 @@
 // The room that each control may grow in, before any of it is shared out.
 
 import ./geometry { Rect }
+import ./region
 import ./scene { Control, Cover }
 
 // The side of the square that a finger needs. Targets grow a pixel at a time, so the upper limit,
@@ -8,7 +9,7 @@ import ./scene { Control, Cover }
 pub type MinimumSize = Int where 1 <= it <= 65_535
 
 pub data Plot {
-  anchors: List<Rect>,  // Visible rectangles of the control. Its target has to contain one.
+  anchors: List<Rect>,  // The maximal visible rectangles. The target has to contain one.
   reach: Rect,          // The target stays inside this.
   walls: List<Rect>,    // The target stays out of these.
   is_risky: Bool = false,
@@ -52,5 +53,10 @@ pub fn survey(
     }
   }
 
-  Plot { anchors: visible[index], reach, walls, is_risky: control.is_risky }
+  var anchors: List<Rect> = [face]
+  for hole in scene.in_front_of(controls, covers, index) {
+    anchors = region.maximal_without(anchors, hole)
+  }
+
+  Plot { anchors, reach, walls, is_risky: control.is_risky }
 }

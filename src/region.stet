@@ -29,3 +29,32 @@ fn frame_around(piece: Rect, hole: Rect) -> List<Rect> {
   if cut.bottom < piece.bottom { frame.push(Rect { ..piece, top: cut.bottom }) }
   frame
 }
+
+// Takes the maximal rectangles of a shape, and returns those of the shape with a hole cut out.
+// A rectangle is maximal if no larger one inside the shape contains it, so they often overlap.
+pub fn maximal_without(rooms: [Rect], hole: Rect) -> List<Rect> {
+  var kept = List<Rect>(), parts = List<Rect>()
+  for room in rooms {
+    if room.overlaps(hole) { parts.append(sides_around(room, hole)) } else { kept.push(room) }
+  }
+
+  // With the largest first, each part comes after any that contains it.
+  parts.sort_by(part => -(part.width() + part.height()))
+  for part in parts {
+    if not kept.any(room => room.contains(part)) { kept.push(part) }
+  }
+
+  kept
+}
+
+// Unlike a frame's pieces, these overlap at the corners.
+fn sides_around(room: Rect, hole: Rect) -> List<Rect> {
+  require room.overlaps(hole)
+
+  var sides = List<Rect>()
+  if room.top < hole.top { sides.push(Rect { ..room, bottom: hole.top }) }
+  if room.left < hole.left { sides.push(Rect { ..room, right: hole.left }) }
+  if hole.right < room.right { sides.push(Rect { ..room, left: hole.right }) }
+  if hole.bottom < room.bottom { sides.push(Rect { ..room, top: hole.bottom }) }
+  sides
+}

@@ -16,3 +16,9 @@ test "each pixel outside the hole is left in exactly one piece" {
     }
   }
 }
+
+test "an L has two maximal rectangles, and loses one when its arm is cut off" {
+  arms = maximal_without([Rect(0, 0, 9, 9)], Rect(6, 0, 3, 3))
+  expect arms == [Rect(0, 0, 6, 9), Rect(0, 3, 9, 6)]
+  expect maximal_without(arms, Rect(6, 3, 3, 6)) == [Rect(0, 0, 6, 9)]
+}

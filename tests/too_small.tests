@@ -30,3 +30,11 @@ test "controls that are covered, scrolled away or of no size aren't reported" {
   expect map.too_small().is_empty()
   expect map.areas.all(area => area.pieces.is_empty())
 }
+
+test "a card is measured by the room between its buttons, however they're staggered" {
+  card = Control { bounds: Rect(0, 0, 90, 60) }
+  buttons = [Rect(0, 5, 20, 20), Rect(70, 35, 20, 20)].map(bounds => Control { bounds })
+  map = HitMap([card] + buttons, 44)
+  expect map.areas[0].target == Rect(20, 0, 50, 60)
+  expect map.too_small().map(entry => entry.control) == [1, 2]
+}
