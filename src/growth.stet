@@ -1,6 +1,7 @@
 // Grows a rectangle for each control, which is called its target, and shares out the space that
 // several of them want.
 
+import ./fit
 import ./geometry { Rect }
 import ./plot { MinimumSize, Plot }
 
@@ -20,7 +21,7 @@ pub fn grow(plots: [Plot], minimum: MinimumSize) -> List<Rect> {
     minimum,
     plots,
     rivals: List.filled_by(plots.size, index => rivals_of(plots, index)),
-    targets: plots.map(own => first_target(own.anchors, minimum)),
+    targets: plots.map(own => fit.best_anchor(own, minimum) else geometry.nowhere),
   }
 
   // Risky controls get only what the safe ones have left.
@@ -36,16 +37,9 @@ fn Board.grow_group(edit self, is_risky: Bool) {
     if own.is_risky == is_risky and not own.anchors.is_empty() { growers.push(index) }
   }
 
+  growers.sort_by(index => fit.reading_order(@targets[index]))
   @inflate(growers)
-}
-
-// How many pixels of a finger's square fit in a target.
-fn comfort(target: Rect, minimum: MinimumSize) -> Int {
-  min(target.width(), minimum) * min(target.height(), minimum)
-}
-
-fn first_target(anchors: [Rect], minimum: MinimumSize) -> Rect {
-  anchors.max_by(anchor => comfort(anchor, minimum)) else geometry.nowhere
+  @settle(growers)
 }
 
 fn rivals_of(plots: [Plot], index: Size) -> List<Size> {
@@ -101,6 +95,33 @@ fn Board.advance(edit self, index: Size, side: Side) -> Bool {
 
   if grown == target or not @is_free(index, grown) { return false }
   @targets[index] = grown
+  true
+}
+
+// Inflating can wedge a target in a narrow slot, when there's more room beside it. So this moves
+// targets to better places until none is left. One that moves may free some room for another.
+fn Board.settle(edit self, growers: [Size]) {
+  loop {
+    var has_changed = false
+    for index in growers {
+      if @improve(index) { has_changed = true }
+    }
+
+    if not has_changed { return }
+  }
+}
+
+// Gives one control a more comfortable target, or returns false if there's no room for one.
+fn Board.improve(edit self, index: Size) -> Bool {
+  require index < @plots.size
+
+  comfort = fit.comfort(@targets[index], @minimum)
+  if comfort == @minimum * @minimum { return false }
+
+  taken = @rivals[index].map(rival => @targets[rival])
+  best = fit.best_target(@plots[index], taken, @minimum) else panic("its present target fits")
+  if fit.comfort(best, @minimum) <= comfort { return false }
+  @targets[index] = best
   true
 }
 

@@ -64,3 +64,14 @@ test "the largest minimum and the farthest coordinates work" {
   expect map.areas[1].target == Rect(far - 65_535, far - 65_535, 65_535, 65_535)
   expect map.control_at(Point { x: Int.max_value(), y: Int.min_value() }) is none
 }
+
+test "a control beside a narrow slot grows into the open, and not into the slot" {
+  jaws = [Rect(22, -52, 50, 50), Rect(22, 22, 50, 50)].map(bounds => Cover { bounds, layer: 1 })
+  expect targets([icon(0, 0)], jaws) == [Rect(-22, -12, 44, 44)]
+}
+
+test "a control that's cut in two grows from the part that has room" {
+  control = Control { ..icon(0, 0), clip: Rect(0, -100, 200, 200) }
+  map = HitMap([control], 44, [Cover { bounds: Rect(12, -100, 2, 200), layer: 1 }])
+  expect map.areas[0].pieces == [Rect(0, 0, 12, 20), Rect(14, -12, 44, 44)]
+}

@@ -1,6 +1,6 @@
 // Checks the package's rules on random screens, a pixel at a time.
 
-import touchtargets { Control, HitMap, Point }
+import touchtargets { Control, HitMap, Point, Rect }
 import ./screens { Screen, canvas, paint, pixels, random_screen }
 
 fn map_of(screen: Screen) -> HitMap { HitMap(screen.controls, screen.minimum, screen.covers) }
@@ -63,4 +63,49 @@ test "safe controls get just what they would if the risky ones couldn't grow" (s
   for index, area in map_of(screen).areas {
     expect screen.controls[index].is_risky or area == unopposed.areas[index]
   }
+}
+
+test "a control in full view is reported only if no free square fits around it" (seed: u32) {
+  screen = random_screen(seed)
+  picture = paint(screen)
+  map = map_of(screen)
+  for entry in map.too_small() {
+    control = screen.controls[entry.control]
+    face = control.bounds.intersection(control.clip)
+    if control.is_risky or pixels(face).any(point => picture.get(point) != entry.control) {
+      continue
+    }
+
+    width = max(face.width(), screen.minimum)
+    height = max(face.height(), screen.minimum)
+    for x in face.right - width..=face.left {
+      for y in face.bottom - height..=face.top {
+        expect pixels(Rect(x, y, width, height))
+          .any(at => is_denied(screen, map, entry.control, at))
+      }
+    }
+  }
+}
+
+// Whether a safe control can't have a pixel. What a risky one grew into doesn't count.
+fn is_denied(screen: Screen, map: HitMap, index: Int, point: Point) -> Bool {
+  control = screen.controls[index]
+  if not control.clip.has(point) { return true }
+  if screen.covers.any(cover => cover.layer > control.layer and cover.bounds.has(point)) {
+    return true
+  }
+
+  owner = map.control_at(point) else return false
+  other = screen.controls[owner]
+  owner != index and (not other.is_risky or other.bounds.has(point))
+}
+
+test "the order of the lists matters only for what's drawn in front" (seed: u32) {
+  var screen = random_screen(seed)
+  for index, edit control in screen.controls { control.layer = control.layer * 100 + index }
+  for edit cover in screen.covers { cover.layer *= 100 }
+
+  backward = HitMap(screen.controls.reversed(), screen.minimum, screen.covers.reversed())
+  expect backward.areas.reversed().map(area => area.target)
+    == map_of(screen).areas.map(area => area.target)
 }

@@ -1,0 +1,71 @@
+// Chooses the best rectangle for one control, when everything around it stands still.
+
+import ./geometry { Rect }
+import ./plot { MinimumSize, Plot }
+import ./region
+
+// How many pixels of a finger's square fit in a target.
+pub fn comfort(target: Rect, minimum: MinimumSize) -> Int {
+  min(target.width(), minimum) * min(target.height(), minimum)
+}
+
+// Ties are broken by this, and never by the order of the controls.
+pub fn reading_order(rect: Rect) -> (Int, Int, Int, Int) {
+  (rect.top, rect.left, rect.bottom, rect.right)
+}
+
+pub fn best_anchor(own: Plot, minimum: MinimumSize) -> Rect? {
+  own.anchors.min_by(anchor => (-comfort(anchor, minimum), reading_order(anchor)))
+}
+
+type Candidate { target: Rect, lopsidedness: Int }
+
+// Returns the most comfortable target that avoids what others have taken. Of several, it returns
+// the one that's best centered on the control.
+pub fn best_target(own: Plot, taken: [Rect], minimum: MinimumSize) -> Rect? {
+  obstacles = taken + own.walls
+  var candidates = List<Candidate>()
+  for anchor in own.anchors {
+    for room in rooms_around(anchor, own.reach, obstacles) {
+      target = centered(anchor, room, minimum)
+      candidates.push(Candidate { target, lopsidedness: lopsidedness(target, anchor) })
+    }
+  }
+
+  candidates.min_by(
+    candidate => (
+      -comfort(candidate.target, minimum),
+      candidate.lopsidedness,
+      reading_order(candidate.target),
+    )
+  )?.target
+}
+
+// Returns the maximal free rectangles that contain the anchor.
+fn rooms_around(anchor: Rect, reach: Rect, obstacles: [Rect]) -> List<Rect> {
+  var rooms: List<Rect> = [reach]
+  for obstacle in obstacles {
+    if not rooms.any(room => room.overlaps(obstacle)) { continue }
+    rooms = region.maximal_without(rooms, obstacle)
+    rooms.retain(room => room.contains(anchor))
+  }
+
+  rooms
+}
+
+fn centered(anchor: Rect, room: Rect, minimum: MinimumSize) -> Rect {
+  require room.contains(anchor)
+
+  width = max(anchor.width(), min(minimum, room.width()))
+  height = max(anchor.height(), min(minimum, room.height()))
+  left = (anchor.left - (width - anchor.width() + 1) / 2).clamp(room.left, room.right - width)
+  top = (anchor.top - (height - anchor.height() + 1) / 2).clamp(room.top, room.bottom - height)
+  Rect(left, top, width, height)
+}
+
+// How much the margins on opposite sides of the anchor differ.
+fn lopsidedness(target: Rect, anchor: Rect) -> Int {
+  across = (anchor.left - target.left) - (target.right - anchor.right)
+  down = (anchor.top - target.top) - (target.bottom - anchor.bottom)
+  across.abs() + down.abs()
+}
