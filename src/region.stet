@@ -33,18 +33,26 @@ fn frame_around(piece: Rect, hole: Rect) -> List<Rect> {
 // Takes the maximal rectangles of a shape, and returns those of the shape with a hole cut out.
 // A rectangle is maximal if no larger one inside the shape contains it, so they often overlap.
 pub fn maximal_without(rooms: [Rect], hole: Rect) -> List<Rect> {
-  var kept = List<Rect>(), parts = List<Rect>()
+  rim = hole.widened(1, geometry.everywhere)
+  var distant = List<Rect>(), beside = List<Rect>(), parts = List<Rect>()
   for room in rooms {
-    if room.overlaps(hole) { parts.append(sides_around(room, hole)) } else { kept.push(room) }
+    if room.overlaps(hole) {
+      parts.append(sides_around(room, hole))
+    } else if room.overlaps(rim) {
+      beside.push(room)
+    } else {
+      distant.push(room)
+    }
   }
 
-  // With the largest first, each part comes after any that contains it.
+  // A part touches the hole, so no distant room contains it. With the largest first, it also comes
+  // after any other part that does.
   parts.sort_by(part => -(part.width() + part.height()))
   for part in parts {
-    if not kept.any(room => room.contains(part)) { kept.push(part) }
+    if not beside.any(room => room.contains(part)) { beside.push(part) }
   }
 
-  kept
+  distant + beside
 }
 
 // Unlike a frame's pieces, these overlap at the corners.

@@ -1,0 +1,24 @@
+import touchtargets { Control, HitMap, Rect }
+
+fn grid(side: Int) -> List<Control> {
+  List.filled_by(side * side, at => Control {
+    bounds: Rect(at % side * 24, at / side * 24, 16, 16),
+  })
+}
+
+test "in a large grid, each inner control gets its own cell, and only the corners have room" {
+  map = HitMap(grid(40), 44)
+  expect map.too_small().size == 40 * 40 - 4
+  for row in 1..39 {
+    for column in 1..39 {
+      expect map.areas[row * 40 + column].target == Rect(column * 24 - 4, row * 24 - 4, 24, 24)
+    }
+  }
+}
+
+test "a backdrop keeps every pixel between the many controls on it" {
+  screen = Rect(0, 0, 720, 720)
+  map = HitMap([Control { bounds: screen, clip: screen }] + grid(30), 44)
+  pixel_count = map.areas[0].pieces.sum(piece => piece.width() * piece.height())
+  expect pixel_count == 720 * 720 - 30 * 30 * 16 * 16
+}
