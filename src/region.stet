@@ -1,11 +1,31 @@
 // Shapes that are made of rectangles.
 
-import ./geometry { Rect }
+import ./geometry { Point, Rect }
+
+pub spec fn has(pieces: [Rect], point: Point) -> Bool {
+  any piece in pieces { piece.has(point) }
+}
+
+pub spec fn none_empty(pieces: [Rect]) -> Bool {
+  every piece in pieces { not piece.is_empty() }
+}
 
 // Returns the region with a hole cut out. If the pieces didn't overlap, they still don't.
 pub fn without(pieces: [Rect], hole: Rect) -> List<Rect> {
+  claim every point: Point {
+    has(result, point) == (has(pieces, point) and not hole.has(point))
+  }
+
+  claim if none_empty(pieces) { none_empty(result) }
+
   var rest = List<Rect>()
-  for piece in pieces {
+  for at, piece in pieces {
+    invariant every point: Point {
+      has(rest, point) == (has(pieces[..at], point) and not hole.has(point))
+    }
+
+    invariant if none_empty(pieces) { none_empty(rest) }
+
     if piece.overlaps(hole) { rest.append(frame_around(piece, hole)) } else { rest.push(piece) }
   }
 
@@ -14,6 +34,12 @@ pub fn without(pieces: [Rect], hole: Rect) -> List<Rect> {
 
 fn frame_around(piece: Rect, hole: Rect) -> List<Rect> {
   require piece.overlaps(hole)
+
+  claim every point: Point {
+    has(result, point) == (piece.has(point) and not hole.has(point))
+  }
+
+  claim none_empty(result)
 
   cut = piece.intersection(hole)
   var frame = List<Rect>()
@@ -33,9 +59,24 @@ fn frame_around(piece: Rect, hole: Rect) -> List<Rect> {
 // Takes the maximal rectangles of a shape, and returns those of the shape with a hole cut out.
 // A rectangle is maximal if no larger one inside the shape contains it, so they often overlap.
 pub fn maximal_without(rooms: [Rect], hole: Rect) -> List<Rect> {
+  claim every point: Point {
+    has(result, point) == (has(rooms, point) and not hole.has(point))
+  }
+
+  claim if none_empty(rooms) { none_empty(result) }
+
   rim = hole.widened(1, geometry.everywhere)
   var distant = List<Rect>(), beside = List<Rect>(), parts = List<Rect>()
-  for room in rooms {
+  for at, room in rooms {
+    invariant every point: Point {
+      (has(distant, point) or has(beside, point) or has(parts, point))
+        == (has(rooms[..at], point) and not hole.has(point))
+    }
+
+    invariant if none_empty(rooms) {
+      none_empty(distant) and none_empty(beside) and none_empty(parts)
+    }
+
     if room.overlaps(hole) {
       parts.append(sides_around(room, hole))
     } else if room.overlaps(rim) {
@@ -48,7 +89,14 @@ pub fn maximal_without(rooms: [Rect], hole: Rect) -> List<Rect> {
   // A part touches the hole, so no distant room contains it. With the largest first, it also comes
   // after any other part that does.
   parts.sort_by(part => -(part.width() + part.height()))
-  for part in parts {
+  for at, part in parts {
+    invariant every point: Point {
+      (has(distant, point) or has(beside, point) or has(parts[at..], point))
+        == (has(rooms, point) and not hole.has(point))
+    }
+
+    invariant if none_empty(rooms) { none_empty(beside) }
+
     if not beside.any(room => room.contains(part)) { beside.push(part) }
   }
 
@@ -58,6 +106,12 @@ pub fn maximal_without(rooms: [Rect], hole: Rect) -> List<Rect> {
 // Unlike a frame's pieces, these overlap at the corners.
 fn sides_around(room: Rect, hole: Rect) -> List<Rect> {
   require room.overlaps(hole)
+
+  claim every point: Point {
+    has(result, point) == (room.has(point) and not hole.has(point))
+  }
+
+  claim none_empty(result)
 
   var sides = List<Rect>()
   if room.top < hole.top { sides.push(Rect { ..room, bottom: hole.top }) }

@@ -10,7 +10,7 @@ test "each pixel outside the hole is left in exactly one piece" {
   expect not pieces.any(piece => piece.is_empty())
   for x in 0..5 {
     for y in 0..5 {
-      point = geometry.Point { x, y }
+      point = Point { x, y }
       expected = if whole.has(point) and not hole.has(point) { 1 } else { 0 }
       expect pieces.count(piece => piece.has(point)) == expected
     }

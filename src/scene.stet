@@ -1,7 +1,8 @@
 // What's on the screen, and how much of each control can be seen.
 
-import ./geometry { Rect }
+import ./geometry { Point, Rect }
 import ./region
+import ./rules
 
 // Something that can be tapped. It's drawn over the controls on lower layers, and over those that
 // come before it on its own layer.
@@ -25,16 +26,38 @@ pub fn Cover.is_over(self, control: Control) -> Bool { @layer > control.layer }
 pub fn in_front_of(controls: [Control], covers: [Cover], index: Size) -> List<Rect> {
   require index < controls.size
 
+  claim every point: Point {
+    if rules.is_drawn_at(controls[index], point) {
+      region.has(result, point) == not rules.shows(controls, covers, index, point)
+    }
+  }
+
   control = controls[index]
   face = control.clipped_bounds()
   var in_front = List<Rect>()
   if face.is_empty() { return in_front }
 
-  for cover in covers {
+  for at, cover in covers {
+    invariant every point: Point {
+      if face.has(point) {
+        region.has(in_front, point) == rules.is_covered(control, covers[..at], point)
+      }
+    }
+
     if cover.is_over(control) and cover.bounds.overlaps(face) { in_front.push(cover.bounds) }
   }
 
   for at, other in controls {
+    invariant every point: Point {
+      if face.has(point) {
+        region.has(in_front, point)
+          == (rules.is_covered(control, covers, point) or any done in 0..at {
+            rules.is_drawn_at(controls[done], point)
+              and (controls[done].layer, done) > (control.layer, index)
+          })
+      }
+    }
+
     if other.bounds.overlaps(face) and (other.layer, at) > (control.layer, index) {
       in_front.push(other.clipped_bounds())
     }
@@ -43,14 +66,36 @@ pub fn in_front_of(controls: [Control], covers: [Cover], index: Size) -> List<Re
   in_front
 }
 
+pub spec fn is_visible_part(
+  pieces: [Rect],
+  controls: [Control],
+  covers: [Cover],
+  index: Int,
+) -> Bool {
+  region.none_empty(pieces) and every point: Point {
+    region.has(pieces, point) == rules.shows(controls, covers, index, point)
+  }
+}
+
 // Returns what can be seen of a control, as rectangles that don't overlap.
 pub fn visible_part(controls: [Control], covers: [Cover], index: Size) -> List<Rect> {
   require index < controls.size
+
+  claim is_visible_part(result, controls, covers, index)
 
   face = controls[index].clipped_bounds()
   if face.is_empty() { return [] }
 
   var pieces: List<Rect> = [face]
-  for hole in in_front_of(controls, covers, index) { pieces = region.without(pieces, hole) }
+  holes = in_front_of(controls, covers, index)
+  for at, hole in holes {
+    invariant region.none_empty(pieces)
+    invariant every point: Point {
+      region.has(pieces, point) == (face.has(point) and not region.has(holes[..at], point))
+    }
+
+    pieces = region.without(pieces, hole)
+  }
+
   pieces
 }
