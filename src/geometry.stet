@@ -32,6 +32,9 @@ pub fn Rect.has(self, point: Point) -> Bool {
   @left <= point.x < @right and @top <= point.y < @bottom
 }
 
+// Proofs name this pixel to show that a rectangle isn't empty.
+internal spec fn Rect.corner(self) -> Point { Point { x: @left, y: @top } }
+
 pub fn Rect.contains(self, other: Rect) -> Bool {
   @left <= other.left and other.right <= @right and @top <= other.top and other.bottom <= @bottom
 }

@@ -27,3 +27,49 @@ pub spec fn shows(controls: [Control], covers: [Cover], index: Int, point: Point
     and not is_covered(controls[index], covers, point)
     and not is_behind_another(controls, index, point)
 }
+
+// Along one axis, whether a position is in the first half of the way from start to low..high.
+spec fn is_in_first_half(position: Int, start: Int, low: Int, high: Int) -> Bool {
+  position == start
+    or (start < position and position - start <= low - position)
+    or (position < start and start - position <= position - (high - 1))
+}
+
+// Whether a point lies between a safe pixel and a risky control, and no nearer to the risky one.
+pub spec fn is_on_safe_side(point: Point, safe: Point, risky: Control) -> Bool {
+  left = max(risky.bounds.left, risky.clip.left)
+  top = max(risky.bounds.top, risky.clip.top)
+  right = min(risky.bounds.right, risky.clip.right)
+  bottom = min(risky.bounds.bottom, risky.clip.bottom)
+  is_in_first_half(point.x, safe.x, left, right) and is_in_first_half(point.y, safe.y, top, bottom)
+}
+
+// Whether one control may have a point, as far as one other control is concerned.
+pub spec fn respects(
+  controls: [Control],
+  covers: [Cover],
+  index: Int,
+  other: Int,
+  point: Point,
+) -> Bool {
+  0 <= index < controls.size
+    and 0 <= other < controls.size
+    and not shows(controls, covers, other, point)
+    and if controls[index].is_risky and not controls[other].is_risky {
+      every safe: Point {
+        if shows(controls, covers, other, safe) {
+          not is_on_safe_side(point, safe, controls[index])
+        }
+      }
+    }
+}
+
+// Whether a control may have a point, if no rival grows there first.
+pub spec fn may_take(controls: [Control], covers: [Cover], index: Int, point: Point) -> Bool {
+  0 <= index < controls.size
+    and controls[index].clip.has(point)
+    and not is_covered(controls[index], covers, point)
+    and every other in 0..controls.size {
+      other == index or respects(controls, covers, index, other, point)
+    }
+}

@@ -18,9 +18,20 @@ pub data Control {
 pub data Cover { bounds: Rect, layer: Int }
 
 // The rectangle that would be seen if nothing were in front of it.
-pub fn Control.clipped_bounds(self) -> Rect { @bounds.intersection(@clip) }
+internal fn Control.clipped_bounds(self) -> Rect { @bounds.intersection(@clip) }
 
-pub fn Cover.is_over(self, control: Control) -> Bool { @layer > control.layer }
+// Returns the covers that are over a control's layer, and overlap a part of the screen.
+pub fn covering(covers: [Cover], control: Control, extent: Rect) -> List<Rect> {
+  claim every point: Point {
+    if extent.has(point) {
+      region.has(result, point) == rules.is_covered(control, covers, point)
+    }
+  }
+
+  covers
+    .filter(cover => cover.layer > control.layer and cover.bounds.overlaps(extent))
+    .map(cover => cover.bounds)
+}
 
 // Returns the rectangles that hide some of a control.
 pub fn in_front_of(controls: [Control], covers: [Cover], index: Size) -> List<Rect> {
@@ -34,19 +45,9 @@ pub fn in_front_of(controls: [Control], covers: [Cover], index: Size) -> List<Re
 
   control = controls[index]
   face = control.clipped_bounds()
-  var in_front = List<Rect>()
-  if face.is_empty() { return in_front }
+  if face.is_empty() { return [] }
 
-  for at, cover in covers {
-    invariant every point: Point {
-      if face.has(point) {
-        region.has(in_front, point) == rules.is_covered(control, covers[..at], point)
-      }
-    }
-
-    if cover.is_over(control) and cover.bounds.overlaps(face) { in_front.push(cover.bounds) }
-  }
-
+  var in_front = covering(covers, control, face)
   for at, other in controls {
     invariant every point: Point {
       if face.has(point) {
