@@ -6,6 +6,7 @@ import ./src/geometry
 import ./src/growth
 import ./src/plot
 import ./src/region
+import ./src/rules
 import ./src/scene
 
 pub type Length = geometry.Length
@@ -27,7 +28,20 @@ pub data HitArea {
   pieces: List<Rect>,
 }
 
+spec fn HitArea.is_joined(self, controls: [Control], covers: [Cover], index: Int) -> Bool {
+  target = @target else return every point: Point { not @has(point) }
+  rules.shows_within(controls, covers, index, target) and every point: Point {
+    @has(point) == (target.has(point) or rules.shows(controls, covers, index, point))
+  }
+}
+
 fn hit_area(visible: [Rect], target: Rect) -> HitArea {
+  claim result.target == if visible.is_empty() { none } else { some(target) }
+  claim every point: Point {
+    result.has(point)
+      == (not visible.is_empty() and (region.has(visible, point) or target.has(point)))
+  }
+
   if visible.is_empty() { return HitArea { target: none, pieces: [] } }
 
   var pieces = region.without(visible, target)
@@ -40,19 +54,58 @@ pub fn HitArea.has(self, point: Point) -> Bool { @pieces.any(piece => piece.has(
 // The hit areas of one screen. A control is known by its index in the list that the map was made
 // from, and its area has the same index.
 pub type HitMap { pub readonly minimum_size: MinimumSize, pub readonly areas: List<HitArea> }
+  // Hit areas never overlap.
+  claim every index, area in @areas {
+    every at, other in @areas {
+      every point: Point {
+        if area.has(point) and other.has(point) { at == index }
+      }
+    }
+  }
 
 // Grows each control toward a square of the minimum size.
 pub fn HitMap.new(controls: [Control], minimum_size: MinimumSize, covers: [Cover] = []) -> HitMap {
+  claim result.minimum_size == minimum_size and result.areas.size == controls.size
+
+  // A point on a control's visible part always belongs to that control.
+  claim every index, area in result.areas {
+    every point: Point {
+      if rules.shows(controls, covers, index, point) { area.has(point) }
+    }
+  }
+
+  // No area is outside its clip or under a cover, and no risky one is on a safe one's side of a
+  // gap.
+  claim every index, area in result.areas {
+    every point: Point {
+      if area.has(point) { rules.may_take(controls, covers, index, point) }
+    }
+  }
+
+  // All growth is in one rectangle that the control owns and shows in, so it can't jump a cover.
+  claim every index, area in result.areas { area.is_joined(controls, covers, index) }
+
   count = controls.size
   visible = List.filled_by(count, index => scene.visible_part(controls, covers, index))
   plots = List.filled_by(count, at => plot.survey(controls, covers, visible, at, minimum_size))
   targets = growth.grow(plots, minimum_size)
+  prove every index, own in plots {
+    own.anchors.is_empty() or rules.shows_within(controls, covers, index, targets[index])
+  } by {
+    plot.shows_in_target(own, targets[index], controls, covers, index)
+  }
+
   areas = List.filled_by(count, index => hit_area(visible[index], targets[index]))
   HitMap { minimum_size, areas }
 }
 
 // Returns the index of the control that a tap belongs to.
-pub fn HitMap.control_at(self, point: Point) -> Size? { @areas.find_where(area => area.has(point)) }
+pub fn HitMap.control_at(self, point: Point) -> Size? {
+  claim every index, area in @areas { area.has(point) == (result == index) }
+  claim if result is some(index) { index < @areas.size }
+
+  @areas.find_where(area => area.has(point))
+}
 
 // A control whose target is too narrow or too short, and the size that it did reach.
 pub data TooSmall { control: Size, width: Length, height: Length }
@@ -60,6 +113,21 @@ pub data TooSmall { control: Size, width: Length, height: Length }
 // Lists the controls that didn't reach the minimum size, in order. A hidden control isn't listed,
 // since nobody aims at it.
 pub fn HitMap.too_small(self) -> List<TooSmall> {
+  claim every index, area in @areas {
+    if area.target is some(target)
+        and (target.width() < @minimum_size or target.height() < @minimum_size) {
+      result.any(entry => entry.control == index)
+    }
+  }
+
+  claim every entry in result {
+    entry.control < @areas.size
+      and @areas[entry.control].target is some(target)
+      and entry.width == target.right - target.left
+      and entry.height == target.bottom - target.top
+      and (entry.width < @minimum_size or entry.height < @minimum_size)
+  }
+
   var report = List<TooSmall>()
   for control, area in @areas {
     if area.target is some(target) and min(target.width(), target.height()) < @minimum_size {

@@ -1,6 +1,6 @@
 // Chooses the best rectangle for one control, when everything around it stands still.
 
-import ./geometry { Rect }
+import ./geometry { Point, Rect }
 import ./plot { MinimumSize, Plot }
 import ./region
 
@@ -18,15 +18,27 @@ pub fn best_anchor(own: Plot, minimum: MinimumSize) -> Rect? {
   own.anchors.min_by(anchor => (-comfort(anchor, minimum), reading_order(anchor)))
 }
 
+spec fn is_possible(target: Rect, own: Plot, taken: [Rect]) -> Bool {
+  own.fits(target) and every point: Point {
+    if target.has(point) { not region.has(taken, point) }
+  }
+}
+
 type Candidate { target: Rect, lopsidedness: Int }
 
 // Returns the most comfortable target that avoids what others have taken. Of several, it returns
 // the one that's best centered on the control.
 pub fn best_target(own: Plot, taken: [Rect], minimum: MinimumSize) -> Rect? {
+  claim if result is some(best) { is_possible(best, own, taken) }
+
   obstacles = taken + own.walls
   var candidates = List<Candidate>()
   for anchor in own.anchors {
+    invariant every candidate in candidates { is_possible(candidate.target, own, taken) }
+
     for room in rooms_around(anchor, own.reach, obstacles) {
+      invariant every candidate in candidates { is_possible(candidate.target, own, taken) }
+
       target = centered(anchor, room, minimum)
       candidates.push(Candidate { target, lopsidedness: lopsidedness(target, anchor) })
     }
@@ -43,8 +55,16 @@ pub fn best_target(own: Plot, taken: [Rect], minimum: MinimumSize) -> Rect? {
 
 // Returns the maximal free rectangles that contain the anchor.
 fn rooms_around(anchor: Rect, reach: Rect, obstacles: [Rect]) -> List<Rect> {
+  claim every point: Point {
+    if region.has(result, point) { reach.has(point) and not region.has(obstacles, point) }
+  }
+
   var rooms: List<Rect> = [reach]
-  for obstacle in obstacles {
+  for at, obstacle in obstacles {
+    invariant every point: Point {
+      if region.has(rooms, point) { reach.has(point) and not region.has(obstacles[..at], point) }
+    }
+
     if not rooms.any(room => room.overlaps(obstacle)) { continue }
     rooms = region.maximal_without(rooms, obstacle)
     rooms.retain(room => room.contains(anchor))
@@ -55,6 +75,8 @@ fn rooms_around(anchor: Rect, reach: Rect, obstacles: [Rect]) -> List<Rect> {
 
 fn centered(anchor: Rect, room: Rect, minimum: MinimumSize) -> Rect {
   require room.contains(anchor)
+
+  claim room.contains(result) and result.contains(anchor)
 
   width = max(anchor.width(), min(minimum, room.width()))
   height = max(anchor.height(), min(minimum, room.height()))

@@ -2,8 +2,9 @@
 // several of them want.
 
 import ./fit
-import ./geometry { Rect }
+import ./geometry { Point, Rect }
 import ./plot { MinimumSize, Plot }
+import ./region
 
 type Side = left | right | top | bottom
 
@@ -14,9 +15,45 @@ type Board {
   rivals: List<List<Size>>,  // The other controls that can reach some of the same pixels.
   targets: List<Rect>,
 } where rivals.size == plots.size and targets.size == plots.size
+  claim is_division(@plots, @targets)
+  claim every index, listed in @rivals { has_every_rival(listed, @plots, index) }
+
+// Each target fits its plot, and no pixel is in two.
+pub spec fn is_division(plots: [Plot], targets: [Rect]) -> Bool {
+  targets.size == plots.size
+    and (every index, own in plots { own.fits(targets[index]) })
+    and every index, target in targets {
+      every at, other in targets {
+        every point: Point {
+          if target.has(point) and other.has(point) { at == index }
+        }
+      }
+    }
+}
+
+// Each plot's anchors are open in that plot, and in no other.
+pub spec fn are_anchors_reserved(plots: [Plot]) -> Bool {
+  every index, own in plots {
+    every at, other in plots {
+      every point: Point {
+        if region.has(own.anchors, point) { other.is_open(point) == (at == index) }
+      }
+    }
+  }
+}
+
+spec fn has_every_rival(listed: [Size], plots: [Plot], index: Int) -> Bool {
+  0 <= index < plots.size and every at, other in plots {
+    if at != index and other.reach.overlaps(plots[index].reach) { listed.has(at) }
+  }
+}
 
 // Returns each plot's target, which is empty if the plot has no anchors.
 pub fn grow(plots: [Plot], minimum: MinimumSize) -> List<Rect> {
+  proved require are_anchors_reserved(plots)
+
+  claim is_division(plots, result)
+
   var board = Board {
     minimum,
     plots,
@@ -44,6 +81,8 @@ fn Board.grow_group(edit self, is_risky: Bool) {
 
 fn rivals_of(plots: [Plot], index: Size) -> List<Size> {
   require index < plots.size
+
+  claim has_every_rival(result, plots, index)
 
   reach = plots[index].reach
   var rivals = List<Size>()

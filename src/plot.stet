@@ -24,6 +24,13 @@ pub spec fn Plot.is_open(self, point: Point) -> Bool {
   @reach.has(point) and not region.has(@walls, point)
 }
 
+// Whether a target is joined to the control, and all open. A hidden control's target isn't used.
+pub spec fn Plot.fits(self, target: Rect) -> Bool {
+  (@anchors.is_empty() or @anchors.any(anchor => target.contains(anchor))) and every point: Point {
+    if target.has(point) { @is_open(point) }
+  }
+}
+
 // The anchors are exactly the control's visible part, which is all open, and nothing is open that
 // the control mustn't have.
 pub spec fn Plot.is_right_for(self, controls: [Control], covers: [Cover], index: Int) -> Bool {
@@ -34,6 +41,22 @@ pub spec fn Plot.is_right_for(self, controls: [Control], covers: [Cover], index:
     and every point: Point {
       if @is_open(point) { rules.may_take(controls, covers, index, point) }
     }
+}
+
+pub proof fn shows_in_target(
+  own: Plot,
+  target: Rect,
+  controls: [Control],
+  covers: [Cover],
+  index: Int,
+) {
+  require own.is_right_for(controls, covers, index), own.fits(target)
+
+  claim own.anchors.is_empty() or rules.shows_within(controls, covers, index, target)
+
+  if own.anchors.first_where(anchor => target.contains(anchor)) is some(inside) {
+    prove target.has(inside.corner()) and rules.shows(controls, covers, index, inside.corner())
+  }
 }
 
 pub spec fn are_visible_parts(visible: [List<Rect>], controls: [Control], covers: [Cover]) -> Bool {
@@ -52,6 +75,7 @@ pub fn survey(
   proved require are_visible_parts(visible, controls, covers)
 
   claim result.is_right_for(controls, covers, index)
+  claim result.anchors.is_empty() == visible[index].is_empty()
 
   if visible[index].is_empty() {
     return Plot { anchors: [], reach: geometry.nowhere, walls: [] }

@@ -1,7 +1,7 @@
 // The words of the specification, defined a pixel at a time. Only claims use these, and they share
 // nothing with the code that they judge, apart from Rect.has.
 
-import ./geometry { Point }
+import ./geometry { Point, Rect }
 import ./scene { Control, Cover }
 
 pub spec fn is_drawn_at(control: Control, point: Point) -> Bool {
@@ -26,6 +26,12 @@ pub spec fn shows(controls: [Control], covers: [Cover], index: Int, point: Point
     and is_drawn_at(controls[index], point)
     and not is_covered(controls[index], covers, point)
     and not is_behind_another(controls, index, point)
+}
+
+pub spec fn shows_within(controls: [Control], covers: [Cover], index: Int, rect: Rect) -> Bool {
+  opaque
+
+  any point: Point { rect.has(point) and shows(controls, covers, index, point) }
 }
 
 // Along one axis, whether a position is in the first half of the way from start to low..high.
