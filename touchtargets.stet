@@ -65,6 +65,7 @@ pub type HitMap { pub readonly minimum_size: MinimumSize, pub readonly areas: Li
 
 // Grows each control toward a square of the minimum size.
 pub fn HitMap.new(controls: [Control], minimum_size: MinimumSize, covers: [Cover] = []) -> HitMap {
+  claim terminates
   claim result.minimum_size == minimum_size and result.areas.size == controls.size
 
   // A point on a control's visible part always belongs to that control.

@@ -6,6 +6,8 @@ import ./region
 
 // How many pixels of a finger's square fit in a target.
 pub fn comfort(target: Rect, minimum: MinimumSize) -> Int {
+  claim 0 <= result <= minimum * minimum
+
   min(target.width(), minimum) * min(target.height(), minimum)
 }
 

@@ -141,8 +141,13 @@ fn Board.advance(edit self, index: Size, side: Side) -> Bool {
 // targets to better places until none is left. One that moves may free some room for another.
 fn Board.settle(edit self, growers: [Size]) {
   loop {
+    decreases @shortfall()
+
+    spec before = @shortfall()
     var has_changed = false
     for index in growers {
+      invariant if has_changed { @shortfall() < before } else { @shortfall() == before }
+
       if @improve(index) { has_changed = true }
     }
 
@@ -150,9 +155,18 @@ fn Board.settle(edit self, growers: [Size]) {
   }
 }
 
+// How much comfort the targets lack in all.
+spec fn Board.shortfall(self) -> Int {
+  claim result >= 0
+
+  @targets.sum(target => @minimum * @minimum - fit.comfort(target, @minimum))
+}
+
 // Gives one control a more comfortable target, or returns false if there's no room for one.
 fn Board.improve(edit self, index: Size) -> Bool {
   require index < @plots.size
+
+  claim if result { @shortfall() < (old self).shortfall() } else { identical(self, old self) }
 
   comfort = fit.comfort(@targets[index], @minimum)
   if comfort == @minimum * @minimum { return false }
