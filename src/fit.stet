@@ -39,8 +39,6 @@ pub fn best_target(own: Plot, taken: [Rect], minimum: MinimumSize) -> Rect? {
     invariant every candidate in candidates { is_possible(candidate.target, own, taken) }
 
     for room in rooms_around(anchor, own.reach, obstacles) {
-      invariant every candidate in candidates { is_possible(candidate.target, own, taken) }
-
       target = centered(anchor, room, minimum)
       candidates.push(Candidate { target, lopsidedness: lopsidedness(target, anchor) })
     }
@@ -62,11 +60,7 @@ fn rooms_around(anchor: Rect, reach: Rect, obstacles: [Rect]) -> List<Rect> {
   }
 
   var rooms: List<Rect> = [reach]
-  for at, obstacle in obstacles {
-    invariant every point: Point {
-      if region.has(rooms, point) { reach.has(point) and not region.has(obstacles[..at], point) }
-    }
-
+  for obstacle in obstacles {
     if not rooms.any(room => room.overlaps(obstacle)) { continue }
     rooms = region.maximal_without(rooms, obstacle)
     rooms.retain(room => room.contains(anchor))

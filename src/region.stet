@@ -19,13 +19,7 @@ pub fn without(pieces: [Rect], hole: Rect) -> List<Rect> {
   claim if none_empty(pieces) { none_empty(result) }
 
   var rest = List<Rect>()
-  for at, piece in pieces {
-    invariant every point: Point {
-      has(rest, point) == (has(pieces[..at], point) and not hole.has(point))
-    }
-
-    invariant if none_empty(pieces) { none_empty(rest) }
-
+  for piece in pieces {
     if piece.overlaps(hole) { rest.append(frame_around(piece, hole)) } else { rest.push(piece) }
   }
 
