@@ -1,6 +1,6 @@
 // Checks the package's rules on random screens, a pixel at a time.
 
-import touchtargets { Control, HitMap, Point, Rect }
+import touchtargets { Control, Cover, HitMap, Point, Rect }
 import ./screens { Screen, canvas, paint, pixels, random_screen }
 
 fn map_of(screen: Screen) -> HitMap { HitMap(screen.controls, screen.minimum, screen.covers) }
@@ -108,4 +108,13 @@ test "the order of the lists matters only for what's drawn in front" (seed: u32)
   backward = HitMap(screen.controls.reversed(), screen.minimum, screen.covers.reversed())
   expect backward.areas.reversed().map(area => area.target)
     == map_of(screen).areas.map(area => area.target)
+}
+
+test "any coordinates and layers give areas that are apart" (
+  controls: List<Control>,
+  covers: List<Cover>,
+  extra: u8,
+) {
+  pieces = HitMap(controls, 1 + Int(extra), covers).areas.flat_map(area => area.pieces)
+  for piece in pieces { expect pieces.count(other => other.overlaps(piece)) == 1 }
 }
