@@ -13,3 +13,13 @@
 5. A risky control never takes contested space from a safe one.
 6. Rivals share a gap evenly, and a control that's blocked on one side uses the room on the other.
 7. Every control that's still too small is reported, and no other.
+
+## Other rules that a user would notice
+- The odd pixel of a gap goes to the control on the right, or below. A control that needs an odd number of pixels takes the extra one on its left, or above.
+- Controls that meet corner to corner grow sideways first.
+- A control grows only as far as it needs to, so a large one leaves its half of a gap to a small safe neighbor.
+- A higher layer has no priority over free space. Only visible parts and covers block.
+- An edge moves as a whole, so a small obstacle beside a long link blocks that whole side.
+- A partly hidden control grows from the visible rectangle that gives it the best target, and is measured by that target. The best is the one that holds most of a minimum-sized square.
+- When two controls that are still too small could move into the same free space, the one nearer the top gets it, and then the one nearer the left.
+- A control with no width or height is hidden, and so has no area.
