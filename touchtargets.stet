@@ -9,10 +9,8 @@ import ./src/region
 import ./src/rules
 import ./src/scene
 
-pub type Length = geometry.Length
-
 pub type Coordinate = geometry.Coordinate
-
+pub type Length = geometry.Length
 pub type Point = geometry.Point
 pub type Rect = geometry.Rect
 pub type Control = scene.Control
@@ -49,7 +47,11 @@ fn hit_area(visible: [Rect], target: Rect) -> HitArea {
   HitArea { target, pieces }
 }
 
-pub fn HitArea.has(self, point: Point) -> Bool { @pieces.any(piece => piece.has(point)) }
+pub fn HitArea.has(self, point: Point) -> Bool {
+  claim result == region.has(@pieces, point)
+
+  @pieces.any(piece => piece.has(point))
+}
 
 // The hit areas of one screen. A control is known by its index in the list that the map was made
 // from, and its area has the same index.
@@ -116,7 +118,7 @@ pub data TooSmall { control: Size, width: Length, height: Length }
 pub fn HitMap.too_small(self) -> List<TooSmall> {
   claim every index, area in @areas {
     if area.target is some(target)
-        and (target.width() < @minimum_size or target.height() < @minimum_size) {
+        and min(target.right - target.left, target.bottom - target.top) < @minimum_size {
       result.any(entry => entry.control == index)
     }
   }
