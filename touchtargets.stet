@@ -131,6 +131,11 @@ pub fn HitMap.too_small(self) -> List<TooSmall> {
       and (entry.width < @minimum_size or entry.height < @minimum_size)
   }
 
+  // They're in the order of the controls, so none is listed twice.
+  claim every at, entry in result {
+    every earlier in result[..at] { earlier.control < entry.control }
+  }
+
   var report = List<TooSmall>()
   for control, area in @areas {
     if area.target is some(target) and min(target.width(), target.height()) < @minimum_size {

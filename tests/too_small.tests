@@ -5,6 +5,11 @@ test "the middle of a tight row is reported, and its ends aren't" {
   expect HitMap(row, 44).too_small() == [TooSmall { control: 1, width: 28, height: 44 }]
 }
 
+test "the report follows the list of controls, and not their places on the screen" {
+  row = [84, 28, 0, 56, 112].map(x => Control { bounds: Rect(x, 0, 20, 20) })
+  expect HitMap(row, 44).too_small().map(entry => entry.control) == [0, 1, 3]
+}
+
 test "one pixel short is too small" {
   control = Control { bounds: Rect(5, 5, 20, 20), clip: Rect(0, 0, 100, 43) }
   expect HitMap([control], 44).too_small() == [TooSmall { control: 0, width: 44, height: 43 }]
