@@ -40,6 +40,8 @@ fn hit_area(visible: [Rect], target: Rect) -> HitArea {
       == (not visible.is_empty() and (region.has(visible, point) or target.has(point)))
   }
 
+  claim if region.are_apart(visible) { region.are_apart(result.pieces) }
+
   if visible.is_empty() { return HitArea { target: none, pieces: [] } }
 
   var pieces = region.without(visible, target)
@@ -64,6 +66,8 @@ pub type HitMap { pub readonly minimum_size: MinimumSize, pub readonly areas: Li
       }
     }
   }
+  // Nor do the pieces of one area.
+  claim every area in @areas { region.are_apart(area.pieces) }
 
 // Grows each control toward a square of the minimum size.
 pub fn HitMap.new(controls: [Control], minimum_size: MinimumSize, covers: [Cover] = []) -> HitMap {

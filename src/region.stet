@@ -10,16 +10,34 @@ pub spec fn none_empty(pieces: [Rect]) -> Bool {
   every piece in pieces { not piece.is_empty() }
 }
 
-// Returns the region with a hole cut out. If the pieces didn't overlap, they still don't.
+// No pixel is in two pieces.
+pub spec fn are_apart(pieces: [Rect]) -> Bool {
+  every index, piece in pieces {
+    every at, other in pieces {
+      every point: Point {
+        if piece.has(point) and other.has(point) { at == index }
+      }
+    }
+  }
+}
+
+// Returns the region with a hole cut out.
 pub fn without(pieces: [Rect], hole: Rect) -> List<Rect> {
   claim every point: Point {
     has(result, point) == (has(pieces, point) and not hole.has(point))
   }
 
   claim if none_empty(pieces) { none_empty(result) }
+  claim if are_apart(pieces) { are_apart(result) }
 
   var rest = List<Rect>()
-  for piece in pieces {
+  for at, piece in pieces {
+    invariant every point: Point {
+      has(rest, point) == (has(pieces[..at], point) and not hole.has(point))
+    }
+
+    invariant if are_apart(pieces) { are_apart(rest) }
+
     if piece.overlaps(hole) { rest.append(frame_around(piece, hole)) } else { rest.push(piece) }
   }
 
@@ -33,7 +51,7 @@ fn frame_around(piece: Rect, hole: Rect) -> List<Rect> {
     has(result, point) == (piece.has(point) and not hole.has(point))
   }
 
-  claim none_empty(result)
+  claim none_empty(result) and are_apart(result)
 
   cut = piece.intersection(hole)
   var frame = List<Rect>()

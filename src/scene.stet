@@ -83,6 +83,7 @@ pub fn visible_part(controls: [Control], covers: [Cover], index: Size) -> List<R
   require index < controls.size
 
   claim is_visible_part(result, controls, covers, index)
+  claim region.are_apart(result)
 
   face = controls[index].clipped_bounds()
   if face.is_empty() { return [] }
@@ -90,7 +91,7 @@ pub fn visible_part(controls: [Control], covers: [Cover], index: Size) -> List<R
   var pieces: List<Rect> = [face]
   holes = in_front_of(controls, covers, index)
   for at, hole in holes {
-    invariant region.none_empty(pieces)
+    invariant region.none_empty(pieces) and region.are_apart(pieces)
     invariant every point: Point {
       region.has(pieces, point) == (face.has(point) and not region.has(holes[..at], point))
     }
