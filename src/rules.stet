@@ -34,6 +34,31 @@ pub spec fn shows_within(controls: [Control], covers: [Cover], index: Int, rect:
   any point: Point { rect.has(point) and shows(controls, covers, index, point) }
 }
 
+pub spec fn square(n: Int) -> Int {
+  opaque
+
+  claim result >= 0 and (result == 0) == (n == 0)
+
+  n * n
+}
+
+pub spec fn squared_distance(a: Point, b: Point) -> Int {
+  square((a.x - b.x).abs()) + square((a.y - b.y).abs())
+}
+
+// The pixel of a rectangle that's nearest to a point.
+pub spec fn nearest_in(rect: Rect, point: Point) -> Point {
+  Point {
+    x: max(rect.left, min(point.x, rect.right - 1)),
+    y: max(rect.top, min(point.y, rect.bottom - 1)),
+  }
+}
+
+// Whether a tap is at least as near to a safe pixel as it is to a risky rectangle.
+pub spec fn is_near_miss(point: Point, safe: Point, risky: Rect) -> Bool {
+  squared_distance(point, safe) <= squared_distance(point, nearest_in(risky, point))
+}
+
 // Along one axis, whether a position is in the first half of the way from start to low..high.
 spec fn is_in_first_half(position: Int, start: Int, low: Int, high: Int) -> Bool {
   position == start

@@ -1,0 +1,94 @@
+// Keeps a risky control's target to the pixels that are nearer to it than to any safe control.
+// Distances are straight lines. They're compared by their squares, so nothing is rounded.
+
+part proofs/nearness
+
+import ./geometry { Coordinate, Point, Rect }
+import ./rules { square }
+
+// The pixels from first to last, along one axis.
+type Span { first: Coordinate, last: Coordinate } where first <= last
+
+fn columns(rect: Rect) -> Span {
+  require not rect.is_empty()
+
+  Span { first: rect.left, last: rect.right - 1 }
+}
+
+fn rows(rect: Rect) -> Span {
+  require not rect.is_empty()
+
+  Span { first: rect.top, last: rect.bottom - 1 }
+}
+
+fn Span.distance(self, position: Coordinate) -> Int {
+  max(0, max(@first - position, position - @last))
+}
+
+fn Span.squared_distance(self, position: Coordinate) -> i128 {
+  claim result == square(@distance(position))
+
+  i128(@distance(position)) * i128(@distance(position))
+}
+
+// How much nearer a position is to one span than to another.
+fn lead(position: Coordinate, own: Span, other: Span) -> i128 {
+  other.squared_distance(position) - own.squared_distance(position)
+}
+
+spec fn Span.has(self, position: Int) -> Bool { @first <= position <= @last }
+
+spec fn exact_lead(position: Coordinate, own: Span, other: Span) -> Int {
+  square(other.distance(position)) - square(own.distance(position))
+}
+
+// Returns the position where `own` has the least lead.
+fn weakest(span: Span, own: Span, other: Span) -> Coordinate {
+  proved require span.has(own.first) and span.has(own.last)
+
+  claim span.has(result)
+  claim every at: Coordinate {
+    if span.has(at) { exact_lead(result, own, other) <= exact_lead(at, own, other) }
+  } by {
+    inner = other.first.clamp(own.first, own.last)
+    lead_is_least_at(inner, if at < own.first { span.first } else { span.last }, at, own, other)
+  }
+
+  var position = other.first.clamp(own.first, own.last)
+  if lead(span.first, own, other) < lead(position, own, other) { position = span.first }
+  if lead(span.last, own, other) < lead(position, own, other) { position = span.last }
+  position
+}
+
+pub spec fn has_no_near_miss(rect: Rect, anchor: Rect, other: Rect) -> Bool {
+  every point: Point {
+    every safe: Point {
+      if rect.has(point) and other.has(safe) { not rules.is_near_miss(point, safe, anchor) }
+    }
+  }
+}
+
+// Whether every pixel of a rectangle is nearer to the anchor inside it than to another rectangle.
+pub fn is_nearer(rect: Rect, anchor: Rect, other: Rect) -> Bool {
+  require rect.contains(anchor), not anchor.is_empty(), not other.is_empty()
+
+  claim if result { has_no_near_miss(rect, anchor, other) }
+  claim if has_no_near_miss(rect, anchor, other) { result }
+
+  x = weakest(columns(rect), columns(anchor), columns(other))
+  y = weakest(rows(rect), rows(anchor), rows(other))
+  spec worst = Point { x, y }
+  proof lead_decides(worst, rules.nearest_in(other, worst), anchor, other)
+  prove rect.has(worst) and other.has(rules.nearest_in(other, worst))
+  prove every point: Point {
+    every safe: Point {
+      if rect.has(point) and other.has(safe) and rules.is_near_miss(point, safe, anchor) {
+        total_lead(worst, anchor, other) <= 0
+      }
+    }
+  } by {
+    lead_decides(point, safe, anchor, other)
+  }
+
+  lead(x, columns(anchor), columns(other)) + lead(y, rows(anchor), rows(other)) > 0
+}

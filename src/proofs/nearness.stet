@@ -1,0 +1,76 @@
+// Why one pixel decides whether a whole rectangle is nearer.
+
+part of nearness
+
+proof fn squares_rise(low: Int, high: Int) {
+  claim if 0 <= low <= high { square(low) <= square(high) }
+}
+
+// The same step adds more to the square of a larger number.
+proof fn squares_rise_faster(a: Int, next_a: Int, b: Int, next_b: Int) {
+  require 0 <= a <= b, b <= next_b, 0 <= next_a <= a + (next_b - b)
+
+  claim square(next_a) - square(a) <= square(next_b) - square(b) by {
+    squares_rise(next_a, a + (next_b - b))
+    prove square(a + (next_b - b)) - square(a) <= square(next_b) - square(b) by {
+      unfold square(a + (next_b - b))
+      unfold square(a)
+      unfold square(b)
+      unfold square(next_b)
+    }
+  }
+}
+
+// Outside `own`, the lead falls with distance if `other` sticks out on that side. Otherwise it's
+// never less than it is inside.
+proof fn lead_is_least_at(
+  inner: Coordinate,
+  end: Coordinate,
+  at: Coordinate,
+  own: Span,
+  other: Span,
+) {
+  require inner == other.first.clamp(own.first, own.last)
+  require own.has(at) or end <= at < own.first or own.last < at <= end
+
+  claim min(exact_lead(inner, own, other), exact_lead(end, own, other))
+    <= exact_lead(at, own, other)
+
+  sticks_out = if at < own.first { other.first < own.first } else { own.last < other.last }
+  if own.has(at) {
+    squares_rise(other.distance(inner), other.distance(at))
+  } else if not sticks_out {
+    squares_rise_faster(0, own.distance(at), other.distance(inner), other.distance(at))
+  } else if other.distance(at) <= own.distance(at) {
+    squares_rise_faster(
+      other.distance(at),
+      other.distance(end),
+      own.distance(at),
+      own.distance(end),
+    )
+  } else {
+    squares_rise(own.distance(at), own.distance(end))
+    squares_rise(own.distance(at), other.distance(at))
+    squares_rise(other.distance(end), own.distance(end))
+    squares_rise(other.distance(end), other.distance(at))
+  }
+}
+
+spec fn total_lead(point: Point, anchor: Rect, other: Rect) -> Int {
+  require geometry.everywhere.has(point), not anchor.is_empty(), not other.is_empty()
+
+  exact_lead(point.x, columns(anchor), columns(other))
+    + exact_lead(point.y, rows(anchor), rows(other))
+}
+
+proof fn lead_decides(point: Point, safe: Point, anchor: Rect, other: Rect) {
+  require geometry.everywhere.has(point), not anchor.is_empty(), other.has(safe)
+
+  claim if rules.is_near_miss(point, safe, anchor) { total_lead(point, anchor, other) <= 0 }
+  claim if total_lead(point, anchor, other) <= 0 {
+    rules.is_near_miss(point, rules.nearest_in(other, point), anchor)
+  }
+
+  squares_rise(columns(other).distance(point.x), (point.x - safe.x).abs())
+  squares_rise(rows(other).distance(point.y), (point.y - safe.y).abs())
+}
