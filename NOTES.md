@@ -1,7 +1,7 @@
 # Notes
 
 ## Open questions about the spec
-- **Is a gap contested when the safe control doesn't need it?** We took the safer reading. A risky control stops at the middle of the gap to any safe one, so that a near miss on Save doesn't delete. This can leave the risky control too small, and it's then reported.
+- **Is space contested when the safe control doesn't need it?** We took the safer reading. A tap goes to a risky control only if it's nearer to that than to any safe one, so that a near miss on Save doesn't delete. The price is that a risky control stops at the middle of a gap, and can't spread far along the side of a larger safe one. A 20-pixel Delete that's 2 pixels under a wide Save gets only 24 pixels of width, and is reported.
 - **May a small button grow over the tappable card that it sits on?** No, since the spec gives every visible point of the card to the card. The button is reported as too small.
 - **Which of two overlapping controls on one layer is visible?** The later one in the list, as in painting, even if it's the risky one. Otherwise a delete button drawn on a row couldn't be pressed.
 
@@ -10,12 +10,14 @@
 2. A tap on a part of a control that I can see goes to that control.
 3. No control takes a tap outside its clip.
 4. No control grows under a layer that covers it, or out on the far side.
-5. A risky control never takes contested space from a safe one.
+5. A risky control never takes contested space from a safe one: its growth costs a safe one no area, and it gets no tap that's as near to a safe one as to itself.
 6. Rivals share a gap evenly, and a control that's blocked on one side uses the room on the other.
 7. Every control that's still too small is reported, and no other.
 
 ## Other rules that a user would notice
 - The odd pixel of a gap goes to the control on the right, or below. A control that needs an odd number of pixels takes the extra one on its left, or above.
+- Nearness is measured in a straight line, to what can be seen of each control. A risky control that's partly hidden measures from the visible rectangle that it grows from.
+- A risky control that has to trade width for height to avoid near misses tries for width first.
 - Controls that meet corner to corner grow sideways first.
 - A control grows only as far as it needs to, so a large one leaves its half of a gap to a small safe neighbor.
 - A higher layer has no priority over free space. Only visible parts and covers block.

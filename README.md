@@ -37,7 +37,7 @@ Numbers are whole pixels, so pass device pixels if your layout has fractions. A 
 ## How areas grow
 1. Each safe control grows at the same speed on all sides until it's the minimum size, so rivals meet in the middle of a gap. When one side is blocked, the other carries on.
 2. One that's still too small moves to the best free rectangle around it, if there's a better one. It never pushes a neighbor aside.
-3. Risky controls then do the same in what's left, and stop halfway to any safe control.
+3. Risky controls then do the same in what's left, but take only pixels that are nearer to them than to any safe control.
 
 ## What's proved
 For every screen that a map is returned for:

@@ -1,6 +1,7 @@
 // Chooses the best rectangle for one control, when everything around it stands still.
 
 import ./geometry { Point, Rect }
+import ./nearness
 import ./plot { MinimumSize, Plot }
 import ./region
 
@@ -39,8 +40,9 @@ pub fn best_target(own: Plot, taken: [Rect], minimum: MinimumSize) -> Rect? {
     invariant every candidate in candidates { is_possible(candidate.target, own, taken) }
 
     for room in rooms_around(anchor, own.reach, obstacles) {
-      target = centered(anchor, room, minimum)
-      candidates.push(Candidate { target, lopsidedness: lopsidedness(target, anchor) })
+      for target in targets_in(room, anchor, own.shunned, minimum) {
+        candidates.push(Candidate { target, lopsidedness: lopsidedness(target, anchor) })
+      }
     }
   }
 
@@ -67,6 +69,25 @@ fn rooms_around(anchor: Rect, reach: Rect, obstacles: [Rect]) -> List<Rect> {
   }
 
   rooms
+}
+
+// Returns the targets that are worth trying in one room. That's the best centered one, unless it
+// would take a near miss. Then they're as wide as they can be, and each is as tall as it can be
+// where it stands.
+fn targets_in(room: Rect, anchor: Rect, shunned: [Rect], minimum: MinimumSize) -> List<Rect> {
+  whole = centered(anchor, room, minimum)
+  if nearness.is_clear(whole, anchor, shunned) { return [whole] }
+
+  near = shunned.filter(piece => not nearness.is_nearer(room, anchor, piece))
+  band = nearness.widest(anchor, room, anchor, near)
+  width = centered(anchor, band, minimum).width()
+  var targets = List<Rect>()
+  for left in max(band.left, anchor.right - width)..=min(anchor.left, band.right - width) {
+    column = nearness.tallest(Rect { ..anchor, left, right: left + width }, room, anchor, near)
+    targets.push(centered(anchor, column, minimum))
+  }
+
+  targets
 }
 
 fn centered(anchor: Rect, room: Rect, minimum: MinimumSize) -> Rect {

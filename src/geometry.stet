@@ -65,14 +65,3 @@ internal fn Rect.widened(self, margin: Length, limit: Rect) -> Rect {
     bottom: max(@bottom, min(@bottom + margin, limit.bottom)),
   }
 }
-
-// Stretches the edges that face the other rectangle to the middle of the gap, including an odd
-// pixel.
-internal fn Rect.halfway_to(self, other: Rect) -> Rect {
-  Rect {
-    left: @left - (max(0, @left - other.right) + 1) / 2,
-    top: @top - (max(0, @top - other.bottom) + 1) / 2,
-    right: @right + (max(0, other.left - @right) + 1) / 2,
-    bottom: @bottom + (max(0, other.top - @bottom) + 1) / 2,
-  }
-}

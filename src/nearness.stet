@@ -68,12 +68,32 @@ pub spec fn has_no_near_miss(rect: Rect, anchor: Rect, other: Rect) -> Bool {
   }
 }
 
+// The pixels between two rectangles, on the axis where there are more.
+fn gap(a: Rect, b: Rect) -> Int {
+  max(max(a.left - b.right, b.left - a.right), max(a.top - b.bottom, b.top - a.bottom))
+}
+
+// No pixel of a rectangle is farther than this from the anchor inside it.
+fn overhang(rect: Rect, anchor: Rect) -> Int {
+  max(anchor.left - rect.left, rect.right - anchor.right)
+    + max(anchor.top - rect.top, rect.bottom - anchor.bottom)
+}
+
 // Whether every pixel of a rectangle is nearer to the anchor inside it than to another rectangle.
-pub fn is_nearer(rect: Rect, anchor: Rect, other: Rect) -> Bool {
+pub inline fn is_nearer(rect: Rect, anchor: Rect, other: Rect) -> Bool {
+  require rect.contains(anchor), not anchor.is_empty()
+
+  claim result == has_no_near_miss(rect, anchor, other)
+
+  other.is_empty()
+    or gap(rect, other) >= overhang(rect, anchor)
+    or leads_everywhere(rect, anchor, other)
+}
+
+fn leads_everywhere(rect: Rect, anchor: Rect, other: Rect) -> Bool {
   require rect.contains(anchor), not anchor.is_empty(), not other.is_empty()
 
-  claim if result { has_no_near_miss(rect, anchor, other) }
-  claim if has_no_near_miss(rect, anchor, other) { result }
+  claim result == has_no_near_miss(rect, anchor, other)
 
   x = weakest(columns(rect), columns(anchor), columns(other))
   y = weakest(rows(rect), rows(anchor), rows(other))
@@ -91,4 +111,40 @@ pub fn is_nearer(rect: Rect, anchor: Rect, other: Rect) -> Bool {
   }
 
   lead(x, columns(anchor), columns(other)) + lead(y, rows(anchor), rows(other)) > 0
+}
+
+// Whether every pixel of a rectangle is nearer to the anchor inside it than to all that's shunned.
+pub fn is_clear(rect: Rect, anchor: Rect, shunned: [Rect]) -> Bool {
+  shunned.all(piece => is_nearer(rect, anchor, piece))
+}
+
+// Moves a clear strip's left and right edges out as far as it stays clear, within a room.
+pub fn widest(strip: Rect, room: Rect, anchor: Rect, shunned: [Rect]) -> Rect {
+  left = stretched(strip, Rect { ..strip, left: room.left }, anchor, shunned).left
+  right = stretched(strip, Rect { ..strip, right: room.right }, anchor, shunned).right
+  Rect { ..strip, left, right }
+}
+
+// The same, for its top and bottom edges.
+pub fn tallest(strip: Rect, room: Rect, anchor: Rect, shunned: [Rect]) -> Rect {
+  top = stretched(strip, Rect { ..strip, top: room.top }, anchor, shunned).top
+  bottom = stretched(strip, Rect { ..strip, bottom: room.bottom }, anchor, shunned).bottom
+  Rect { ..strip, top, bottom }
+}
+
+// Widens a clear strip toward a limit by the largest margin that leaves it clear.
+fn stretched(strip: Rect, limit: Rect, anchor: Rect, shunned: [Rect]) -> Rect {
+  if is_clear(limit, anchor, shunned) { return limit }
+
+  var clear = 0, too_far = max(limit.width() - strip.width(), limit.height() - strip.height())
+  while too_far - clear > 1 {
+    margin = (clear + too_far) / 2
+    if is_clear(strip.widened(margin, limit), anchor, shunned) {
+      clear = margin
+    } else {
+      too_far = margin
+    }
+  }
+
+  strip.widened(clear, limit)
 }

@@ -1,6 +1,7 @@
 // The room that each control may grow in, before any of it is shared out.
 
 import ./geometry { Point, Rect }
+import ./nearness
 import ./region
 import ./rules
 import ./scene { Control, Cover }
@@ -13,11 +14,17 @@ pub data Plot {
   anchors: List<Rect>,  // The maximal visible rectangles. The target has to contain one.
   reach: Rect,          // The target stays inside this.
   walls: List<Rect>,    // The target stays out of these.
+  shunned: List<Rect>,  // Each pixel of the target is nearer to that anchor than to any of these.
   is_risky: Bool = false,
 }
 
 pub fn Plot.allows(self, target: Rect) -> Bool {
-  @reach.contains(target) and not @walls.any(wall => wall.overlaps(target))
+  @reach.contains(target)
+    and not @walls.any(wall => wall.overlaps(target))
+    and (@shunned.is_empty()
+      or @anchors.any(
+        anchor => target.contains(anchor) and nearness.is_clear(target, anchor, @shunned)
+      ))
 }
 
 pub spec fn Plot.is_open(self, point: Point) -> Bool {
@@ -78,13 +85,14 @@ pub fn survey(
   claim result.anchors.is_empty() == visible[index].is_empty()
 
   if visible[index].is_empty() {
-    return Plot { anchors: [], reach: geometry.nowhere, walls: [] }
+    return Plot { anchors: [], reach: geometry.nowhere, walls: [], shunned: [] }
   }
 
   prove rules.shows(controls, covers, index, visible[index][0].corner())
   control = controls[index]
   reach = control.clipped_bounds().widened(minimum, control.clip)
-  var walls = scene.covering(covers, control, reach)
+  anchors = anchors_of(controls, covers, index)
+  var walls = scene.covering(covers, control, reach), shunned = List<Rect>()
   for other, pieces in visible {
     invariant every point: Point {
       if rules.shows(controls, covers, index, point) { not region.has(walls, point) }
@@ -101,44 +109,17 @@ pub fn survey(
     if other == index { continue }
 
     // A near miss on a safe control mustn't set off a risky one, even if the safe one is so large
-    // that it has no use for its half of the gap.
+    // that it has no use for the space.
     keeps_away = control.is_risky and not controls[other].is_risky
-    walls.append(walls_around(pieces, control, reach, keeps_away))
-  }
-
-  Plot { anchors: anchors_of(controls, covers, index), reach, walls, is_risky: control.is_risky }
-}
-
-// Returns the walls that keep a control off another's visible pieces.
-fn walls_around(pieces: [Rect], control: Control, reach: Rect, keeps_away: Bool) -> List<Rect> {
-  proved require not control.clipped_bounds().is_empty()
-
-  claim every point: Point {
-    if reach.has(point) and region.has(pieces, point) { region.has(result, point) }
-  }
-
-  claim every point: Point {
-    if rules.is_drawn_at(control, point) and region.has(result, point) { region.has(pieces, point) }
-  }
-
-  claim every point: Point {
-    every safe: Point {
-      if keeps_away
-          and reach.has(point)
-          and region.has(pieces, safe)
-          and rules.is_on_safe_side(point, safe, control) {
-        region.has(result, point)
+    for piece in pieces {
+      if piece.overlaps(reach) { walls.push(piece) }
+      if keeps_away and not anchors.all(anchor => nearness.is_nearer(reach, anchor, piece)) {
+        shunned.push(piece)
       }
     }
   }
 
-  var walls = List<Rect>()
-  for piece in pieces {
-    wall = if keeps_away { piece.halfway_to(control.clipped_bounds()) } else { piece }
-    if wall.overlaps(reach) { walls.push(wall) }
-  }
-
-  walls
+  Plot { anchors, reach, walls, shunned, is_risky: control.is_risky }
 }
 
 fn anchors_of(controls: [Control], covers: [Cover], index: Size) -> List<Rect> {

@@ -1,4 +1,4 @@
-import touchtargets { Control, HitMap, Point, Rect, TooSmall }
+import touchtargets { Control, Cover, HitMap, Point, Rect, TooSmall }
 
 fn safe(x: Int, y: Int, side: Int = 20) -> Control { Control { bounds: Rect(x, y, side, side) } }
 
@@ -19,7 +19,41 @@ test "a safe control that has to borrow still comes first" {
 test "a near miss on a large safe control doesn't go to a risky one" {
   map = HitMap([safe(0, 0, 50), risky(59, 15)], 44)
   for x in 50..=54 { expect map.control_at(Point { x, y: 25 }) is none }
-  expect map.areas[1].target == Rect(55, 3, 44, 44)
+
+  // The safe control is taller, so a target of full height would take near misses at its corners.
+  expect map.control_at(Point { x: 55, y: 3 }) is none
+  expect map.areas[1].target == Rect(59, 6, 44, 38)
+}
+
+test "a risky control takes its half of the gap to a large safe one that it can't grow alongside" {
+  map = HitMap([Control { bounds: Rect(-50, 0, 100, 20) }, risky(59, 0)], 44)
+  expect map.areas[1].target == Rect(55, -12, 44, 44)
+}
+
+test "a near miss past the corner of a safe control doesn't go to a risky one" {
+  map = HitMap([Control { bounds: Rect(0, 0, 100, 50) }, risky(102, 52)], 44)
+  expect map.control_at(Point { x: 90, y: 51 }) is none
+  expect map.areas[1].target == Rect(101, 51, 44, 44)
+}
+
+test "a risky control doesn't spread along the side of a safe one, and is reported" {
+  map = HitMap([Control { bounds: Rect(0, 0, 100, 50) }, risky(40, 52)], 44)
+  expect map.control_at(Point { x: 30, y: 52 }) is none
+  expect map.areas[1].target == Rect(38, 52, 24, 44)
+  expect map.too_small() == [TooSmall { control: 1, width: 24, height: 44 }]
+}
+
+test "a safe neighbor that's a little taller doesn't hold a risky control back" {
+  expect HitMap([safe(-4, -2, 24), risky(28, 0)], 44).areas[1].target == Rect(28, -12, 44, 44)
+}
+
+test "a near miss is measured from what shows of a risky control" {
+  sheet = Cover { bounds: Rect(0, 0, 100, 100), layer: 1 }
+  save = Control { bounds: Rect(2, 0, 50, 50), layer: 1 }
+  delete = Control { bounds: Rect(-20, 40, 60, 20), is_risky: true }
+  map = HitMap([save, delete], 44, [sheet])
+  expect map.control_at(Point { x: -1, y: 30 }) is none
+  expect map.areas[1].target == Rect(-44, 38, 44, 44)
 }
 
 test "a risky control stops in the middle of the gap on all four sides" {

@@ -1,7 +1,7 @@
 // Checks the package's rules on random screens, a pixel at a time.
 
 import touchtargets { Control, Cover, HitMap, Point, Rect }
-import ./screens { Screen, canvas, paint, pixels, random_screen }
+import ./screens { Screen, canvas, paint, pixels, random_screen, safe_pixels, squared_distance }
 
 fn map_of(screen: Screen) -> HitMap { HitMap(screen.controls, screen.minimum, screen.covers) }
 
@@ -62,6 +62,19 @@ test "safe controls get just what they would if the risky ones couldn't grow" (s
   unopposed = map_of(Screen { ..screen, controls: pinned })
   for index, area in map_of(screen).areas {
     expect screen.controls[index].is_risky or area == unopposed.areas[index]
+  }
+}
+
+test "a tap goes to a risky control only if it's nearer to that than to any safe one" (seed: u32) {
+  screen = random_screen(seed)
+  picture = paint(screen)
+  for index, area in map_of(screen).areas {
+    if not screen.controls[index].is_risky { continue }
+    own = pixels(canvas).filter(point => picture.get(point) == index)
+    safe = safe_pixels(screen, picture)
+    for point in area.pieces.flat_map(pixels) {
+      expect squared_distance(point, own) < squared_distance(point, safe)
+    }
   }
 }
 

@@ -59,3 +59,14 @@ pub fn paint(screen: Screen) -> Map<Point, Int> {
 
   picture
 }
+
+// The pixels at which a safe control shows.
+pub fn safe_pixels(screen: Screen, picture: Map<Point, Int>) -> List<Point> {
+  picture.keys().filter(point => not screen.controls[picture[point]].is_risky)
+}
+
+// The square of the distance to the nearest of some pixels.
+pub fn squared_distance(point: Point, others: [Point]) -> Int {
+  others.map(other => (other.x - point.x).pow(2) + (other.y - point.y).pow(2)).min()
+    else Int.max_value()
+}
