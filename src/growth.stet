@@ -75,7 +75,7 @@ fn Board.grow_group(edit self, is_risky: Bool) {
   }
 
   growers.sort_by(index => fit.reading_order(@targets[index]))
-  @inflate(growers)
+  _ = @inflate(growers)
   @settle(growers)
 }
 
@@ -100,20 +100,27 @@ fn rivals_of(plots: [Plot], index: Size) -> List<Size> {
 //
 // All the left edges move, then all the right ones, and so on. Two edges that face the same way
 // can't want the same pixel, so the order of the controls makes no difference.
-fn Board.inflate(edit self, growers: [Size]) {
+//
+// Returns whether any edge moved.
+fn Board.inflate(edit self, growers: [Size]) -> Bool {
   var edges = List<(Size, Side)>()
   for side in Side.all {
     for index in growers { edges.push((index, side)) }
   }
 
+  var has_grown = false
   for _ in 0..@minimum {
     var still_moving = List<(Size, Side)>()
     for (index, side) in edges {
       if @advance(index, side) { still_moving.push((index, side)) }
     }
 
+    if still_moving.is_empty() { break }
     edges = still_moving
+    has_grown = true
   }
+
+  has_grown
 }
 
 // Moves one edge out by a pixel, or returns false if it can't or needn't move.
@@ -151,7 +158,8 @@ fn Board.settle(edit self, growers: [Size]) {
       if @improve(index) { has_changed = true }
     }
 
-    if not has_changed { return }
+    // A risky control may have no better place, and yet have room to grow where it stands.
+    if not has_changed and not @inflate(growers) { return }
   }
 }
 

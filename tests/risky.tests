@@ -71,3 +71,18 @@ test "two risky controls share a gap evenly" {
   expect map.areas[0].target == Rect(-20, -12, 44, 44)
   expect map.areas[1].target == Rect(24, -12, 44, 44)
 }
+
+test "a risky control takes the room that another one moved out of" {
+  controls = [
+    Control { bounds: Rect(6, 5, 1, 4), is_risky: true },
+    Control { bounds: Rect(0, 10, 3, 2), is_risky: true },
+    Control { bounds: Rect(-4, 12, 12, 5), clip: Rect(-4, 12, 12, 5), is_risky: true },
+    Control { bounds: Rect(11, 6, 4, 6), is_risky: true },
+    Control { bounds: Rect(6, 1, 4, 1), clip: Rect(4, 0, 8, 2) },
+    Control { bounds: Rect(8, 13, 5, 6), clip: Rect(8, 13, 7, 6) },
+  ]
+
+  map = HitMap(controls, 8)
+  expect map.areas[1].target == Rect(-5, 5, 8, 7)
+  expect map.areas[0].target == Rect(3, 4, 6, 7)
+}

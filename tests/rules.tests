@@ -1,9 +1,9 @@
 // Checks the package's rules on random screens, a pixel at a time.
 
 import touchtargets { Control, Cover, HitMap, Point, Rect }
-import ./screens { Screen, canvas, paint, pixels, random_screen, safe_pixels, squared_distance }
-
-fn map_of(screen: Screen) -> HitMap { HitMap(screen.controls, screen.minimum, screen.covers) }
+import ./screens {
+  Screen, canvas, map_of, paint, pixels, random_screen, safe_pixels, squared_distance,
+}
 
 test "no pixel is in two pieces, and a tap goes to the area that has it" (seed: u32) {
   map = map_of(random_screen(seed))

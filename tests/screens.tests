@@ -1,7 +1,7 @@
 // Small, crowded screens for the tests, and a model that paints them a pixel at a time.
 
 import random
-import touchtargets { Control, Cover, Point, Rect }
+import touchtargets { Control, Cover, HitMap, Point, Rect }
 
 pub data Screen { controls: List<Control>, covers: List<Cover>, minimum: Int }
 
@@ -27,6 +27,8 @@ pub fn random_screen(seed: u32) -> Screen {
 
   Screen { controls, covers, minimum: 1 + rng.below(10) }
 }
+
+pub fn map_of(screen: Screen) -> HitMap { HitMap(screen.controls, screen.minimum, screen.covers) }
 
 // No random screen has a hit area outside this.
 pub const canvas = Rect(-12, -12, 44, 44)

@@ -1,0 +1,159 @@
+// Checks on random screens that a control is as large as it could be, by trying every rectangle.
+
+import touchtargets { HitMap, Point, Rect, TooSmall }
+import ./screens {
+  Screen, canvas, map_of, paint, pixels, random_screen, safe_pixels, squared_distance,
+}
+
+fn comfort(rect: Rect, minimum: Int) -> Int {
+  min(rect.width(), minimum) * min(rect.height(), minimum)
+}
+
+// The rectangles that contain this one, and are no larger than a finger needs.
+fn rects_around(rect: Rect, minimum: Int) -> List<Rect> {
+  width = max(rect.width(), minimum)
+  height = max(rect.height(), minimum)
+  var rects = List<Rect>()
+  for left in rect.right - width..=rect.left {
+    for top in rect.bottom - height..=rect.top {
+      for right in rect.right..=left + width {
+        for bottom in rect.bottom..=top + height { rects.push(Rect { left, top, right, bottom }) }
+      }
+    }
+  }
+
+  rects
+}
+
+// Whether a rectangle has no pixel outside a set.
+fn lies_in(rect: Rect, points: Set<Point>) -> Bool {
+  for y in rect.top..rect.bottom {
+    for x in rect.left..rect.right {
+      if not points.has(Point { x, y }) { return false }
+    }
+  }
+
+  true
+}
+
+// The rectangles of a control's visible part that can't be extended on any side.
+fn views(picture: Map<Point, Int>, index: Int) -> List<Rect> {
+  own = Set.of(picture.keys().filter(point => picture[point] == index))
+  var found = List<Rect>()
+  for first in own {
+    for last in own {
+      if last.x < first.x or last.y < first.y { continue }
+      rect = Rect { left: first.x, top: first.y, right: last.x + 1, bottom: last.y + 1 }
+      rims = [
+        Rect(rect.left - 1, rect.top, 1, rect.height()),
+        Rect(rect.right, rect.top, 1, rect.height()),
+        Rect(rect.left, rect.top - 1, rect.width(), 1),
+        Rect(rect.left, rect.bottom, rect.width(), 1),
+      ]
+
+      if not rims.any(rim => lies_in(rim, own)) and lies_in(rect, own) { found.push(rect) }
+    }
+  }
+
+  found
+}
+
+// The pixels that a control could have, if it grew from one of its views. To a safe control, what
+// a risky one grew into is still free.
+fn free_pixels(
+  screen: Screen,
+  picture: Map<Point, Int>,
+  map: HitMap,
+  index: Int,
+  view: Rect,
+) -> Set<Point> {
+  control = screen.controls[index]
+  own = pixels(view)
+  safe = safe_pixels(screen, picture)
+  margin = screen.minimum
+  around = Rect(
+    view.left - margin,
+    view.top - margin,
+    view.width() + 2 * margin,
+    view.height() + 2 * margin,
+  )
+  var free = Set<Point>()
+  for point in pixels(around.intersection(control.clip)) {
+    if screen.covers.any(cover => cover.layer > control.layer and cover.bounds.has(point)) {
+      continue
+    }
+
+    if map.control_at(point) is some(owner) and owner != index {
+      if control.is_risky or not screen.controls[owner].is_risky or picture.has(point) { continue }
+    }
+
+    if control.is_risky and squared_distance(point, safe) <= squared_distance(point, own) {
+      continue
+    }
+
+    free.add(point)
+  }
+
+  free
+}
+
+test "a target holds a whole visible rectangle, and grows no more than it needs" (seed: u32) {
+  screen = random_screen(seed)
+  picture = paint(screen)
+  for index, area in map_of(screen).areas {
+    target = area.target else continue
+    expect views(picture, index).any(
+      view => target.contains(view)
+        and target.width() <= max(view.width(), screen.minimum)
+        and target.height() <= max(view.height(), screen.minimum)
+    )
+  }
+}
+
+test "a reported control had no room, and a safe one has the best that there is" (seed: u32) {
+  screen = random_screen(seed)
+  picture = paint(screen)
+  map = map_of(screen)
+  for entry in map.too_small() {
+    best_allowed = if screen.controls[entry.control].is_risky {
+      screen.minimum * screen.minimum - 1
+    } else {
+      comfort(Rect(0, 0, entry.width, entry.height), screen.minimum)
+    }
+
+    for view in views(picture, entry.control) {
+      free = free_pixels(screen, picture, map, entry.control, view)
+      for rect in rects_around(view, screen.minimum) {
+        expect comfort(rect, screen.minimum) <= best_allowed or not lies_in(rect, free)
+      }
+    }
+  }
+}
+
+test "a reported control can't gain a single row or column" (seed: u32) {
+  screen = random_screen(seed)
+  picture = paint(screen)
+  map = map_of(screen)
+  for entry in map.too_small() {
+    target = map.areas[entry.control].target else panic("a reported control shows")
+    var larger = List<Rect>()
+    if entry.width < screen.minimum {
+      larger.extend([
+        Rect { ..target, left: target.left - 1 },
+        Rect { ..target, right: target.right + 1 },
+      ])
+    }
+
+    if entry.height < screen.minimum {
+      larger.extend([
+        Rect { ..target, top: target.top - 1 },
+        Rect { ..target, bottom: target.bottom + 1 },
+      ])
+    }
+
+    for view in views(picture, entry.control).filter(view => target.contains(view)) {
+      free = free_pixels(screen, picture, map, entry.control, view)
+      expect not larger.any(rect => lies_in(rect, free))
+    }
+  }
+}
