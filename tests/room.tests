@@ -1,12 +1,8 @@
 // Checks on random screens that a control is as large as it could be, by trying every rectangle.
 
-import touchtargets { HitMap, Point, Rect, TooSmall }
+import touchtargets { HitMap, Point, Rect }
 import ./screens {
-  Screen, canvas, map_of, paint, pixels, random_screen, safe_pixels, squared_distance,
-}
-
-fn comfort(rect: Rect, minimum: Int) -> Int {
-  min(rect.width(), minimum) * min(rect.height(), minimum)
+  Screen, comfort, map_of, padded, paint, pixels, random_screen, safe_pixels, squared_distance,
 }
 
 // The rectangles that contain this one, and are no larger than a finger needs.
@@ -70,15 +66,8 @@ fn free_pixels(
   control = screen.controls[index]
   own = pixels(view)
   safe = safe_pixels(screen, picture)
-  margin = screen.minimum
-  around = Rect(
-    view.left - margin,
-    view.top - margin,
-    view.width() + 2 * margin,
-    view.height() + 2 * margin,
-  )
   var free = Set<Point>()
-  for point in pixels(around.intersection(control.clip)) {
+  for point in pixels(padded(view, screen.minimum).intersection(control.clip)) {
     if screen.covers.any(cover => cover.layer > control.layer and cover.bounds.has(point)) {
       continue
     }

@@ -42,6 +42,15 @@ pub fn pixels(rect: Rect) -> List<Point> {
   points
 }
 
+pub fn padded(rect: Rect, margin: Int) -> Rect {
+  Rect(rect.left - margin, rect.top - margin, rect.width() + 2 * margin, rect.height() + 2 * margin)
+}
+
+// How much of a minimum-sized square fits in a rectangle.
+pub fn comfort(rect: Rect, minimum: Int) -> Int {
+  min(rect.width(), minimum) * min(rect.height(), minimum)
+}
+
 // Paints the layers from the back, and returns the control that shows at each pixel.
 pub fn paint(screen: Screen) -> Map<Point, Int> {
   var picture = Map<Point, Int>()

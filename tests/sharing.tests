@@ -1,0 +1,110 @@
+// Checks that gaps are shared evenly, among controls of unequal sizes.
+
+import random
+import touchtargets { Control, HitMap, Rect }
+import ./screens { comfort, map_of, padded, paint, random_screen }
+
+fn targets(controls: [Control], minimum: Int) -> List<Rect> {
+  HitMap(controls, minimum).areas.filter_map(area => area.target)
+}
+
+fn transposed(rect: Rect) -> Rect {
+  Rect { left: rect.top, top: rect.left, right: rect.bottom, bottom: rect.right }
+}
+
+test "three rivals of unequal sizes halve both gaps, and the outer ones borrow" {
+  row = [Rect(0, 0, 30, 12), Rect(40, -6, 8, 30), Rect(54, 2, 16, 16)]
+  is_risky = each(false, true)
+  expect targets(row.map(bounds => Control { bounds, is_risky }), 44)
+    == [Rect(-9, -16, 44, 44), Rect(35, -13, 16, 44), Rect(51, -12, 44, 44)]
+}
+
+test "three rivals that meet at one point halve all their gaps" {
+  cluster = [Rect(0, 0, 20, 10), Rect(28, -4, 12, 14), Rect(6, 20, 30, 16)]
+  is_risky = each(false, true)
+  expect targets(cluster.map(bounds => Control { bounds, is_risky }), 44)
+    == [Rect(-20, -29, 44, 44), Rect(24, -29, 44, 44), Rect(-1, 15, 44, 44)]
+}
+
+// Rectangles from left to right, which all cross the line y = 0.
+fn random_row(edit rng: random.Rng) -> List<Rect> {
+  var row = List<Rect>(), left = rng.below(30)
+  for _ in 0..2 + rng.below(5) {
+    width = 1 + rng.below(50)
+    height = 1 + rng.below(50)
+    row.push(Rect(left, -rng.below(height), width, height))
+    left += width + rng.below(40)
+  }
+
+  row
+}
+
+// In a row, each side of a control faces just one thing, so the result can be worked out from the
+// gaps alone. Returns each target's left and right edges.
+fn shared_out(row: [Rect], clip: Rect, minimum: Int) -> List<(Int, Int)> {
+  var spans = row.map(rect => (Int(rect.left), Int(rect.right)))
+  for _ in 0..minimum {
+    for at in 0..spans.size {
+      wall = if at == 0 { clip.left } else { spans[at - 1].1 }
+      if spans[at].1 - spans[at].0 < minimum and wall < spans[at].0 { spans[at].0 -= 1 }
+    }
+
+    for at in 0..spans.size {
+      wall = if at == spans.size - 1 { clip.right } else { spans[at + 1].0 }
+      if spans[at].1 - spans[at].0 < minimum and spans[at].1 < wall { spans[at].1 += 1 }
+    }
+  }
+
+  spans
+}
+
+test "in any row or column, a control that's still narrow has at least half of each gap" (
+  seed: u32,
+) {
+  var rng = random.new(seed)
+  row = random_row(edit rng)
+  minimum = 20 + rng.below(45)
+  clip = Rect(0, -200, row[row.size - 1].right + rng.below(30), 400)
+  is_risky = each(false, true)
+  grown = if each(false, true) {
+    targets(row.map(bounds => Control { bounds, clip, is_risky }), minimum)
+  } else {
+    column = row.map(rect => Control { bounds: transposed(rect), clip: transposed(clip), is_risky })
+    targets(column, minimum).map(transposed)
+  }
+
+  for at, target in grown {
+    expect target.height() == max(row[at].height(), minimum)
+    if target.width() >= minimum { continue }
+
+    // It has used all the room on both sides, and no neighbor is past the middle.
+    expect target.left == if at == 0 { clip.left } else { grown[at - 1].right }
+    expect target.right == if at == row.size - 1 { clip.right } else { grown[at + 1].left }
+    expect at == 0 or target.left <= (row[at - 1].right + row[at].left) / 2
+    expect at == row.size - 1 or target.right >= (row[at].right + row[at + 1].left) / 2
+  }
+
+  expect grown.map(target => (Int(target.left), Int(target.right)))
+    == shared_out(row, clip, minimum)
+}
+
+test "on any screen, a control gets at least what half of its tightest gap gives it" (seed: u32) {
+  var screen = random_screen(seed)
+  is_risky = each(false, true)
+  for edit control in screen.controls { control.is_risky = is_risky }
+  picture = paint(screen)
+  for index, area in map_of(screen).areas {
+    target = area.target else continue
+    control = screen.controls[index]
+    face = control.bounds.intersection(control.clip)
+    for margin in 0..=screen.minimum {
+      share = padded(face, margin).intersection(control.clip)
+      is_crowded =
+        picture.any((point, owner) => owner != index and padded(face, 2 * margin).has(point))
+      is_covered =
+        screen.covers.any(cover => cover.layer > control.layer and cover.bounds.overlaps(share))
+      if is_crowded or is_covered { break }
+      expect comfort(target, screen.minimum) >= comfort(share, screen.minimum)
+    }
+  }
+}
