@@ -89,6 +89,15 @@ pub fn HitMap.new(controls: [Control], minimum_size: MinimumSize, covers: [Cover
     }
   }
 
+  // A tap goes to a risky control only if it's nearer to that than to any safe one.
+  claim every index, area in result.areas {
+    every point: Point {
+      if area.has(point) and controls[index].is_risky {
+        rules.beats_safe_controls(controls, covers, index, point)
+      }
+    }
+  }
+
   // All growth is in one rectangle that the control owns and shows in, so it can't jump a cover.
   claim every index, area in result.areas { area.is_joined(controls, covers, index) }
 
@@ -103,6 +112,18 @@ pub fn HitMap.new(controls: [Control], minimum_size: MinimumSize, covers: [Cover
   }
 
   areas = List.filled_by(count, index => hit_area(visible[index], targets[index]))
+  prove every index, area in areas {
+    every point: Point {
+      if area.has(point) {
+        rules.may_take(controls, covers, index, point)
+          and (not controls[index].is_risky
+            or rules.beats_safe_controls(controls, covers, index, point))
+      }
+    }
+  } by {
+    plot.keeps_rules(plots[index], targets[index], controls, covers, index, point)
+  }
+
   HitMap { minimum_size, areas }
 }
 

@@ -32,6 +32,8 @@ type Candidate { target: Rect, lopsidedness: Int }
 // Returns the most comfortable target that avoids what others have taken. Of several, it returns
 // the one that's best centered on the control.
 pub fn best_target(own: Plot, taken: [Rect], minimum: MinimumSize) -> Rect? {
+  proved require every anchor in own.anchors { nearness.keeps_clear(anchor, anchor, own.shunned) }
+
   claim if result is some(best) { is_possible(best, own, taken) }
 
   obstacles = taken + own.walls
@@ -40,6 +42,8 @@ pub fn best_target(own: Plot, taken: [Rect], minimum: MinimumSize) -> Rect? {
     invariant every candidate in candidates { is_possible(candidate.target, own, taken) }
 
     for room in rooms_around(anchor, own.reach, obstacles) {
+      invariant every candidate in candidates { is_possible(candidate.target, own, taken) }
+
       for target in targets_in(room, anchor, own.shunned, minimum) {
         candidates.push(Candidate { target, lopsidedness: lopsidedness(target, anchor) })
       }
@@ -75,6 +79,15 @@ fn rooms_around(anchor: Rect, reach: Rect, obstacles: [Rect]) -> List<Rect> {
 // would take a near miss. Then they're as wide as they can be, and each is as tall as it can be
 // where it stands.
 fn targets_in(room: Rect, anchor: Rect, shunned: [Rect], minimum: MinimumSize) -> List<Rect> {
+  require room.contains(anchor)
+  proved require not anchor.is_empty(), nearness.keeps_clear(anchor, anchor, shunned)
+
+  claim every target in result {
+    room.contains(target)
+      and target.contains(anchor)
+      and nearness.keeps_clear(target, anchor, shunned)
+  }
+
   whole = centered(anchor, room, minimum)
   if nearness.is_clear(whole, anchor, shunned) { return [whole] }
 

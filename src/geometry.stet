@@ -35,6 +35,8 @@ pub fn Rect.has(self, point: Point) -> Bool {
 // Proofs name this pixel to show that a rectangle isn't empty.
 internal spec fn Rect.corner(self) -> Point { Point { x: @left, y: @top } }
 
+internal spec fn Rect.far_corner(self) -> Point { Point { x: @right - 1, y: @bottom - 1 } }
+
 pub fn Rect.contains(self, other: Rect) -> Bool {
   @left <= other.left and other.right <= @right and @top <= other.top and other.bottom <= @bottom
 }

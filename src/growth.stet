@@ -3,6 +3,7 @@
 
 import ./fit
 import ./geometry { Point, Rect }
+import ./nearness
 import ./plot { MinimumSize, Plot }
 import ./region
 
@@ -15,6 +16,7 @@ type Board {
   rivals: List<List<Size>>,  // The other controls that can reach some of the same pixels.
   targets: List<Rect>,
 } where rivals.size == plots.size and targets.size == plots.size
+  claim are_anchors_reserved(@plots)
   claim is_division(@plots, @targets)
   claim every index, listed in @rivals { has_every_rival(listed, @plots, index) }
 
@@ -31,14 +33,15 @@ pub spec fn is_division(plots: [Plot], targets: [Rect]) -> Bool {
     }
 }
 
-// Each plot's anchors are open in that plot, and in no other.
+// Each plot's anchors fit that plot, and aren't open in any other.
 pub spec fn are_anchors_reserved(plots: [Plot]) -> Bool {
   every index, own in plots {
-    every at, other in plots {
-      every point: Point {
-        if region.has(own.anchors, point) { other.is_open(point) == (at == index) }
+    (every anchor in own.anchors { nearness.keeps_clear(anchor, anchor, own.shunned) })
+      and every at, other in plots {
+        every point: Point {
+          if region.has(own.anchors, point) { other.is_open(point) == (at == index) }
+        }
       }
-    }
   }
 }
 
@@ -103,6 +106,12 @@ fn rivals_of(plots: [Plot], index: Size) -> List<Size> {
 //
 // Returns whether any edge moved.
 fn Board.inflate(edit self, growers: [Size]) -> Bool {
+  claim if result {
+    @shortfall() < (old self).shortfall()
+  } else {
+    @shortfall() == (old self).shortfall()
+  }
+
   var edges = List<(Size, Side)>()
   for side in Side.all {
     for index in growers { edges.push((index, side)) }
@@ -110,8 +119,17 @@ fn Board.inflate(edit self, growers: [Size]) -> Bool {
 
   var has_grown = false
   for _ in 0..@minimum {
+    invariant if has_grown {
+      @shortfall() < (old self).shortfall()
+    } else {
+      @shortfall() == (old self).shortfall()
+    }
+
+    spec before = @shortfall()
     var still_moving = List<(Size, Side)>()
     for (index, side) in edges {
+      invariant if still_moving.is_empty() { @shortfall() == before } else { @shortfall() < before }
+
       if @advance(index, side) { still_moving.push((index, side)) }
     }
 
@@ -127,9 +145,11 @@ fn Board.inflate(edit self, growers: [Size]) -> Bool {
 fn Board.advance(edit self, index: Size, side: Side) -> Bool {
   require index < @plots.size
 
+  claim if result { @shortfall() < (old self).shortfall() } else { identical(self, old self) }
+
   target = @targets[index]
   length = if side is :left | :right { target.width() } else { target.height() }
-  if length >= @minimum { return false }
+  if length >= @minimum or target.is_empty() { return false }
 
   wider = target.widened(1, @plots[index].reach)
   grown = match side {

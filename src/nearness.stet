@@ -5,6 +5,7 @@ part proofs/nearness
 
 import ./geometry { Coordinate, Point, Rect }
 import ./rules { square }
+import ./scene { Control }
 
 // The pixels from first to last, along one axis.
 type Span { first: Coordinate, last: Coordinate } where first <= last
@@ -60,11 +61,26 @@ fn weakest(span: Span, own: Span, other: Span) -> Coordinate {
   position
 }
 
-pub spec fn has_no_near_miss(rect: Rect, anchor: Rect, other: Rect) -> Bool {
+// Whether a point is at least as near to another rectangle as it is to the anchor.
+pub spec fn is_near_miss(point: Point, anchor: Rect, other: Rect) -> Bool {
+  opaque
+
+  any safe: Point { other.has(safe) and rules.is_near_miss(point, safe, anchor) }
+}
+
+pub spec fn is_shunned(point: Point, anchor: Rect, shunned: [Rect]) -> Bool {
+  any piece in shunned { is_near_miss(point, anchor, piece) }
+}
+
+spec fn has_no_near_miss(rect: Rect, anchor: Rect, other: Rect) -> Bool {
   every point: Point {
-    every safe: Point {
-      if rect.has(point) and other.has(safe) { not rules.is_near_miss(point, safe, anchor) }
-    }
+    if rect.has(point) { not is_near_miss(point, anchor, other) }
+  }
+}
+
+pub spec fn keeps_clear(rect: Rect, anchor: Rect, shunned: [Rect]) -> Bool {
+  every point: Point {
+    if rect.has(point) { not is_shunned(point, anchor, shunned) }
   }
 }
 
@@ -85,6 +101,7 @@ pub inline fn is_nearer(rect: Rect, anchor: Rect, other: Rect) -> Bool {
 
   claim result == has_no_near_miss(rect, anchor, other)
 
+  proof far_pieces_are_no_threat(rect, anchor, other)
   other.is_empty()
     or gap(rect, other) >= overhang(rect, anchor)
     or leads_everywhere(rect, anchor, other)
@@ -98,28 +115,39 @@ fn leads_everywhere(rect: Rect, anchor: Rect, other: Rect) -> Bool {
   x = weakest(columns(rect), columns(anchor), columns(other))
   y = weakest(rows(rect), rows(anchor), rows(other))
   spec worst = Point { x, y }
-  proof lead_decides(worst, rules.nearest_in(other, worst), anchor, other)
-  prove rect.has(worst) and other.has(rules.nearest_in(other, worst))
   prove every point: Point {
-    every safe: Point {
-      if rect.has(point) and other.has(safe) and rules.is_near_miss(point, safe, anchor) {
-        total_lead(worst, anchor, other) <= 0
-      }
+    if rect.has(point) {
+      is_near_miss(point, anchor, other) == (total_lead(point, anchor, other) <= 0)
     }
   } by {
-    lead_decides(point, safe, anchor, other)
+    lead_decides(point, anchor, other)
   }
 
+  prove rect.has(worst)
+    and is_near_miss(worst, anchor, other) == (total_lead(worst, anchor, other) <= 0)
   lead(x, columns(anchor), columns(other)) + lead(y, rows(anchor), rows(other)) > 0
 }
 
 // Whether every pixel of a rectangle is nearer to the anchor inside it than to all that's shunned.
 pub fn is_clear(rect: Rect, anchor: Rect, shunned: [Rect]) -> Bool {
+  claim result == keeps_clear(rect, anchor, shunned)
+
   shunned.all(piece => is_nearer(rect, anchor, piece))
+}
+
+pub spec fn is_clear_strip(strip: Rect, room: Rect, anchor: Rect, shunned: [Rect]) -> Bool {
+  room.contains(strip)
+    and strip.contains(anchor)
+    and not anchor.is_empty()
+    and keeps_clear(strip, anchor, shunned)
 }
 
 // Moves a clear strip's left and right edges out as far as it stays clear, within a room.
 pub fn widest(strip: Rect, room: Rect, anchor: Rect, shunned: [Rect]) -> Rect {
+  proved require is_clear_strip(strip, room, anchor, shunned)
+
+  claim room.contains(result) and result.contains(strip) and keeps_clear(result, anchor, shunned)
+
   left = stretched(strip, Rect { ..strip, left: room.left }, anchor, shunned).left
   right = stretched(strip, Rect { ..strip, right: room.right }, anchor, shunned).right
   Rect { ..strip, left, right }
@@ -127,6 +155,10 @@ pub fn widest(strip: Rect, room: Rect, anchor: Rect, shunned: [Rect]) -> Rect {
 
 // The same, for its top and bottom edges.
 pub fn tallest(strip: Rect, room: Rect, anchor: Rect, shunned: [Rect]) -> Rect {
+  proved require is_clear_strip(strip, room, anchor, shunned)
+
+  claim room.contains(result) and result.contains(strip) and keeps_clear(result, anchor, shunned)
+
   top = stretched(strip, Rect { ..strip, top: room.top }, anchor, shunned).top
   bottom = stretched(strip, Rect { ..strip, bottom: room.bottom }, anchor, shunned).bottom
   Rect { ..strip, top, bottom }
@@ -134,10 +166,16 @@ pub fn tallest(strip: Rect, room: Rect, anchor: Rect, shunned: [Rect]) -> Rect {
 
 // Widens a clear strip toward a limit by the largest margin that leaves it clear.
 fn stretched(strip: Rect, limit: Rect, anchor: Rect, shunned: [Rect]) -> Rect {
+  proved require is_clear_strip(strip, limit, anchor, shunned)
+
+  claim limit.contains(result) and result.contains(strip) and keeps_clear(result, anchor, shunned)
+
   if is_clear(limit, anchor, shunned) { return limit }
 
   var clear = 0, too_far = max(limit.width() - strip.width(), limit.height() - strip.height())
   while too_far - clear > 1 {
+    invariant keeps_clear(strip.widened(clear, limit), anchor, shunned)
+
     margin = (clear + too_far) / 2
     if is_clear(strip.widened(margin, limit), anchor, shunned) {
       clear = margin

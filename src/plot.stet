@@ -16,7 +16,7 @@ pub data Plot {
   walls: List<Rect>,    // The target stays out of these.
   shunned: List<Rect>,  // Each pixel of the target is nearer to that anchor than to any of these.
   is_risky: Bool = false,
-}
+} where every anchor in anchors { not anchor.is_empty() }
 
 pub fn Plot.allows(self, target: Rect) -> Bool {
   @reach.contains(target)
@@ -31,23 +31,100 @@ pub spec fn Plot.is_open(self, point: Point) -> Bool {
   @reach.has(point) and not region.has(@walls, point)
 }
 
-// Whether a target is joined to the control, and all open. A hidden control's target isn't used.
+// Whether a target is joined to the control, takes no near miss, and is all open. A hidden
+// control's target isn't used.
 pub spec fn Plot.fits(self, target: Rect) -> Bool {
-  (@anchors.is_empty() or @anchors.any(anchor => target.contains(anchor))) and every point: Point {
-    if target.has(point) { @is_open(point) }
-  }
+  (@anchors.is_empty() or any anchor in @anchors {
+    target.contains(anchor) and nearness.keeps_clear(target, anchor, @shunned)
+  })
+    and every point: Point {
+      if target.has(point) { @is_open(point) }
+    }
 }
 
-// The anchors are exactly the control's visible part, which is all open, and nothing is open that
-// the control mustn't have.
+// The anchors are exactly the control's visible part, which is all open. Within reach, the walls
+// and the shunned pieces rule out just the points that the control mustn't have.
 pub spec fn Plot.is_right_for(self, controls: [Control], covers: [Cover], index: Int) -> Bool {
   scene.is_visible_part(@anchors, controls, covers, index)
     and (every point: Point {
       if region.has(@anchors, point) { @is_open(point) }
     })
-    and every point: Point {
-      if @is_open(point) { rules.may_take(controls, covers, index, point) }
+    and (every point: Point {
+      @is_open(point)
+        == (@reach.has(point) and rules.is_in_the_open(controls, covers, index, point))
+    })
+    and (every anchor in @anchors { nearness.keeps_clear(anchor, anchor, @shunned) })
+    and shuns_near_misses(@shunned, @anchors, @reach, controls, covers, index)
+}
+
+pub spec fn shuns_near_misses(
+  shunned: [Rect],
+  anchors: [Rect],
+  reach: Rect,
+  controls: [Control],
+  covers: [Cover],
+  index: Int,
+) -> Bool {
+  every anchor in anchors {
+    every point: Point {
+      if reach.has(point) {
+        nearness.is_shunned(point, anchor, shunned)
+          == rules.must_avoid(controls, covers, index, anchor, point)
+      }
     }
+  }
+}
+
+// A target that fits keeps the rules at each of its points, and so does the visible part.
+pub proof fn keeps_rules(
+  own: Plot,
+  target: Rect,
+  controls: [Control],
+  covers: [Cover],
+  index: Int,
+  point: Point,
+) {
+  require own.is_right_for(controls, covers, index), own.fits(target), not own.anchors.is_empty()
+  require target.has(point) or rules.shows(controls, covers, index, point)
+
+  claim rules.may_take(controls, covers, index, point)
+  claim if controls[index].is_risky { rules.beats_safe_controls(controls, covers, index, point) }
+
+  anchor = own.anchors.first_where(anchor => anchor.has(point))
+    else own.anchors.first_where(
+      anchor => target.contains(anchor) and nearness.keeps_clear(target, anchor, own.shunned)
+    )
+    else never
+  prove own.reach.has(point) and not nearness.is_shunned(point, anchor, own.shunned)
+  avoiding_is_enough(controls, covers, index, anchor, point)
+}
+
+proof fn avoiding_is_enough(
+  controls: [Control],
+  covers: [Cover],
+  index: Int,
+  anchor: Rect,
+  point: Point,
+) {
+  require rules.is_in_the_open(controls, covers, index, point), not anchor.is_empty()
+  require not rules.must_avoid(controls, covers, index, anchor, point)
+  require every own: Point {
+    if anchor.has(own) { rules.shows(controls, covers, index, own) }
+  }
+
+  claim rules.may_take(controls, covers, index, point)
+  claim if controls[index].is_risky { rules.beats_safe_controls(controls, covers, index, point) }
+
+  prove rules.shows(controls, covers, index, anchor.corner())
+  prove rules.shows(controls, covers, index, anchor.far_corner())
+  prove rules.shows(controls, covers, index, rules.nearest_in(anchor, point))
+  prove every safe: Point {
+    if rules.is_on_safe_side(point, safe, controls[index]) {
+      rules.is_near_miss(point, safe, anchor)
+    }
+  } by {
+    nearness.safe_side_is_near_miss(point, safe, controls[index], anchor)
+  }
 }
 
 pub proof fn shows_in_target(
@@ -92,34 +169,94 @@ pub fn survey(
   control = controls[index]
   reach = control.clipped_bounds().widened(minimum, control.clip)
   anchors = anchors_of(controls, covers, index)
-  var walls = scene.covering(covers, control, reach), shunned = List<Rect>()
+  prove every anchor in anchors { reach.contains(anchor) } by {
+    prove rules.shows(controls, covers, index, anchor.corner())
+    prove rules.shows(controls, covers, index, anchor.far_corner())
+  }
+
+  walls = walls_of(controls, covers, visible, index, reach)
+  shunned = shunned_by(controls, covers, visible, index, anchors, reach)
+  Plot { anchors, reach, walls, shunned, is_risky: control.is_risky }
+}
+
+// Returns the covers and the other controls that are in a control's way.
+fn walls_of(
+  controls: [Control],
+  covers: [Cover],
+  visible: [List<Rect>],
+  index: Size,
+  reach: Rect,
+) -> List<Rect> {
+  require index < controls.size, visible.size == controls.size
+  proved require are_visible_parts(visible, controls, covers), controls[index].clip.contains(reach)
+
+  claim every point: Point {
+    if reach.has(point) {
+      region.has(result, point) == not rules.is_in_the_open(controls, covers, index, point)
+    }
+  }
+
+  var walls = scene.covering(covers, controls[index], reach)
   for other, pieces in visible {
     invariant every point: Point {
-      if rules.shows(controls, covers, index, point) { not region.has(walls, point) }
+      if reach.has(point) {
+        region.has(walls, point)
+          == (rules.is_covered(controls[index], covers, point) or any done in 0..other {
+            done != index and rules.shows(controls, covers, done, point)
+          })
+      }
     }
 
-    invariant every point: Point {
-      if reach.has(point) and not region.has(walls, point) {
-        not rules.is_covered(control, covers, point) and every done in 0..other {
-          done == index or rules.respects(controls, covers, index, done, point)
+    if other != index { walls.append(pieces.filter(piece => piece.overlaps(reach))) }
+  }
+
+  walls
+}
+
+// Returns the pieces of safe controls whose near misses a risky one could reach. A near miss
+// mustn't set off a risky control, even if the safe one is so large that it has no use for the
+// space.
+fn shunned_by(
+  controls: [Control],
+  covers: [Cover],
+  visible: [List<Rect>],
+  index: Size,
+  anchors: [Rect],
+  reach: Rect,
+) -> List<Rect> {
+  require index < controls.size, visible.size == controls.size
+  proved require are_visible_parts(visible, controls, covers)
+  proved require scene.is_visible_part(anchors, controls, covers, index)
+  proved require every anchor in anchors { reach.contains(anchor) }
+
+  claim shuns_near_misses(result, anchors, reach, controls, covers, index)
+  claim every anchor in anchors { nearness.keeps_clear(anchor, anchor, result) } by {
+    prove every point: Point {
+      if anchor.has(point) { not rules.must_avoid(controls, covers, index, anchor, point) }
+    }
+  }
+
+  var shunned = List<Rect>()
+  if not controls[index].is_risky { return shunned }
+
+  for other, pieces in visible {
+    invariant every anchor in anchors {
+      every point: Point {
+        if reach.has(point) {
+          nearness.is_shunned(point, anchor, shunned) == any done in 0..other {
+            not controls[done].is_risky and nearness.is_shunned(point, anchor, visible[done])
+          }
         }
       }
     }
 
-    if other == index { continue }
-
-    // A near miss on a safe control mustn't set off a risky one, even if the safe one is so large
-    // that it has no use for the space.
-    keeps_away = control.is_risky and not controls[other].is_risky
-    for piece in pieces {
-      if piece.overlaps(reach) { walls.push(piece) }
-      if keeps_away and not anchors.all(anchor => nearness.is_nearer(reach, anchor, piece)) {
-        shunned.push(piece)
-      }
-    }
+    if controls[other].is_risky { continue }
+    shunned.append(
+      pieces.filter(piece => not anchors.all(anchor => nearness.is_nearer(reach, anchor, piece)))
+    )
   }
 
-  Plot { anchors, reach, walls, shunned, is_risky: control.is_risky }
+  shunned
 }
 
 fn anchors_of(controls: [Control], covers: [Cover], index: Size) -> List<Rect> {

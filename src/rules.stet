@@ -59,6 +59,53 @@ pub spec fn is_near_miss(point: Point, safe: Point, risky: Rect) -> Bool {
   squared_distance(point, safe) <= squared_distance(point, nearest_in(risky, point))
 }
 
+// Whether a risky control that grows from a rectangle has to leave a point alone.
+pub spec fn must_avoid(
+  controls: [Control],
+  covers: [Cover],
+  index: Int,
+  from: Rect,
+  point: Point,
+) -> Bool {
+  opaque
+
+  0 <= index < controls.size and controls[index].is_risky and any other, control in controls {
+    not control.is_risky and any safe: Point {
+      shows(controls, covers, other, safe) and is_near_miss(point, safe, from)
+    }
+  }
+}
+
+// Whether some of a control's visible part is nearer to a point than any of a safe control's is.
+pub spec fn beats_safe_controls(
+  controls: [Control],
+  covers: [Cover],
+  index: Int,
+  point: Point,
+) -> Bool {
+  opaque
+
+  any own: Point {
+    shows(controls, covers, index, own) and every other, control in controls {
+      every safe: Point {
+        if not control.is_risky and shows(controls, covers, other, safe) {
+          squared_distance(point, own) < squared_distance(point, safe)
+        }
+      }
+    }
+  }
+}
+
+// Whether a point is in a control's clip, and neither covered nor on another's visible part.
+pub spec fn is_in_the_open(controls: [Control], covers: [Cover], index: Int, point: Point) -> Bool {
+  0 <= index < controls.size
+    and controls[index].clip.has(point)
+    and not is_covered(controls[index], covers, point)
+    and every other in 0..controls.size {
+      other == index or not shows(controls, covers, other, point)
+    }
+}
+
 // Along one axis, whether a position is in the first half of the way from start to low..high.
 spec fn is_in_first_half(position: Int, start: Int, low: Int, high: Int) -> Bool {
   position == start

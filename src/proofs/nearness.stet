@@ -4,6 +4,7 @@ part of nearness
 
 proof fn squares_rise(low: Int, high: Int) {
   claim if 0 <= low <= high { square(low) <= square(high) }
+  claim if 0 <= low < high { square(low) < square(high) }
 }
 
 // The same step adds more to the square of a larger number.
@@ -63,14 +64,52 @@ spec fn total_lead(point: Point, anchor: Rect, other: Rect) -> Int {
     + exact_lead(point.y, rows(anchor), rows(other))
 }
 
-proof fn lead_decides(point: Point, safe: Point, anchor: Rect, other: Rect) {
-  require geometry.everywhere.has(point), not anchor.is_empty(), other.has(safe)
+proof fn lead_decides(point: Point, anchor: Rect, other: Rect) {
+  require geometry.everywhere.has(point), not anchor.is_empty(), not other.is_empty()
 
-  claim if rules.is_near_miss(point, safe, anchor) { total_lead(point, anchor, other) <= 0 }
-  claim if total_lead(point, anchor, other) <= 0 {
-    rules.is_near_miss(point, rules.nearest_in(other, point), anchor)
+  claim is_near_miss(point, anchor, other) == (total_lead(point, anchor, other) <= 0)
+
+  nearest = rules.nearest_in(other, point)
+  prove other.has(nearest)
+    and rules.is_near_miss(point, nearest, anchor) == (total_lead(point, anchor, other) <= 0)
+  prove every safe: Point {
+    if other.has(safe) and rules.is_near_miss(point, safe, anchor) {
+      total_lead(point, anchor, other) <= 0
+    }
+  } by {
+    squares_rise(columns(other).distance(point.x), (point.x - safe.x).abs())
+    squares_rise(rows(other).distance(point.y), (point.y - safe.y).abs())
+  }
+}
+
+proof fn far_pieces_are_no_threat(rect: Rect, anchor: Rect, other: Rect) {
+  require rect.contains(anchor), not anchor.is_empty()
+
+  claim if other.is_empty() or gap(rect, other) >= overhang(rect, anchor) {
+    has_no_near_miss(rect, anchor, other)
   }
 
-  squares_rise(columns(other).distance(point.x), (point.x - safe.x).abs())
-  squares_rise(rows(other).distance(point.y), (point.y - safe.y).abs())
+  if not other.is_empty() and gap(rect, other) >= overhang(rect, anchor) {
+    prove every point: Point {
+      if rect.has(point) { not is_near_miss(point, anchor, other) }
+    } by {
+      across = columns(anchor).distance(point.x)
+      down = rows(anchor).distance(point.y)
+      farther = max(columns(other).distance(point.x), rows(other).distance(point.y))
+      lead_decides(point, anchor, other)
+      squares_rise_faster(0, down, across, across + down)
+      squares_rise(across + down, farther)
+    }
+  }
+}
+
+// A point on a safe pixel's half of the gap is a near miss, whichever part of the risky control
+// it's measured from.
+pub proof fn safe_side_is_near_miss(point: Point, safe: Point, risky: Control, anchor: Rect) {
+  require not anchor.is_empty(), risky.bounds.contains(anchor), risky.clip.contains(anchor)
+
+  claim if rules.is_on_safe_side(point, safe, risky) { rules.is_near_miss(point, safe, anchor) }
+
+  squares_rise((point.x - safe.x).abs(), (point.x - rules.nearest_in(anchor, point).x).abs())
+  squares_rise((point.y - safe.y).abs(), (point.y - rules.nearest_in(anchor, point).y).abs())
 }
