@@ -159,9 +159,14 @@ pub fn survey(
   proved require are_visible_parts(visible, controls, covers)
 
   claim result.is_right_for(controls, covers, index)
+  claim are_views(result.anchors, controls, covers, index)
   claim result.anchors.is_empty() == visible[index].is_empty()
 
   if visible[index].is_empty() {
+    prove every rect: Rect { not rules.shows_all_of(controls, covers, index, rect) } by {
+      prove not rules.shows(controls, covers, index, rect.corner())
+    }
+
     return Plot { anchors: [], reach: geometry.nowhere, walls: [], shunned: [] }
   }
 
@@ -259,11 +264,22 @@ fn shunned_by(
   shunned
 }
 
+// The anchors are the control's views, and between them they hold each of its visible rectangles.
+pub spec fn are_views(anchors: [Rect], controls: [Control], covers: [Cover], index: Int) -> Bool {
+  opaque
+
+  (every anchor in anchors { rules.is_view(controls, covers, index, anchor) })
+    and every rect: Rect {
+      if rules.shows_all_of(controls, covers, index, rect) { region.holds(anchors, rect) }
+    }
+}
+
 fn anchors_of(controls: [Control], covers: [Cover], index: Size) -> List<Rect> {
   require index < controls.size
   proved require not controls[index].clipped_bounds().is_empty()
 
   claim scene.is_visible_part(result, controls, covers, index)
+  claim are_views(result, controls, covers, index)
 
   face = controls[index].clipped_bounds()
   holes = scene.in_front_of(controls, covers, index)
@@ -274,7 +290,23 @@ fn anchors_of(controls: [Control], covers: [Cover], index: Size) -> List<Rect> {
       region.has(anchors, point) == (face.has(point) and not region.has(holes[..at], point))
     }
 
+    invariant region.none_nested(anchors)
+    invariant every rect: Rect {
+      if not rect.is_empty() {
+        region.holds(anchors, rect)
+          == (face.contains(rect) and every done in holes[..at] { not rect.overlaps(done) })
+      }
+    }
+
     anchors = region.maximal_without(anchors, hole)
+  }
+
+  prove every rect: Rect {
+    rules.shows_all_of(controls, covers, index, rect)
+      == (not rect.is_empty() and region.holds(anchors, rect))
+  } by {
+    prove rect.is_empty() or (rect.has(rect.corner()) and rect.has(rect.far_corner()))
+    region.overlap_has_point(rect, holes)
   }
 
   anchors

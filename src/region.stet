@@ -10,6 +10,17 @@ pub spec fn none_empty(pieces: [Rect]) -> Bool {
   every piece in pieces { not piece.is_empty() }
 }
 
+// A rectangle that overlaps a region has a pixel in it.
+pub proof fn overlap_has_point(rect: Rect, pieces: [Rect]) {
+  claim (any piece in pieces { rect.overlaps(piece) })
+    == any point: Point { rect.has(point) and has(pieces, point) }
+
+  if pieces.first_where(piece => rect.overlaps(piece)) is some(piece) {
+    prove rect.has(rect.intersection(piece).corner())
+      and has(pieces, rect.intersection(piece).corner())
+  }
+}
+
 // No pixel is in two pieces.
 pub spec fn are_apart(pieces: [Rect]) -> Bool {
   every index, piece in pieces {
@@ -68,6 +79,19 @@ fn frame_around(piece: Rect, hole: Rect) -> List<Rect> {
   frame
 }
 
+// Whether one room alone contains a rectangle.
+pub spec fn holds(rooms: [Rect], rect: Rect) -> Bool {
+  any room in rooms { room.contains(rect) }
+}
+
+pub spec fn none_nested(rooms: [Rect]) -> Bool {
+  every outer in rooms {
+    every inner in rooms {
+      if outer.contains(inner) { outer == inner }
+    }
+  }
+}
+
 // Takes the maximal rectangles of a shape, and returns those of the shape with a hole cut out.
 // A rectangle is maximal if no larger one inside the shape contains it, so they often overlap.
 pub fn maximal_without(rooms: [Rect], hole: Rect) -> List<Rect> {
@@ -76,6 +100,15 @@ pub fn maximal_without(rooms: [Rect], hole: Rect) -> List<Rect> {
   }
 
   claim if none_empty(rooms) { none_empty(result) }
+
+  // No room is lost, and none is kept that a larger one contains.
+  claim every rect: Rect {
+    if not rect.is_empty() {
+      holds(result, rect) == (holds(rooms, rect) and not rect.overlaps(hole))
+    }
+  }
+
+  claim if none_empty(rooms) and none_nested(rooms) { none_nested(result) }
 
   rim = hole.widened(1, geometry.everywhere)
   var distant = List<Rect>(), beside = List<Rect>(), parts = List<Rect>()
@@ -88,6 +121,20 @@ pub fn maximal_without(rooms: [Rect], hole: Rect) -> List<Rect> {
     invariant if none_empty(rooms) {
       none_empty(distant) and none_empty(beside) and none_empty(parts)
     }
+
+    invariant every rect: Rect {
+      if not rect.is_empty() {
+        (holds(distant, rect) or holds(beside, rect) or holds(parts, rect))
+          == (holds(rooms[..at], rect) and not rect.overlaps(hole))
+      }
+    }
+
+    invariant every kept in distant {
+      rooms.has(kept) and not kept.overlaps(rim) and not kept.overlaps(hole)
+    }
+
+    invariant every kept in beside { rooms.has(kept) and not kept.overlaps(hole) }
+    invariant every part in parts { is_cut_from(part, rooms, hole) }
 
     if room.overlaps(hole) {
       parts.append(sides_around(room, hole))
@@ -109,10 +156,29 @@ pub fn maximal_without(rooms: [Rect], hole: Rect) -> List<Rect> {
 
     invariant if none_empty(rooms) { none_empty(beside) }
 
+    invariant every rect: Rect {
+      if not rect.is_empty() {
+        (holds(distant, rect) or holds(beside, rect) or holds(parts[at..], rect))
+          == (holds(rooms, rect) and not rect.overlaps(hole))
+      }
+    }
+
+    invariant every kept in beside {
+      (rooms.has(kept) and not kept.overlaps(hole)) or parts[..at].has(kept)
+    }
+
+    invariant if none_empty(rooms) and none_nested(rooms) { none_nested(distant + beside) }
+
     if not beside.any(room => room.contains(part)) { beside.push(part) }
   }
 
   distant + beside
+}
+
+// Whether a part touches a hole, and lies in one of the rooms that the hole cuts.
+spec fn is_cut_from(part: Rect, rooms: [Rect], hole: Rect) -> Bool {
+  part.overlaps(hole.widened(1, geometry.everywhere))
+    and any room in rooms { room.overlaps(hole) and room.contains(part) }
 }
 
 // Unlike a frame's pieces, these overlap at the corners.
@@ -124,6 +190,15 @@ fn sides_around(room: Rect, hole: Rect) -> List<Rect> {
   }
 
   claim none_empty(result)
+  claim every side in result {
+    room.contains(side) and side.overlaps(hole.widened(1, geometry.everywhere))
+  }
+
+  claim every rect: Rect {
+    if not rect.is_empty() {
+      holds(result, rect) == (room.contains(rect) and not rect.overlaps(hole))
+    }
+  }
 
   var sides = List<Rect>()
   if room.top < hole.top { sides.push(Rect { ..room, bottom: hole.top }) }

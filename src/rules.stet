@@ -34,6 +34,44 @@ pub spec fn shows_within(controls: [Control], covers: [Cover], index: Int, rect:
   any point: Point { rect.has(point) and shows(controls, covers, index, point) }
 }
 
+pub spec fn encloses(outer: Rect, inner: Rect) -> Bool {
+  outer.left <= inner.left
+    and inner.right <= outer.right
+    and outer.top <= inner.top
+    and inner.bottom <= outer.bottom
+}
+
+// Whether a rectangle has some pixels, and they're all on a control's visible part.
+pub spec fn shows_all_of(controls: [Control], covers: [Cover], index: Int, rect: Rect) -> Bool {
+  opaque
+
+  rect.left < rect.right and rect.top < rect.bottom and every point: Point {
+    if rect.has(point) { shows(controls, covers, index, point) }
+  }
+}
+
+// A view is a rectangle of a control's visible part that no larger one contains. A control with
+// nothing in front of it has just one, which is all that's drawn of it.
+pub spec fn is_view(controls: [Control], covers: [Cover], index: Int, rect: Rect) -> Bool {
+  opaque
+
+  shows_all_of(controls, covers, index, rect) and every larger: Rect {
+    if shows_all_of(controls, covers, index, larger) and encloses(larger, rect) { larger == rect }
+  }
+}
+
+// How many pixels of a minimum-sized square fit in a rectangle.
+pub spec fn comfort(rect: Rect, minimum: Int) -> Int {
+  min(rect.right - rect.left, minimum) * min(rect.bottom - rect.top, minimum)
+}
+
+// Whether a target contains a view, and is wider or taller than that only to reach the minimum.
+pub spec fn is_grown_from(target: Rect, view: Rect, minimum: Int) -> Bool {
+  encloses(target, view)
+    and target.right - target.left <= max(view.right - view.left, minimum)
+    and target.bottom - target.top <= max(view.bottom - view.top, minimum)
+}
+
 pub spec fn square(n: Int) -> Int {
   opaque
 
