@@ -101,6 +101,14 @@ pub fn HitMap.new(controls: [Control], minimum_size: MinimumSize, covers: [Cover
   // All growth is in one rectangle that the control owns and shows in, so it can't jump a cover.
   claim every index, area in result.areas { area.is_joined(controls, covers, index) }
 
+  // A target contains a whole view, outgrows it only to reach the minimum, and is no worse than
+  // any rectangle that can be seen of the control.
+  claim every index, area in result.areas {
+    if area.target is some(target) {
+      rules.is_well_sized(controls, covers, index, target, minimum_size)
+    }
+  }
+
   count = controls.size
   visible = List.filled_by(count, index => scene.visible_part(controls, covers, index))
   plots = List.filled_by(count, at => plot.survey(controls, covers, visible, at, minimum_size))
@@ -109,6 +117,14 @@ pub fn HitMap.new(controls: [Control], minimum_size: MinimumSize, covers: [Cover
     own.anchors.is_empty() or rules.shows_within(controls, covers, index, targets[index])
   } by {
     plot.shows_in_target(own, targets[index], controls, covers, index)
+  }
+
+  prove every index, own in plots {
+    if not own.anchors.is_empty() {
+      rules.is_well_sized(controls, covers, index, targets[index], minimum_size)
+    }
+  } by {
+    plot.sized_by_views(own, targets[index], controls, covers, index, minimum_size)
   }
 
   areas = List.filled_by(count, index => hit_area(visible[index], targets[index]))

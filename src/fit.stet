@@ -4,10 +4,12 @@ import ./geometry { Point, Rect }
 import ./nearness
 import ./plot { MinimumSize, Plot }
 import ./region
+import ./rules
 
 // How many pixels of a finger's square fit in a target.
 pub fn comfort(target: Rect, minimum: MinimumSize) -> Int {
   claim 0 <= result <= minimum * minimum
+  claim result == rules.comfort(target, minimum)
 
   min(target.width(), minimum) * min(target.height(), minimum)
 }
@@ -17,14 +19,28 @@ pub fn reading_order(rect: Rect) -> (Int, Int, Int, Int) {
   (rect.top, rect.left, rect.bottom, rect.right)
 }
 
+// A target is no less comfortable than any anchor, and no larger than it needs to be.
+pub spec fn is_well_sized(target: Rect, own: Plot, minimum: Int) -> Bool {
+  (own.anchors.is_empty()
+      or any anchor in own.anchors { rules.is_grown_from(target, anchor, minimum) })
+    and every anchor in own.anchors {
+      rules.comfort(anchor, minimum) <= rules.comfort(target, minimum)
+    }
+}
+
 pub fn best_anchor(own: Plot, minimum: MinimumSize) -> Rect? {
+  claim (result is none) == own.anchors.is_empty()
+  claim if result is some(best) { own.anchors.has(best) and is_well_sized(best, own, minimum) }
+
   own.anchors.min_by(anchor => (-comfort(anchor, minimum), reading_order(anchor)))
 }
 
-spec fn is_possible(target: Rect, own: Plot, taken: [Rect]) -> Bool {
-  own.fits(target) and every point: Point {
-    if target.has(point) { not region.has(taken, point) }
-  }
+spec fn is_possible(target: Rect, own: Plot, taken: [Rect], minimum: Int) -> Bool {
+  (any anchor in own.anchors { rules.is_grown_from(target, anchor, minimum) })
+    and own.fits(target)
+    and every point: Point {
+      if target.has(point) { not region.has(taken, point) }
+    }
 }
 
 type Candidate { target: Rect, lopsidedness: Int }
@@ -34,15 +50,15 @@ type Candidate { target: Rect, lopsidedness: Int }
 pub fn best_target(own: Plot, taken: [Rect], minimum: MinimumSize) -> Rect? {
   proved require every anchor in own.anchors { nearness.keeps_clear(anchor, anchor, own.shunned) }
 
-  claim if result is some(best) { is_possible(best, own, taken) }
+  claim if result is some(best) { is_possible(best, own, taken, minimum) }
 
   obstacles = taken + own.walls
   var candidates = List<Candidate>()
   for anchor in own.anchors {
-    invariant every candidate in candidates { is_possible(candidate.target, own, taken) }
+    invariant every candidate in candidates { is_possible(candidate.target, own, taken, minimum) }
 
     for room in rooms_around(anchor, own.reach, obstacles) {
-      invariant every candidate in candidates { is_possible(candidate.target, own, taken) }
+      invariant every candidate in candidates { is_possible(candidate.target, own, taken, minimum) }
 
       for target in targets_in(room, anchor, own.shunned, minimum) {
         candidates.push(Candidate { target, lopsidedness: lopsidedness(target, anchor) })
@@ -84,7 +100,7 @@ fn targets_in(room: Rect, anchor: Rect, shunned: [Rect], minimum: MinimumSize) -
 
   claim every target in result {
     room.contains(target)
-      and target.contains(anchor)
+      and rules.is_grown_from(target, anchor, minimum)
       and nearness.keeps_clear(target, anchor, shunned)
   }
 
@@ -106,7 +122,7 @@ fn targets_in(room: Rect, anchor: Rect, shunned: [Rect], minimum: MinimumSize) -
 fn centered(anchor: Rect, room: Rect, minimum: MinimumSize) -> Rect {
   require room.contains(anchor)
 
-  claim room.contains(result) and result.contains(anchor)
+  claim room.contains(result) and rules.is_grown_from(result, anchor, minimum)
 
   width = max(anchor.width(), min(minimum, room.width()))
   height = max(anchor.height(), min(minimum, room.height()))

@@ -6,6 +6,7 @@ import ./geometry { Point, Rect }
 import ./nearness
 import ./plot { MinimumSize, Plot }
 import ./region
+import ./rules
 
 type Side = left | right | top | bottom
 
@@ -18,6 +19,7 @@ type Board {
 } where rivals.size == plots.size and targets.size == plots.size
   claim are_anchors_reserved(@plots)
   claim is_division(@plots, @targets)
+  claim every index, own in @plots { fit.is_well_sized(@targets[index], own, @minimum) }
   claim every index, listed in @rivals { has_every_rival(listed, @plots, index) }
 
 // Each target fits its plot, and no pixel is in two.
@@ -56,6 +58,7 @@ pub fn grow(plots: [Plot], minimum: MinimumSize) -> List<Rect> {
   proved require are_anchors_reserved(plots)
 
   claim is_division(plots, result)
+  claim every index, own in plots { fit.is_well_sized(result[index], own, minimum) }
 
   var board = Board {
     minimum,
@@ -160,6 +163,7 @@ fn Board.advance(edit self, index: Size, side: Side) -> Bool {
   }
 
   if grown == target or not @is_free(index, grown) { return false }
+  proof rules.comfort_rises(target, grown, @minimum)
   @targets[index] = grown
   true
 }

@@ -1,5 +1,6 @@
 // The room that each control may grow in, before any of it is shared out.
 
+import ./fit
 import ./geometry { Point, Rect }
 import ./nearness
 import ./region
@@ -140,6 +141,30 @@ pub proof fn shows_in_target(
 
   if own.anchors.first_where(anchor => target.contains(anchor)) is some(inside) {
     prove target.has(inside.corner()) and rules.shows(controls, covers, index, inside.corner())
+  }
+}
+
+// A target that's well sized for the anchors is so for all that can be seen of the control.
+pub proof fn sized_by_views(
+  own: Plot,
+  target: Rect,
+  controls: [Control],
+  covers: [Cover],
+  index: Int,
+  minimum: MinimumSize,
+) {
+  require are_views(own.anchors, controls, covers, index), not own.anchors.is_empty()
+  require fit.is_well_sized(target, own, minimum)
+
+  claim rules.is_well_sized(controls, covers, index, target, minimum)
+
+  prove every rect: Rect {
+    if rules.shows_all_of(controls, covers, index, rect) {
+      rules.comfort(rect, minimum) <= rules.comfort(target, minimum)
+    }
+  } by {
+    anchor = own.anchors.first_where(anchor => anchor.contains(rect)) else never
+    rules.comfort_rises(rect, anchor, minimum)
   }
 }
 

@@ -62,7 +62,25 @@ pub spec fn is_view(controls: [Control], covers: [Cover], index: Int, rect: Rect
 
 // How many pixels of a minimum-sized square fit in a rectangle.
 pub spec fn comfort(rect: Rect, minimum: Int) -> Int {
+  opaque
+
   min(rect.right - rect.left, minimum) * min(rect.bottom - rect.top, minimum)
+}
+
+pub proof fn comfort_rises(small: Rect, large: Rect, minimum: Int) {
+  require minimum > 0
+  require min(small.width(), minimum) <= large.width(),
+    min(small.height(), minimum) <= large.height()
+
+  claim comfort(small, minimum) <= comfort(large, minimum)
+  claim if not small.is_empty()
+      and (small.width() < min(large.width(), minimum)
+        or small.height() < min(large.height(), minimum)) {
+    comfort(small, minimum) < comfort(large, minimum)
+  }
+
+  unfold comfort(small, minimum)
+  unfold comfort(large, minimum)
 }
 
 // Whether a target contains a view, and is wider or taller than that only to reach the minimum.
@@ -70,6 +88,26 @@ pub spec fn is_grown_from(target: Rect, view: Rect, minimum: Int) -> Bool {
   encloses(target, view)
     and target.right - target.left <= max(view.right - view.left, minimum)
     and target.bottom - target.top <= max(view.bottom - view.top, minimum)
+}
+
+// Whether a target is grown from a view, and is as comfortable as any visible rectangle.
+pub spec fn is_well_sized(
+  controls: [Control],
+  covers: [Cover],
+  index: Int,
+  target: Rect,
+  minimum: Int,
+) -> Bool {
+  opaque
+
+  (any view: Rect {
+    is_view(controls, covers, index, view) and is_grown_from(target, view, minimum)
+  })
+    and every rect: Rect {
+      if shows_all_of(controls, covers, index, rect) {
+        comfort(rect, minimum) <= comfort(target, minimum)
+      }
+    }
 }
 
 pub spec fn square(n: Int) -> Int {
