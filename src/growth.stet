@@ -3,7 +3,6 @@
 
 import ./fit
 import ./geometry { Point, Rect }
-import ./nearness
 import ./plot { MinimumSize, Plot }
 import ./region
 import ./rules
@@ -38,12 +37,11 @@ pub spec fn is_division(plots: [Plot], targets: [Rect]) -> Bool {
 // Each plot's anchors fit that plot, and aren't open in any other.
 pub spec fn are_anchors_reserved(plots: [Plot]) -> Bool {
   every index, own in plots {
-    (every anchor in own.anchors { nearness.keeps_clear(anchor, anchor, own.shunned) })
-      and every at, other in plots {
-        every point: Point {
-          if region.has(own.anchors, point) { other.is_open(point) == (at == index) }
-        }
+    own.has_room_for_anchors() and every at, other in plots {
+      every point: Point {
+        if region.has(own.anchors, point) { other.is_open(point) == (at == index) }
       }
+    }
   }
 }
 

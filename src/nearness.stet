@@ -3,7 +3,7 @@
 
 part proofs/nearness
 
-import ./geometry { Coordinate, Point, Rect }
+import ./geometry { Coordinate, Length, Point, Rect }
 import ./rules { square }
 import ./scene { Control }
 
@@ -147,6 +147,14 @@ pub fn widest(strip: Rect, room: Rect, anchor: Rect, shunned: [Rect]) -> Rect {
   proved require is_clear_strip(strip, room, anchor, shunned)
 
   claim room.contains(result) and result.contains(strip) and keeps_clear(result, anchor, shunned)
+  claim every rect: Rect {
+    if room.contains(rect) and rect.contains(strip) and keeps_clear(rect, anchor, shunned) {
+      result.left <= rect.left and rect.right <= result.right
+    }
+  } by {
+    prove keeps_clear(Rect { ..strip, left: rect.left }, anchor, shunned)
+    prove keeps_clear(Rect { ..strip, right: rect.right }, anchor, shunned)
+  }
 
   left = stretched(strip, Rect { ..strip, left: room.left }, anchor, shunned).left
   right = stretched(strip, Rect { ..strip, right: room.right }, anchor, shunned).right
@@ -158,10 +166,24 @@ pub fn tallest(strip: Rect, room: Rect, anchor: Rect, shunned: [Rect]) -> Rect {
   proved require is_clear_strip(strip, room, anchor, shunned)
 
   claim room.contains(result) and result.contains(strip) and keeps_clear(result, anchor, shunned)
+  claim result.left == strip.left and result.right == strip.right
+  claim every rect: Rect {
+    if room.contains(rect) and rect.contains(strip) and keeps_clear(rect, anchor, shunned) {
+      result.top <= rect.top and rect.bottom <= result.bottom
+    }
+  } by {
+    prove keeps_clear(Rect { ..strip, top: rect.top }, anchor, shunned)
+    prove keeps_clear(Rect { ..strip, bottom: rect.bottom }, anchor, shunned)
+  }
 
   top = stretched(strip, Rect { ..strip, top: room.top }, anchor, shunned).top
   bottom = stretched(strip, Rect { ..strip, bottom: room.bottom }, anchor, shunned).bottom
   Rect { ..strip, top, bottom }
+}
+
+// How much wider or taller one rectangle is than another, whichever is more.
+fn excess(large: Rect, small: Rect) -> Length {
+  max(0, max(large.width() - small.width(), large.height() - small.height()))
 }
 
 // Widens a clear strip toward a limit by the largest margin that leaves it clear.
@@ -169,12 +191,18 @@ fn stretched(strip: Rect, limit: Rect, anchor: Rect, shunned: [Rect]) -> Rect {
   proved require is_clear_strip(strip, limit, anchor, shunned)
 
   claim limit.contains(result) and result.contains(strip) and keeps_clear(result, anchor, shunned)
+  claim every rect: Rect {
+    if rect == strip.widened(excess(rect, strip), limit) and keeps_clear(rect, anchor, shunned) {
+      result.contains(rect)
+    }
+  }
 
   if is_clear(limit, anchor, shunned) { return limit }
 
-  var clear = 0, too_far = max(limit.width() - strip.width(), limit.height() - strip.height())
+  var clear = 0, too_far = excess(limit, strip)
   while too_far - clear > 1 {
     invariant keeps_clear(strip.widened(clear, limit), anchor, shunned)
+    invariant not keeps_clear(strip.widened(too_far, limit), anchor, shunned)
 
     margin = (clear + too_far) / 2
     if is_clear(strip.widened(margin, limit), anchor, shunned) {

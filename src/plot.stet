@@ -43,6 +43,12 @@ pub spec fn Plot.fits(self, target: Rect) -> Bool {
     }
 }
 
+pub spec fn Plot.has_room_for_anchors(self) -> Bool {
+  every anchor in @anchors {
+    @reach.contains(anchor) and nearness.keeps_clear(anchor, anchor, @shunned)
+  }
+}
+
 // The anchors are exactly the control's visible part, which is all open. Within reach, the walls
 // and the shunned pieces rule out just the points that the control mustn't have.
 pub spec fn Plot.is_right_for(self, controls: [Control], covers: [Cover], index: Int) -> Bool {
@@ -54,7 +60,7 @@ pub spec fn Plot.is_right_for(self, controls: [Control], covers: [Cover], index:
       @is_open(point)
         == (@reach.has(point) and rules.is_in_the_open(controls, covers, index, point))
     })
-    and (every anchor in @anchors { nearness.keeps_clear(anchor, anchor, @shunned) })
+    and @has_room_for_anchors()
     and shuns_near_misses(@shunned, @anchors, @reach, controls, covers, index)
 }
 
