@@ -72,6 +72,7 @@ pub type HitMap { pub readonly minimum_size: MinimumSize, pub readonly areas: Li
 // Grows each control toward a square of the minimum size.
 pub fn HitMap.new(controls: [Control], minimum_size: MinimumSize, covers: [Cover] = []) -> HitMap {
   claim terminates
+  claim never panics
   claim result.minimum_size == minimum_size and result.areas.size == controls.size
 
   // A point on a control's visible part always belongs to that control.
@@ -145,6 +146,7 @@ pub fn HitMap.new(controls: [Control], minimum_size: MinimumSize, covers: [Cover
 
 // Returns the index of the control that a tap belongs to.
 pub fn HitMap.control_at(self, point: Point) -> Size? {
+  claim never panics
   claim every index, area in @areas { area.has(point) == (result == index) }
   claim if result is some(index) { index < @areas.size }
 
@@ -157,6 +159,7 @@ pub data TooSmall { control: Size, width: Length, height: Length }
 // Lists the controls that didn't reach the minimum size, in order. A hidden control isn't listed,
 // since nobody aims at it.
 pub fn HitMap.too_small(self) -> List<TooSmall> {
+  claim never panics
   claim every index, area in @areas {
     if area.target is some(target)
         and min(target.right - target.left, target.bottom - target.top) < @minimum_size {

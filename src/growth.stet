@@ -46,9 +46,15 @@ pub spec fn are_anchors_reserved(plots: [Plot]) -> Bool {
 }
 
 spec fn has_every_rival(listed: [Size], plots: [Plot], index: Int) -> Bool {
-  0 <= index < plots.size and every at, other in plots {
-    if at != index and other.reach.overlaps(plots[index].reach) { listed.has(at) }
-  }
+  0 <= index < plots.size
+    and (every at in listed { at < plots.size and at != index })
+    and every at, other in plots {
+      if at != index and other.reach.overlaps(plots[index].reach) { listed.has(at) }
+    }
+}
+
+spec fn shows(plots: [Plot], index: Int) -> Bool {
+  0 <= index < plots.size and not plots[index].anchors.is_empty()
 }
 
 // Returns each plot's target, which is empty if the plot has no anchors.
@@ -107,6 +113,8 @@ fn rivals_of(plots: [Plot], index: Size) -> List<Size> {
 //
 // Returns whether any edge moved.
 fn Board.inflate(edit self, growers: [Size]) -> Bool {
+  proved require every index in growers { shows(@plots, index) }
+
   claim if result {
     @shortfall() < (old self).shortfall()
   } else {
@@ -145,12 +153,13 @@ fn Board.inflate(edit self, growers: [Size]) -> Bool {
 // Moves one edge out by a pixel, or returns false if it can't or needn't move.
 fn Board.advance(edit self, index: Size, side: Side) -> Bool {
   require index < @plots.size
+  proved require shows(@plots, index)
 
   claim if result { @shortfall() < (old self).shortfall() } else { identical(self, old self) }
 
   target = @targets[index]
   length = if side is :left | :right { target.width() } else { target.height() }
-  if length >= @minimum or target.is_empty() { return false }
+  if length >= @minimum { return false }
 
   wider = target.widened(1, @plots[index].reach)
   grown = match side {
@@ -169,6 +178,8 @@ fn Board.advance(edit self, index: Size, side: Side) -> Bool {
 // Inflating can wedge a target in a narrow slot, when there's more room beside it. So this moves
 // targets to better places until none is left. One that moves may free some room for another.
 fn Board.settle(edit self, growers: [Size]) {
+  proved require every index in growers { shows(@plots, index) }
+
   loop {
     decreases @shortfall()
 
@@ -195,6 +206,7 @@ spec fn Board.shortfall(self) -> Int {
 // Gives one control a more comfortable target, or returns false if there's no room for one.
 fn Board.improve(edit self, index: Size) -> Bool {
   require index < @plots.size
+  proved require shows(@plots, index)
 
   claim if result { @shortfall() < (old self).shortfall() } else { identical(self, old self) }
 
@@ -202,6 +214,10 @@ fn Board.improve(edit self, index: Size) -> Bool {
   if comfort == @minimum * @minimum { return false }
 
   taken = @rivals[index].map(rival => @targets[rival])
+  prove any anchor in @plots[index].anchors {
+    fit.is_free(@targets[index], anchor, @plots[index], taken)
+  }
+
   best = fit.best_target(@plots[index], taken, @minimum) else panic("its present target fits")
   if fit.comfort(best, @minimum) <= comfort { return false }
   @targets[index] = best
