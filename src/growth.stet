@@ -57,12 +57,67 @@ spec fn shows(plots: [Plot], index: Int) -> Bool {
   0 <= index < plots.size and not plots[index].anchors.is_empty()
 }
 
+// Whether a rectangle has no pixel of another control's target.
+pub spec fn is_vacant(rect: Rect, targets: [Rect], index: Int) -> Bool {
+  every at, other in targets {
+    every point: Point {
+      if rect.has(point) and other.has(point) { at == index }
+    }
+  }
+}
+
+// Whether a control's target is as comfortable as any that it could move to.
+pub spec fn is_settled(own: Plot, targets: [Rect], index: Int, minimum: Int) -> Bool {
+  opaque
+
+  0 <= index < targets.size and every anchor in own.anchors {
+    every rect: Rect {
+      if fit.is_free(rect, anchor, own, [])
+          and is_vacant(rect, targets, index)
+          and fit.is_sought(rect, own.shunned, minimum) {
+        rules.comfort(rect, minimum) <= rules.comfort(targets[index], minimum)
+      }
+    }
+  }
+}
+
+// Only the growers' targets have changed.
+spec fn Board.keeps_the_rest(self, before: Board, growers: [Size]) -> Bool {
+  identical(@plots, before.plots)
+    and @minimum == before.minimum
+    and every index, target in @targets { growers.has(index) or target == before.targets[index] }
+}
+
 // Returns each plot's target, which is empty if the plot has no anchors.
 pub fn grow(plots: [Plot], minimum: MinimumSize) -> List<Rect> {
   proved require are_anchors_reserved(plots)
 
   claim is_division(plots, result)
   claim every index, own in plots { fit.is_well_sized(result[index], own, minimum) }
+  claim every index, own in plots { not own.is_risky or is_settled(own, result, index, minimum) }
+
+  // Growing the risky controls changes no safe one's target.
+  claim every index, own in plots {
+    own.is_risky or result[index] == before_risky(plots, minimum).targets[index]
+  }
+
+  var board = before_risky(plots, minimum)
+  board.grow_group(is_risky: true)
+  board.targets
+}
+
+// Grows the safe controls, while each risky one has only what can be seen of it.
+fn before_risky(plots: [Plot], minimum: MinimumSize) -> Board {
+  proved require are_anchors_reserved(plots)
+
+  claim identical(result.plots, plots) and result.minimum == minimum
+  claim every index, own in plots {
+    if own.is_risky {
+      own.anchors.is_empty() or own.anchors.has(result.targets[index])
+    } else {
+      is_settled(own, result.targets, index, minimum)
+    }
+  }
 
   var board = Board {
     minimum,
@@ -71,22 +126,43 @@ pub fn grow(plots: [Plot], minimum: MinimumSize) -> List<Rect> {
     targets: plots.map(own => fit.best_anchor(own, minimum) else geometry.nowhere),
   }
 
-  // Risky controls get only what the safe ones have left.
   board.grow_group(is_risky: false)
-  board.grow_group(is_risky: true)
-  board.targets
+  board
 }
 
 // Grows either the safe controls or the risky ones.
 fn Board.grow_group(edit self, is_risky: Bool) {
+  claim identical(@plots, old @plots) and @minimum == old @minimum
+  claim every index, own in @plots {
+    if own.is_risky == is_risky {
+      is_settled(own, @targets, index, @minimum)
+    } else {
+      @targets[index] == (old @targets)[index]
+    }
+  }
+
+  growers = @growers(is_risky)
+  _ = @inflate(growers)
+  @settle(growers)
+  prove every index, own in @plots {
+    if own.anchors.is_empty() { is_settled(own, @targets, index, @minimum) }
+  }
+}
+
+// Returns the safe or the risky controls that can be seen, in reading order.
+fn Board.growers(self, is_risky: Bool) -> List<Size> {
+  claim every index in result { shows(@plots, index) and @plots[index].is_risky == is_risky }
+  claim every index, own in @plots {
+    own.anchors.is_empty() or own.is_risky != is_risky or result.has(index)
+  }
+
   var growers = List<Size>()
   for index, own in @plots {
     if own.is_risky == is_risky and not own.anchors.is_empty() { growers.push(index) }
   }
 
   growers.sort_by(index => fit.reading_order(@targets[index]))
-  _ = @inflate(growers)
-  @settle(growers)
+  growers
 }
 
 fn rivals_of(plots: [Plot], index: Size) -> List<Size> {
@@ -115,11 +191,8 @@ fn rivals_of(plots: [Plot], index: Size) -> List<Size> {
 fn Board.inflate(edit self, growers: [Size]) -> Bool {
   proved require every index in growers { shows(@plots, index) }
 
-  claim if result {
-    @shortfall() < (old self).shortfall()
-  } else {
-    @shortfall() == (old self).shortfall()
-  }
+  claim if result { @shortfall() < (old self).shortfall() } else { identical(self, old self) }
+  claim @keeps_the_rest(old self, growers)
 
   var edges = List<(Size, Side)>()
   for side in Side.all {
@@ -131,13 +204,22 @@ fn Board.inflate(edit self, growers: [Size]) -> Bool {
     invariant if has_grown {
       @shortfall() < (old self).shortfall()
     } else {
-      @shortfall() == (old self).shortfall()
+      identical(self, old self)
     }
 
-    spec before = @shortfall()
+    invariant @keeps_the_rest(old self, growers) and every edge in edges { growers.has(edge.0) }
+
+    spec before = self
     var still_moving = List<(Size, Side)>()
     for (index, side) in edges {
-      invariant if still_moving.is_empty() { @shortfall() == before } else { @shortfall() < before }
+      invariant if still_moving.is_empty() {
+        identical(self, before)
+      } else {
+        @shortfall() < before.shortfall()
+      }
+
+      invariant @keeps_the_rest(old self, growers)
+        and every edge in still_moving { growers.has(edge.0) }
 
       if @advance(index, side) { still_moving.push((index, side)) }
     }
@@ -156,6 +238,7 @@ fn Board.advance(edit self, index: Size, side: Side) -> Bool {
   proved require shows(@plots, index)
 
   claim if result { @shortfall() < (old self).shortfall() } else { identical(self, old self) }
+  claim @keeps_the_rest(old self, [index])
 
   target = @targets[index]
   length = if side is :left | :right { target.width() } else { target.height() }
@@ -180,13 +263,25 @@ fn Board.advance(edit self, index: Size, side: Side) -> Bool {
 fn Board.settle(edit self, growers: [Size]) {
   proved require every index in growers { shows(@plots, index) }
 
+  claim @keeps_the_rest(old self, growers)
+  claim every index in growers { is_settled(@plots[index], @targets, index, @minimum) }
+
   loop {
     decreases @shortfall()
+    invariant @keeps_the_rest(old self, growers)
 
-    spec before = @shortfall()
+    spec before = self
     var has_changed = false
-    for index in growers {
-      invariant if has_changed { @shortfall() < before } else { @shortfall() == before }
+    for at, index in growers {
+      invariant if has_changed {
+        @shortfall() < before.shortfall()
+      } else {
+        identical(self, before)
+      }
+
+      invariant @keeps_the_rest(old self, growers)
+      invariant has_changed
+        or every done in growers[..at] { is_settled(@plots[done], @targets, done, @minimum) }
 
       if @improve(index) { has_changed = true }
     }
@@ -209,6 +304,8 @@ fn Board.improve(edit self, index: Size) -> Bool {
   proved require shows(@plots, index)
 
   claim if result { @shortfall() < (old self).shortfall() } else { identical(self, old self) }
+  claim @keeps_the_rest(old self, [index])
+  claim result or is_settled(@plots[index], @targets, index, @minimum)
 
   comfort = fit.comfort(@targets[index], @minimum)
   if comfort == @minimum * @minimum { return false }
@@ -219,6 +316,14 @@ fn Board.improve(edit self, index: Size) -> Bool {
   }
 
   best = fit.best_target(@plots[index], taken, @minimum) else panic("its present target fits")
+  prove every anchor in @plots[index].anchors {
+    every rect: Rect {
+      if fit.is_free(rect, anchor, @plots[index], []) and is_vacant(rect, @targets, index) {
+        fit.is_free(rect, anchor, @plots[index], taken)
+      }
+    }
+  }
+
   if fit.comfort(best, @minimum) <= comfort { return false }
   @targets[index] = best
   true

@@ -16,7 +16,7 @@ pub data Plot {
   reach: Rect,          // The target stays inside this.
   walls: List<Rect>,    // The target stays out of these.
   shunned: List<Rect>,  // Each pixel of the target is nearer to that anchor than to any of these.
-  is_risky: Bool = false,
+  is_risky: Bool,
 } where every anchor in anchors { not anchor.is_empty() }
 
 pub fn Plot.allows(self, target: Rect) -> Bool {
@@ -191,6 +191,8 @@ pub fn survey(
 
   claim result.is_right_for(controls, covers, index)
   claim are_views(result.anchors, controls, covers, index)
+  claim result.is_risky == controls[index].is_risky
+    and (result.is_risky or result.shunned.is_empty())
   claim result.anchors.is_empty() == visible[index].is_empty()
 
   if visible[index].is_empty() {
@@ -198,7 +200,13 @@ pub fn survey(
       prove not rules.shows(controls, covers, index, rect.corner())
     }
 
-    return Plot { anchors: [], reach: geometry.nowhere, walls: [], shunned: [] }
+    return Plot {
+      anchors: [],
+      reach: geometry.nowhere,
+      walls: [],
+      shunned: [],
+      is_risky: controls[index].is_risky,
+    }
   }
 
   prove rules.shows(controls, covers, index, visible[index][0].corner())

@@ -64,6 +64,8 @@ pub spec fn is_view(controls: [Control], covers: [Cover], index: Int, rect: Rect
 pub spec fn comfort(rect: Rect, minimum: Int) -> Int {
   opaque
 
+  claim if minimum > 0 { 0 <= result <= minimum * minimum }
+
   min(rect.right - rect.left, minimum) * min(rect.bottom - rect.top, minimum)
 }
 
