@@ -4,6 +4,7 @@ pub module
 
 import ./src/geometry
 import ./src/growth
+import ./src/outcome
 import ./src/plot
 import ./src/region
 import ./src/rules
@@ -110,6 +111,21 @@ pub fn HitMap.new(controls: [Control], minimum_size: MinimumSize, covers: [Cover
     }
   }
 
+  // A control is too small only if there was no room for it. A safe one has the best target that
+  // there's room for, even counting all the space that risky ones grew into.
+  claim every index, area in result.areas {
+    if area.target is some(target) {
+      rules.had_no_more_room(
+        controls,
+        covers,
+        result.areas.map(each => each.target),
+        index,
+        target,
+        minimum_size,
+      )
+    }
+  }
+
   count = controls.size
   visible = List.filled_by(count, index => scene.visible_part(controls, covers, index))
   plots = List.filled_by(count, at => plot.survey(controls, covers, visible, at, minimum_size))
@@ -117,7 +133,7 @@ pub fn HitMap.new(controls: [Control], minimum_size: MinimumSize, covers: [Cover
   prove every index, own in plots {
     own.anchors.is_empty() or rules.shows_within(controls, covers, index, targets[index])
   } by {
-    plot.shows_in_target(own, targets[index], controls, covers, index)
+    outcome.shows_in_target(own, targets[index], controls, covers, index)
   }
 
   prove every index, own in plots {
@@ -125,7 +141,7 @@ pub fn HitMap.new(controls: [Control], minimum_size: MinimumSize, covers: [Cover
       rules.is_well_sized(controls, covers, index, targets[index], minimum_size)
     }
   } by {
-    plot.sized_by_views(own, targets[index], controls, covers, index, minimum_size)
+    outcome.sized_by_views(own, targets[index], controls, covers, index, minimum_size)
   }
 
   areas = List.filled_by(count, index => hit_area(visible[index], targets[index]))
@@ -138,7 +154,21 @@ pub fn HitMap.new(controls: [Control], minimum_size: MinimumSize, covers: [Cover
       }
     }
   } by {
-    plot.keeps_rules(plots[index], targets[index], controls, covers, index, point)
+    outcome.keeps_rules(plots[index], targets[index], controls, covers, index, point)
+  }
+
+  spec shown = areas.map(each => each.target)
+  spec before = growth.without_risky_growth(plots, minimum_size)
+  prove every index, own in plots {
+    if not own.anchors.is_empty() {
+      rules.had_no_more_room(controls, covers, shown, index, targets[index], minimum_size)
+    }
+  } by {
+    if own.is_risky {
+      outcome.has_no_more_room(own, targets, shown, controls, covers, index, minimum_size)
+    } else {
+      outcome.has_no_more_room(own, before, shown, controls, covers, index, minimum_size)
+    }
   }
 
   HitMap { minimum_size, areas }

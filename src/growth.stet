@@ -94,11 +94,13 @@ pub fn grow(plots: [Plot], minimum: MinimumSize) -> List<Rect> {
 
   claim is_division(plots, result)
   claim every index, own in plots { fit.is_well_sized(result[index], own, minimum) }
-  claim every index, own in plots { not own.is_risky or is_settled(own, result, index, minimum) }
-
-  // Growing the risky controls changes no safe one's target.
   claim every index, own in plots {
-    own.is_risky or result[index] == before_risky(plots, minimum).targets[index]
+    not own.is_risky or own.anchors.is_empty() or is_settled(own, result, index, minimum)
+  }
+
+  // The safe controls were settled before any risky one had grown, and haven't changed since.
+  claim every index, own in plots {
+    own.is_risky or result[index] == without_risky_growth(plots, minimum)[index]
   }
 
   var board = before_risky(plots, minimum)
@@ -106,18 +108,34 @@ pub fn grow(plots: [Plot], minimum: MinimumSize) -> List<Rect> {
   board.targets
 }
 
+// The safe controls are settled, and each risky one has only what can be seen of it.
+pub spec fn is_unopposed(plots: [Plot], targets: [Rect], minimum: Int) -> Bool {
+  targets.size == plots.size and every index, own in plots {
+    if own.anchors.is_empty() {
+      targets[index].is_empty()
+    } else if own.is_risky {
+      own.anchors.has(targets[index])
+    } else {
+      is_settled(own, targets, index, minimum)
+    }
+  }
+}
+
+// Only claims call this.
+pub fn without_risky_growth(plots: [Plot], minimum: MinimumSize) -> List<Rect> {
+  proved require are_anchors_reserved(plots)
+
+  claim is_unopposed(plots, result, minimum)
+
+  before_risky(plots, minimum).targets
+}
+
 // Grows the safe controls, while each risky one has only what can be seen of it.
 fn before_risky(plots: [Plot], minimum: MinimumSize) -> Board {
   proved require are_anchors_reserved(plots)
 
   claim identical(result.plots, plots) and result.minimum == minimum
-  claim every index, own in plots {
-    if own.is_risky {
-      own.anchors.is_empty() or own.anchors.has(result.targets[index])
-    } else {
-      is_settled(own, result.targets, index, minimum)
-    }
-  }
+  claim is_unopposed(plots, result.targets, minimum)
 
   var board = Board {
     minimum,
@@ -134,7 +152,7 @@ fn before_risky(plots: [Plot], minimum: MinimumSize) -> Board {
 fn Board.grow_group(edit self, is_risky: Bool) {
   claim identical(@plots, old @plots) and @minimum == old @minimum
   claim every index, own in @plots {
-    if own.is_risky == is_risky {
+    if own.is_risky == is_risky and not own.anchors.is_empty() {
       is_settled(own, @targets, index, @minimum)
     } else {
       @targets[index] == (old @targets)[index]
@@ -144,9 +162,6 @@ fn Board.grow_group(edit self, is_risky: Bool) {
   growers = @growers(is_risky)
   _ = @inflate(growers)
   @settle(growers)
-  prove every index, own in @plots {
-    if own.anchors.is_empty() { is_settled(own, @targets, index, @minimum) }
-  }
 }
 
 // Returns the safe or the risky controls that can be seen, in reading order.

@@ -1,6 +1,5 @@
 // The room that each control may grow in, before any of it is shared out.
 
-import ./fit
 import ./geometry { Point, Rect }
 import ./nearness
 import ./region
@@ -49,6 +48,15 @@ pub spec fn Plot.has_room_for_anchors(self) -> Bool {
   }
 }
 
+pub spec fn Plot.reaches_far_enough(self, control: Control, minimum: MinimumSize) -> Bool {
+  @reach
+    == if @anchors.is_empty() {
+      geometry.nowhere
+    } else {
+      control.clipped_bounds().widened(minimum, control.clip)
+    }
+}
+
 // The anchors are exactly the control's visible part, which is all open. Within reach, the walls
 // and the shunned pieces rule out just the points that the control mustn't have.
 pub spec fn Plot.is_right_for(self, controls: [Control], covers: [Cover], index: Int) -> Bool {
@@ -82,100 +90,23 @@ pub spec fn shuns_near_misses(
   }
 }
 
-// A target that fits keeps the rules at each of its points, and so does the visible part.
-pub proof fn keeps_rules(
-  own: Plot,
-  target: Rect,
-  controls: [Control],
-  covers: [Cover],
-  index: Int,
-  point: Point,
-) {
-  require own.is_right_for(controls, covers, index), own.fits(target), not own.anchors.is_empty()
-  require target.has(point) or rules.shows(controls, covers, index, point)
-
-  claim rules.may_take(controls, covers, index, point)
-  claim if controls[index].is_risky { rules.beats_safe_controls(controls, covers, index, point) }
-
-  anchor = own.anchors.first_where(anchor => anchor.has(point))
-    else own.anchors.first_where(
-      anchor => target.contains(anchor) and nearness.keeps_clear(target, anchor, own.shunned)
-    )
-    else never
-  prove own.reach.has(point) and not nearness.is_shunned(point, anchor, own.shunned)
-  avoiding_is_enough(controls, covers, index, anchor, point)
+pub spec fn are_visible_parts(visible: [List<Rect>], controls: [Control], covers: [Cover]) -> Bool {
+  every index, pieces in visible { scene.is_visible_part(pieces, controls, covers, index) }
 }
 
-proof fn avoiding_is_enough(
-  controls: [Control],
-  covers: [Cover],
-  index: Int,
-  anchor: Rect,
-  point: Point,
-) {
-  require rules.is_in_the_open(controls, covers, index, point), not anchor.is_empty()
-  require not rules.must_avoid(controls, covers, index, anchor, point)
-  require every own: Point {
-    if anchor.has(own) { rules.shows(controls, covers, index, own) }
-  }
-
-  claim rules.may_take(controls, covers, index, point)
-  claim if controls[index].is_risky { rules.beats_safe_controls(controls, covers, index, point) }
-
-  prove rules.shows(controls, covers, index, anchor.corner())
-  prove rules.shows(controls, covers, index, anchor.far_corner())
-  prove rules.shows(controls, covers, index, rules.nearest_in(anchor, point))
-  prove every safe: Point {
-    if rules.is_on_safe_side(point, safe, controls[index]) {
-      rules.is_near_miss(point, safe, anchor)
-    }
-  } by {
-    nearness.safe_side_is_near_miss(point, safe, controls[index], anchor)
-  }
-}
-
-pub proof fn shows_in_target(
-  own: Plot,
-  target: Rect,
-  controls: [Control],
-  covers: [Cover],
-  index: Int,
-) {
-  require own.is_right_for(controls, covers, index), own.fits(target)
-
-  claim own.anchors.is_empty() or rules.shows_within(controls, covers, index, target)
-
-  if own.anchors.first_where(anchor => target.contains(anchor)) is some(inside) {
-    prove target.has(inside.corner()) and rules.shows(controls, covers, index, inside.corner())
-  }
-}
-
-// A target that's well sized for the anchors is so for all that can be seen of the control.
-pub proof fn sized_by_views(
-  own: Plot,
-  target: Rect,
+pub spec fn Plot.is_survey_of(
+  self,
   controls: [Control],
   covers: [Cover],
   index: Int,
   minimum: MinimumSize,
-) {
-  require are_views(own.anchors, controls, covers, index), not own.anchors.is_empty()
-  require fit.is_well_sized(target, own, minimum)
-
-  claim rules.is_well_sized(controls, covers, index, target, minimum)
-
-  prove every rect: Rect {
-    if rules.shows_all_of(controls, covers, index, rect) {
-      rules.comfort(rect, minimum) <= rules.comfort(target, minimum)
-    }
-  } by {
-    anchor = own.anchors.first_where(anchor => anchor.contains(rect)) else never
-    rules.comfort_rises(rect, anchor, minimum)
-  }
-}
-
-pub spec fn are_visible_parts(visible: [List<Rect>], controls: [Control], covers: [Cover]) -> Bool {
-  every index, pieces in visible { scene.is_visible_part(pieces, controls, covers, index) }
+) -> Bool {
+  0 <= index < controls.size
+    and @is_right_for(controls, covers, index)
+    and are_views(@anchors, controls, covers, index)
+    and @reaches_far_enough(controls[index], minimum)
+    and @is_risky == controls[index].is_risky
+    and (@is_risky or @shunned.is_empty())
 }
 
 // Returns one control's plot, given the visible part of every control.
@@ -189,10 +120,7 @@ pub fn survey(
   require index < controls.size, visible.size == controls.size
   proved require are_visible_parts(visible, controls, covers)
 
-  claim result.is_right_for(controls, covers, index)
-  claim are_views(result.anchors, controls, covers, index)
-  claim result.is_risky == controls[index].is_risky
-    and (result.is_risky or result.shunned.is_empty())
+  claim result.is_survey_of(controls, covers, index, minimum)
   claim result.anchors.is_empty() == visible[index].is_empty()
 
   if visible[index].is_empty() {

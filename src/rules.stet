@@ -75,7 +75,7 @@ pub proof fn comfort_rises(small: Rect, large: Rect, minimum: Int) {
     min(small.height(), minimum) <= large.height()
 
   claim comfort(small, minimum) <= comfort(large, minimum)
-  claim if not small.is_empty()
+  claim if not large.is_empty()
       and (small.width() < min(large.width(), minimum)
         or small.height() < min(large.height(), minimum)) {
     comfort(small, minimum) < comfort(large, minimum)
@@ -228,4 +228,58 @@ pub spec fn may_take(controls: [Control], covers: [Cover], index: Int, point: Po
     and every other in 0..controls.size {
       other == index or respects(controls, covers, index, other, point)
     }
+}
+
+// Whether a point is in the target of another control that this one can't expect it from. What a
+// risky control has grown into doesn't count against a safe one.
+pub spec fn is_held(controls: [Control], targets: [Rect?], index: Int, point: Point) -> Bool {
+  0 <= index < controls.size and targets.size == controls.size and any other, control in controls {
+    other != index
+      and (controls[index].is_risky or not control.is_risky)
+      and targets[other] is some(target)
+      and target.has(point)
+  }
+}
+
+// Whether a control could have had a rectangle around one of its views as its target.
+pub spec fn could_have(
+  controls: [Control],
+  covers: [Cover],
+  targets: [Rect?],
+  index: Int,
+  view: Rect,
+  rect: Rect,
+) -> Bool {
+  is_view(controls, covers, index, view) and encloses(rect, view) and every point: Point {
+    if rect.has(point) {
+      is_in_the_open(controls, covers, index, point)
+        and not must_avoid(controls, covers, index, view, point)
+        and not is_held(controls, targets, index, point)
+    }
+  }
+}
+
+pub spec fn is_full_size(rect: Rect, minimum: Int) -> Bool {
+  rect.right - rect.left >= minimum and rect.bottom - rect.top >= minimum
+}
+
+// A target is full size if it could have been, and a safe one is as comfortable as it could be.
+pub spec fn had_no_more_room(
+  controls: [Control],
+  covers: [Cover],
+  targets: [Rect?],
+  index: Int,
+  target: Rect,
+  minimum: Int,
+) -> Bool {
+  opaque
+
+  0 <= index < controls.size and every view: Rect {
+    every rect: Rect {
+      if could_have(controls, covers, targets, index, view, rect) {
+        (is_full_size(target, minimum) or not is_full_size(rect, minimum))
+          and (controls[index].is_risky or comfort(rect, minimum) <= comfort(target, minimum))
+      }
+    }
+  }
 }
