@@ -1,13 +1,17 @@
 // Grows a rectangle for each control, which is called its target, and shares out the space that
 // several of them want.
 
+part proofs/growth
+
 import ./fit
-import ./geometry { Point, Rect }
+import ./geometry { Length, Point, Rect }
+import ./nearness
 import ./plot { MinimumSize, Plot }
 import ./region
 import ./rules
 
 type Side = left | right | top | bottom
+type Edge = (Size, Side)  // A control, and one side of its target.
 
 // Each list has an item for each control.
 type Board {
@@ -57,6 +61,15 @@ spec fn shows(plots: [Plot], index: Int) -> Bool {
   0 <= index < plots.size and not plots[index].anchors.is_empty()
 }
 
+// Visible controls that are all safe or all risky, with none listed twice.
+spec fn is_group(growers: [Size], plots: [Plot]) -> Bool {
+  are_distinct(growers)
+    and (every index in growers { shows(plots, index) })
+    and every index in growers {
+      every other in growers { plots[index].is_risky == plots[other].is_risky }
+    }
+}
+
 // Whether a rectangle has no pixel of another control's target.
 pub spec fn is_vacant(rect: Rect, targets: [Rect], index: Int) -> Bool {
   every at, other in targets {
@@ -81,11 +94,54 @@ pub spec fn is_settled(own: Plot, targets: [Rect], index: Int, minimum: Int) -> 
   }
 }
 
-// Only the growers' targets have changed.
+// The comfort that a control is sure of, if its own kind are at least two margins away and
+// nothing else is within one.
+pub spec fn has_share(
+  target: Rect,
+  plots: [Plot],
+  starts: [Rect],
+  index: Int,
+  minimum: Int,
+) -> Bool {
+  opaque
+
+  0 <= index < plots.size and starts.size == plots.size and every margin: Length {
+    if has_elbow_room(plots, starts, index, margin) {
+      rules.comfort(starts[index].widened(margin, plots[index].reach), minimum)
+        <= rules.comfort(target, minimum)
+    }
+  }
+}
+
+pub spec fn has_elbow_room(plots: [Plot], starts: [Rect], index: Int, margin: Length) -> Bool {
+  opaque
+
+  if not (0 <= index < plots.size and starts.size == plots.size) { return false }
+  own = plots[index]
+  start = starts[index]
+  share = start.widened(margin, own.reach)
+  (any anchor in own.anchors {
+    start.contains(anchor) and fit.is_free(share, anchor, own, [])
+  })
+    and every at, other in starts {
+      at == index
+        or other.is_empty()
+        or if plots[at].is_risky == own.is_risky {
+          nearness.gap(start, other) >= 2 * margin
+        } else {
+          not other.overlaps(share)
+        }
+    }
+}
+
+// Only the growers' targets have changed, and none for the worse.
 spec fn Board.keeps_the_rest(self, before: Board, growers: [Size]) -> Bool {
   identical(@plots, before.plots)
     and @minimum == before.minimum
-    and every index, target in @targets { growers.has(index) or target == before.targets[index] }
+    and every index, target in @targets {
+      (growers.has(index) or target == before.targets[index])
+        and rules.comfort(before.targets[index], @minimum) <= rules.comfort(target, @minimum)
+    }
 }
 
 // Returns each plot's target, which is empty if the plot has no anchors.
@@ -154,6 +210,7 @@ fn Board.grow_group(edit self, is_risky: Bool) {
   claim every index, own in @plots {
     if own.is_risky == is_risky and not own.anchors.is_empty() {
       is_settled(own, @targets, index, @minimum)
+        and has_share(@targets[index], @plots, old @targets, index, @minimum)
     } else {
       @targets[index] == (old @targets)[index]
     }
@@ -166,13 +223,18 @@ fn Board.grow_group(edit self, is_risky: Bool) {
 
 // Returns the safe or the risky controls that can be seen, in reading order.
 fn Board.growers(self, is_risky: Bool) -> List<Size> {
-  claim every index in result { shows(@plots, index) and @plots[index].is_risky == is_risky }
+  claim is_group(result, @plots) and every index in result { @plots[index].is_risky == is_risky }
   claim every index, own in @plots {
     own.anchors.is_empty() or own.is_risky != is_risky or result.has(index)
   }
 
   var growers = List<Size>()
   for index, own in @plots {
+    invariant are_distinct(growers)
+    invariant every grower in growers {
+      grower < index and shows(@plots, grower) and @plots[grower].is_risky == is_risky
+    }
+
     if own.is_risky == is_risky and not own.anchors.is_empty() { growers.push(index) }
   }
 
@@ -204,18 +266,26 @@ fn rivals_of(plots: [Plot], index: Size) -> List<Size> {
 //
 // Returns whether any edge moved.
 fn Board.inflate(edit self, growers: [Size]) -> Bool {
-  proved require every index in growers { shows(@plots, index) }
+  proved require is_group(growers, @plots)
 
   claim if result { @shortfall() < (old self).shortfall() } else { identical(self, old self) }
   claim @keeps_the_rest(old self, growers)
-
-  var edges = List<(Size, Side)>()
-  for side in Side.all {
-    for index in growers { edges.push((index, side)) }
+  claim every index in growers {
+    has_share(@targets[index], @plots, old @targets, index, @minimum)
+  } by {
+    stopped_late_enough(self, old @targets, index)
   }
 
-  var has_grown = false
-  for _ in 0..@minimum {
+  var edges = edges_of(growers), has_grown = false
+  for round in 0..@minimum {
+    invariant @is_within(old @targets, round) and are_distinct(edges)
+    invariant every edge in edges { @headway(old @targets, edge) == round }
+    invariant every index in growers {
+      every side: Side {
+        edges.has((index, side)) or @has_stopped(old @targets, (index, side))
+      }
+    }
+
     invariant if has_grown {
       @shortfall() < (old self).shortfall()
     } else {
@@ -225,8 +295,22 @@ fn Board.inflate(edit self, growers: [Size]) -> Bool {
     invariant @keeps_the_rest(old self, growers) and every edge in edges { growers.has(edge.0) }
 
     spec before = self
-    var still_moving = List<(Size, Side)>()
-    for (index, side) in edges {
+    var still_moving = List<Edge>()
+    for at, (index, side) in edges {
+      invariant @is_within(old @targets, round + 1) and are_distinct(still_moving)
+      invariant every edge in edges[at..] { @headway(old @targets, edge) == round }
+      invariant every edge in still_moving {
+        @headway(old @targets, edge) == round + 1 and edges[..at].has(edge)
+      }
+
+      invariant every grower in growers {
+        every facing: Side {
+          edges[at..].has((grower, facing))
+            or still_moving.has((grower, facing))
+            or @has_stopped(old @targets, (grower, facing))
+        }
+      }
+
       invariant if still_moving.is_empty() {
         identical(self, before)
       } else {
@@ -236,7 +320,11 @@ fn Board.inflate(edit self, growers: [Size]) -> Bool {
       invariant @keeps_the_rest(old self, growers)
         and every edge in still_moving { growers.has(edge.0) }
 
-      if @advance(index, side) { still_moving.push((index, side)) }
+      if @advance(index, side) {
+        still_moving.push((index, side))
+      } else {
+        proof stuck_for_a_reason(self, old self, growers, index, side, round)
+      }
     }
 
     if still_moving.is_empty() { break }
@@ -247,6 +335,21 @@ fn Board.inflate(edit self, growers: [Size]) -> Bool {
   has_grown
 }
 
+// All the left edges, then all the right ones, and so on.
+fn edges_of(growers: [Size]) -> List<Edge> {
+  claim every edge in result { growers.has(edge.0) }
+  claim every index in growers {
+    every side: Side { result.has((index, side)) }
+  }
+
+  claim if are_distinct(growers) { are_distinct(result) }
+
+  growers.map(index => (index, Side.left))
+    + growers.map(index => (index, Side.right))
+    + growers.map(index => (index, Side.top))
+    + growers.map(index => (index, Side.bottom))
+}
+
 // Moves one edge out by a pixel, or returns false if it can't or needn't move.
 fn Board.advance(edit self, index: Size, side: Side) -> Bool {
   require index < @plots.size
@@ -254,29 +357,42 @@ fn Board.advance(edit self, index: Size, side: Side) -> Bool {
 
   claim if result { @shortfall() < (old self).shortfall() } else { identical(self, old self) }
   claim @keeps_the_rest(old self, [index])
-
-  target = @targets[index]
-  length = if side is :left | :right { target.width() } else { target.height() }
-  if length >= @minimum { return false }
-
-  wider = target.widened(1, @plots[index].reach)
-  grown = match side {
-    :left => Rect { ..target, left: wider.left }
-    :right => Rect { ..target, right: wider.right }
-    :top => Rect { ..target, top: wider.top }
-    :bottom => Rect { ..target, bottom: wider.bottom }
+  claim if result {
+    @targets[index] == nudged((old @targets)[index], side, @plots[index].reach)
+      and @targets[index] != (old @targets)[index]
+  } else {
+    @is_stuck(index, side)
   }
 
+  target = @targets[index]
+  if length(target, side) >= @minimum { return false }
+
+  grown = nudged(target, side, @plots[index].reach)
   if grown == target or not @is_free(index, grown) { return false }
   proof rules.comfort_rises(target, grown, @minimum)
   @targets[index] = grown
   true
 }
 
+// The width or the height, whichever a side adds to.
+fn length(target: Rect, side: Side) -> Length {
+  if side is :left | :right { target.width() } else { target.height() }
+}
+
+fn nudged(target: Rect, side: Side, reach: Rect) -> Rect {
+  wider = target.widened(1, reach)
+  match side {
+    :left => Rect { ..target, left: wider.left }
+    :right => Rect { ..target, right: wider.right }
+    :top => Rect { ..target, top: wider.top }
+    :bottom => Rect { ..target, bottom: wider.bottom }
+  }
+}
+
 // Inflating can wedge a target in a narrow slot, when there's more room beside it. So this moves
 // targets to better places until none is left. One that moves may free some room for another.
 fn Board.settle(edit self, growers: [Size]) {
-  proved require every index in growers { shows(@plots, index) }
+  proved require is_group(growers, @plots)
 
   claim @keeps_the_rest(old self, growers)
   claim every index in growers { is_settled(@plots[index], @targets, index, @minimum) }

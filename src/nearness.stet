@@ -85,7 +85,7 @@ pub spec fn keeps_clear(rect: Rect, anchor: Rect, shunned: [Rect]) -> Bool {
 }
 
 // The pixels between two rectangles, on the axis where there are more.
-fn gap(a: Rect, b: Rect) -> Int {
+pub fn gap(a: Rect, b: Rect) -> Int {
   max(max(a.left - b.right, b.left - a.right), max(a.top - b.bottom, b.top - a.bottom))
 }
 
