@@ -70,6 +70,8 @@ pub type HitMap { pub readonly minimum_size: MinimumSize, pub readonly areas: Li
   // Nor do the pieces of one area.
   claim every area in @areas { region.are_apart(area.pieces) }
 
+spec fn HitMap.targets(self) -> [Rect?] { @areas.map(area => area.target) }
+
 // Grows each control toward a square of the minimum size.
 pub fn HitMap.new(controls: [Control], minimum_size: MinimumSize, covers: [Cover] = []) -> HitMap {
   claim terminates
@@ -115,14 +117,14 @@ pub fn HitMap.new(controls: [Control], minimum_size: MinimumSize, covers: [Cover
   // there's room for, even counting all the space that risky ones grew into.
   claim every index, area in result.areas {
     if area.target is some(target) {
-      rules.had_no_more_room(
-        controls,
-        covers,
-        result.areas.map(each => each.target),
-        index,
-        target,
-        minimum_size,
-      )
+      rules.had_no_more_room(controls, covers, result.targets(), index, target, minimum_size)
+    }
+  }
+
+  // A control does at least as well as it would with half of its tightest gap on every side.
+  claim every index, area in result.areas {
+    if area.target is some(target) {
+      rules.got_fair_share(controls, covers, result.targets(), index, target, minimum_size)
     }
   }
 
@@ -130,20 +132,6 @@ pub fn HitMap.new(controls: [Control], minimum_size: MinimumSize, covers: [Cover
   visible = List.filled_by(count, index => scene.visible_part(controls, covers, index))
   plots = List.filled_by(count, at => plot.survey(controls, covers, visible, at, minimum_size))
   targets = growth.grow(plots, minimum_size)
-  prove every index, own in plots {
-    own.anchors.is_empty() or rules.shows_within(controls, covers, index, targets[index])
-  } by {
-    outcome.shows_in_target(own, targets[index], controls, covers, index)
-  }
-
-  prove every index, own in plots {
-    if not own.anchors.is_empty() {
-      rules.is_well_sized(controls, covers, index, targets[index], minimum_size)
-    }
-  } by {
-    outcome.sized_by_views(own, targets[index], controls, covers, index, minimum_size)
-  }
-
   areas = List.filled_by(count, index => hit_area(visible[index], targets[index]))
   prove every index, area in areas {
     every point: Point {
@@ -157,18 +145,17 @@ pub fn HitMap.new(controls: [Control], minimum_size: MinimumSize, covers: [Cover
     outcome.keeps_rules(plots[index], targets[index], controls, covers, index, point)
   }
 
-  spec shown = areas.map(each => each.target)
+  spec shown = areas.map(area => area.target)
+  spec first = growth.first_targets(plots, minimum_size)
   spec before = growth.without_risky_growth(plots, minimum_size)
   prove every index, own in plots {
     if not own.anchors.is_empty() {
-      rules.had_no_more_room(controls, covers, shown, index, targets[index], minimum_size)
+      outcome.is_good_target(controls, covers, shown, index, targets[index], minimum_size)
     }
   } by {
-    if own.is_risky {
-      outcome.has_no_more_room(own, targets, shown, controls, covers, index, minimum_size)
-    } else {
-      outcome.has_no_more_room(own, before, shown, controls, covers, index, minimum_size)
-    }
+    outcome.target_is_good(
+      plots, first, before, targets, shown, controls, covers, index, minimum_size,
+    )
   }
 
   HitMap { minimum_size, areas }

@@ -144,20 +144,41 @@ spec fn Board.keeps_the_rest(self, before: Board, growers: [Size]) -> Bool {
     }
 }
 
+// Whether the last targets are all that they should be, given the first ones and those from before
+// any risky control had grown.
+pub spec fn is_fully_grown(
+  plots: [Plot],
+  first: [Rect],
+  before: [Rect],
+  last: [Rect],
+  minimum: Int,
+) -> Bool {
+  before.size == plots.size and last.size == plots.size and every index, own in plots {
+    fit.is_well_sized(last[index], own, minimum)
+      and if own.is_risky {
+        own.anchors.is_empty()
+          or (is_settled(own, last, index, minimum)
+            and has_share(last[index], plots, before, index, minimum))
+      } else {
+        // Growing the risky controls changed no safe one's target.
+        last[index] == before[index]
+          and (own.anchors.is_empty() or has_share(last[index], plots, first, index, minimum))
+      }
+  }
+}
+
 // Returns each plot's target, which is empty if the plot has no anchors.
 pub fn grow(plots: [Plot], minimum: MinimumSize) -> List<Rect> {
   proved require are_anchors_reserved(plots)
 
   claim is_division(plots, result)
-  claim every index, own in plots { fit.is_well_sized(result[index], own, minimum) }
-  claim every index, own in plots {
-    not own.is_risky or own.anchors.is_empty() or is_settled(own, result, index, minimum)
-  }
-
-  // The safe controls were settled before any risky one had grown, and haven't changed since.
-  claim every index, own in plots {
-    own.is_risky or result[index] == without_risky_growth(plots, minimum)[index]
-  }
+  claim is_fully_grown(
+    plots,
+    first_targets(plots, minimum),
+    without_risky_growth(plots, minimum),
+    result,
+    minimum,
+  )
 
   var board = before_risky(plots, minimum)
   board.grow_group(is_risky: true)
@@ -192,16 +213,38 @@ fn before_risky(plots: [Plot], minimum: MinimumSize) -> Board {
 
   claim identical(result.plots, plots) and result.minimum == minimum
   claim is_unopposed(plots, result.targets, minimum)
+  claim every index, own in plots {
+    own.anchors.is_empty()
+      or own.is_risky
+      or has_share(result.targets[index], plots, first_targets(plots, minimum), index, minimum)
+  }
 
   var board = Board {
     minimum,
     plots,
     rivals: List.filled_by(plots.size, index => rivals_of(plots, index)),
-    targets: plots.map(own => fit.best_anchor(own, minimum) else geometry.nowhere),
+    targets: first_targets(plots, minimum),
   }
 
   board.grow_group(is_risky: false)
   board
+}
+
+pub spec fn are_first_targets(plots: [Plot], targets: [Rect], minimum: Int) -> Bool {
+  targets.size == plots.size and every index, own in plots {
+    if own.anchors.is_empty() {
+      targets[index].is_empty()
+    } else {
+      own.anchors.has(targets[index]) and fit.is_well_sized(targets[index], own, minimum)
+    }
+  }
+}
+
+// Each control starts from its most comfortable anchor.
+pub fn first_targets(plots: [Plot], minimum: MinimumSize) -> List<Rect> {
+  claim are_first_targets(plots, result, minimum)
+
+  plots.map(own => fit.best_anchor(own, minimum) else geometry.nowhere)
 }
 
 // Grows either the safe controls or the risky ones.

@@ -60,7 +60,7 @@ proof fn avoiding_is_enough(
   }
 }
 
-pub proof fn shows_in_target(
+proof fn shows_in_target(
   own: Plot,
   target: Rect,
   controls: [Control],
@@ -77,7 +77,7 @@ pub proof fn shows_in_target(
 }
 
 // A target that's well sized for the anchors is so for all that can be seen of the control.
-pub proof fn sized_by_views(
+proof fn sized_by_views(
   own: Plot,
   target: Rect,
   controls: [Control],
@@ -102,7 +102,7 @@ pub proof fn sized_by_views(
 
 // A target that's settled in its plot is the best that the rules leave room for. It was settled
 // against `standing`, and each pixel that another control had there has to be out of bounds.
-pub proof fn has_no_more_room(
+proof fn has_no_more_room(
   own: Plot,
   standing: [Rect],
   targets: [Rect?],
@@ -154,5 +154,178 @@ pub proof fn has_no_more_room(
     }
   } by {
     rules.comfort_rises(standing[index], rect, minimum)
+  }
+}
+
+// When one control began to grow, each other had only some of what shows of it. But when a risky
+// one began, the safe ones had their final targets.
+spec fn are_starts_for(
+  index: Int,
+  starts: [Rect],
+  plots: [Plot],
+  targets: [Rect?],
+  controls: [Control],
+  covers: [Cover],
+) -> Bool {
+  0 <= index < controls.size
+    and plots.size == controls.size
+    and starts.size == controls.size
+    and targets.size == controls.size
+    and every at, own in plots {
+      own.is_risky == controls[at].is_risky
+        and (starts[at].is_empty()
+          or if controls[index].is_risky and not own.is_risky {
+            targets[at] == some(starts[at])
+          } else {
+            rules.shows_all_of(controls, covers, at, starts[at])
+          })
+    }
+}
+
+proof fn anchors_are_starts(
+  index: Int,
+  starts: [Rect],
+  plots: [Plot],
+  targets: [Rect?],
+  controls: [Control],
+  covers: [Cover],
+) {
+  require 0 <= index < controls.size,
+    plots.size == controls.size,
+    starts.size == controls.size,
+    targets.size == controls.size
+  require every at, own in plots {
+    own.is_risky == controls[at].is_risky and plot.are_views(own.anchors, controls, covers, at)
+  }
+
+  require every at, own in plots {
+    starts[at].is_empty()
+      or if controls[index].is_risky and not own.is_risky {
+        targets[at] == some(starts[at])
+      } else {
+        own.anchors.has(starts[at])
+      }
+  }
+
+  claim are_starts_for(index, starts, plots, targets, controls, covers)
+
+  prove every at, own in plots {
+    if own.anchors.has(starts[at]) { rules.shows_all_of(controls, covers, at, starts[at]) }
+  } by {
+    prove rules.is_view(controls, covers, at, starts[at])
+  }
+}
+
+// A target that got its share among the plots got it on the screen.
+proof fn gets_fair_share(
+  plots: [Plot],
+  starts: [Rect],
+  target: Rect,
+  targets: [Rect?],
+  controls: [Control],
+  covers: [Cover],
+  index: Int,
+  minimum: MinimumSize,
+) {
+  require 0 <= index < controls.size, plots.size == controls.size
+  require starts.size == controls.size, targets.size == controls.size
+  require plots[index].is_survey_of(controls, covers, index, minimum)
+  require plots[index].anchors.has(starts[index])
+  require growth.has_share(target, plots, starts, index, minimum)
+  require are_starts_for(index, starts, plots, targets, controls, covers)
+
+  claim rules.got_fair_share(controls, covers, targets, index, target, minimum)
+
+  own = plots[index]
+  prove every face: Rect {
+    every share: Rect {
+      every margin in 0..=minimum {
+        if rules.is_fair_share(controls, covers, targets, index, face, margin, share) {
+          rules.comfort(share, minimum) <= rules.comfort(target, minimum)
+        }
+      }
+    }
+  } by {
+    prove rules.shows_all_of(controls, covers, index, starts[index])
+    prove face.has(starts[index].corner()) and face.has(starts[index].far_corner())
+    prove starts[index] == face
+    prove rules.shows(controls, covers, index, face.corner())
+      and rules.shows(controls, covers, index, face.far_corner())
+    widened = face.widened(margin, own.reach)
+    prove share.has(widened.corner()) and share.has(widened.far_corner())
+    prove widened.has(share.corner()) and widened.has(share.far_corner())
+    prove share == widened
+    prove fit.is_free(share, face, own, [])
+    prove every at, other in starts {
+      at == index
+        or other.is_empty()
+        or if plots[at].is_risky == own.is_risky {
+          nearness.gap(face, other) >= 2 * margin
+        } else {
+          not other.overlaps(share)
+        }
+    } by {
+      prove other.has(rules.nearest_in(other, face.corner()))
+      prove not other.overlaps(share)
+        or (other.has(other.intersection(share).corner())
+          and share.has(other.intersection(share).corner()))
+    }
+
+    prove growth.has_elbow_room(plots, starts, index, margin)
+  }
+}
+
+pub spec fn is_good_target(
+  controls: [Control],
+  covers: [Cover],
+  shown: [Rect?],
+  index: Int,
+  target: Rect,
+  minimum: Int,
+) -> Bool {
+  rules.shows_within(controls, covers, index, target)
+    and rules.is_well_sized(controls, covers, index, target, minimum)
+    and rules.had_no_more_room(controls, covers, shown, index, target, minimum)
+    and rules.got_fair_share(controls, covers, shown, index, target, minimum)
+}
+
+// The three lists of targets are from the start, from before the risky controls grew, and from the
+// end.
+pub proof fn target_is_good(
+  plots: [Plot],
+  first: [Rect],
+  before: [Rect],
+  last: [Rect],
+  shown: [Rect?],
+  controls: [Control],
+  covers: [Cover],
+  index: Int,
+  minimum: MinimumSize,
+) {
+  require 0 <= index < controls.size, plots.size == controls.size, shown.size == controls.size
+  require growth.are_first_targets(plots, first, minimum),
+    growth.is_unopposed(plots, before, minimum),
+    growth.is_division(plots, last)
+  require growth.is_fully_grown(plots, first, before, last, minimum)
+  require every at, own in plots {
+    own.is_survey_of(controls, covers, at, minimum)
+      and shown[at] == if own.anchors.is_empty() { none } else { some(last[at]) }
+  }
+
+  require not plots[index].anchors.is_empty()
+
+  claim is_good_target(controls, covers, shown, index, last[index], minimum)
+
+  own = plots[index]
+  shows_in_target(own, last[index], controls, covers, index)
+  sized_by_views(own, last[index], controls, covers, index, minimum)
+  if own.is_risky {
+    has_no_more_room(own, last, shown, controls, covers, index, minimum)
+    anchors_are_starts(index, before, plots, shown, controls, covers)
+    gets_fair_share(plots, before, last[index], shown, controls, covers, index, minimum)
+  } else {
+    has_no_more_room(own, before, shown, controls, covers, index, minimum)
+    anchors_are_starts(index, first, plots, shown, controls, covers)
+    gets_fair_share(plots, first, last[index], shown, controls, covers, index, minimum)
   }
 }
