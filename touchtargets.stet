@@ -70,7 +70,7 @@ pub type HitMap { pub readonly minimum_size: MinimumSize, pub readonly areas: Li
   // Nor do the pieces of one area.
   claim every area in @areas { region.are_apart(area.pieces) }
 
-spec fn HitMap.targets(self) -> [Rect?] { @areas.map(area => area.target) }
+internal spec fn HitMap.targets(self) -> [Rect?] { @areas.map(area => area.target) }
 
 // Grows each control toward a square of the minimum size.
 pub fn HitMap.new(controls: [Control], minimum_size: MinimumSize, covers: [Cover] = []) -> HitMap {

@@ -1,0 +1,75 @@
+// Two plain consequences of the claims on HitMap.new. They show that those claims' conditions can
+// be met, so that the claims do make controls grow.
+
+import ./src/rules
+import ./touchtargets { Control, HitMap, MinimumSize, Point, Rect }
+
+// Far enough from the ends of the plane to have room on every side.
+const inland = Rect(-(1 << 58), -(1 << 58), 1 << 59, 1 << 59)
+
+pub proof fn a_control_on_its_own_is_never_too_small(
+  bounds: Rect,
+  is_risky: Bool,
+  minimum: MinimumSize,
+) {
+  require inland.contains(bounds), not bounds.is_empty()
+
+  spec controls = [Control { bounds, is_risky }]
+  spec map = HitMap(controls, minimum)
+
+  claim map.areas[0].target is some(target)
+    and target.contains(bounds)
+    and rules.is_full_size(target, minimum)
+
+  prove rules.shows(controls, [], 0, Point { x: bounds.left, y: bounds.top })
+  prove rules.shows_all_of(controls, [], 0, bounds)
+  only_view(controls, bounds)
+  prove rules.could_have(controls, [], map.targets(), 0, bounds, padded(bounds, minimum))
+}
+
+pub proof fn a_control_has_half_of_the_gap_to_its_rival(
+  own: Rect,
+  rival: Rect,
+  is_risky: Bool,
+  margin: MinimumSize,
+  minimum: MinimumSize,
+) {
+  require inland.contains(own), not own.is_empty(), margin <= minimum
+  require own.right + 2 * margin <= rival.left
+
+  spec controls = [Control { bounds: own, is_risky }, Control { bounds: rival, is_risky }]
+  spec map = HitMap(controls, minimum)
+
+  claim map.areas[0].target is some(target)
+    and rules.comfort(padded(own, margin), minimum) <= rules.comfort(target, minimum)
+
+  prove rules.shows(controls, [], 0, Point { x: own.left, y: own.top })
+  prove rules.shows_all_of(controls, [], 0, own)
+  prove rules.is_fair_share(controls, [], map.targets(), 0, own, margin, padded(own, margin))
+}
+
+spec fn padded(rect: Rect, margin: MinimumSize) -> Rect {
+  require inland.contains(rect)
+
+  Rect {
+    left: rect.left - margin,
+    top: rect.top - margin,
+    right: rect.right + margin,
+    bottom: rect.bottom + margin,
+  }
+}
+
+proof fn only_view(controls: [Control], bounds: Rect) {
+  require controls.size > 0,
+    controls[0].bounds == bounds,
+    rules.shows_all_of(controls, [], 0, bounds)
+
+  claim every rect: Rect { rules.is_view(controls, [], 0, rect) == (rect == bounds) }
+
+  prove every rect: Rect {
+    if rules.shows_all_of(controls, [], 0, rect) { bounds.contains(rect) }
+  } by {
+    prove rules.shows(controls, [], 0, Point { x: rect.left, y: rect.top })
+    prove rules.shows(controls, [], 0, Point { x: rect.right - 1, y: rect.bottom - 1 })
+  }
+}
