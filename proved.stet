@@ -22,7 +22,6 @@ pub proof fn a_control_on_its_own_is_never_too_small(
     and rules.is_full_size(target, minimum)
 
   prove rules.shows(controls, [], 0, Point { x: bounds.left, y: bounds.top })
-  prove rules.shows_all_of(controls, [], 0, bounds)
   only_view(controls, bounds)
   prove rules.could_have(controls, [], map.targets(), 0, bounds, padded(bounds, minimum))
 }
@@ -44,7 +43,6 @@ pub proof fn a_control_has_half_of_the_gap_to_its_rival(
     and rules.comfort(padded(own, margin), minimum) <= rules.comfort(target, minimum)
 
   prove rules.shows(controls, [], 0, Point { x: own.left, y: own.top })
-  prove rules.shows_all_of(controls, [], 0, own)
   prove rules.is_fair_share(controls, [], map.targets(), 0, own, margin, padded(own, margin))
 }
 

@@ -129,7 +129,6 @@ fn candidates_around(
 
   var candidates = List<Candidate>()
   for at, room in rooms {
-    invariant every candidate in candidates { is_possible(candidate.target, own, taken, minimum) }
     invariant every rect: Rect {
       if is_free(rect, anchor, own, taken) and region.holds(rooms[..at], rect) {
         is_matched(rect, candidates, own.shunned, minimum)

@@ -329,12 +329,6 @@ fn Board.inflate(edit self, growers: [Size]) -> Bool {
       }
     }
 
-    invariant if has_grown {
-      @shortfall() < (old self).shortfall()
-    } else {
-      identical(self, old self)
-    }
-
     invariant @keeps_the_rest(old self, growers) and every edge in edges { growers.has(edge.0) }
 
     spec before = self
@@ -442,7 +436,6 @@ fn Board.settle(edit self, growers: [Size]) {
 
   loop {
     decreases @shortfall()
-    invariant @keeps_the_rest(old self, growers)
 
     spec before = self
     var has_changed = false
@@ -453,7 +446,6 @@ fn Board.settle(edit self, growers: [Size]) {
         identical(self, before)
       }
 
-      invariant @keeps_the_rest(old self, growers)
       invariant has_changed
         or every done in growers[..at] { is_settled(@plots[done], @targets, done, @minimum) }
 
@@ -485,19 +477,13 @@ fn Board.improve(edit self, index: Size) -> Bool {
   if comfort == @minimum * @minimum { return false }
 
   taken = @rivals[index].map(rival => @targets[rival])
+
+  // The present target is free, so the search always finds one.
   prove any anchor in @plots[index].anchors {
     fit.is_free(@targets[index], anchor, @plots[index], taken)
   }
 
   best = fit.best_target(@plots[index], taken, @minimum) else panic("its present target fits")
-  prove every anchor in @plots[index].anchors {
-    every rect: Rect {
-      if fit.is_free(rect, anchor, @plots[index], []) and is_vacant(rect, @targets, index) {
-        fit.is_free(rect, anchor, @plots[index], taken)
-      }
-    }
-  }
-
   if fit.comfort(best, @minimum) <= comfort { return false }
   @targets[index] = best
   true

@@ -5,7 +5,6 @@ part proofs/nearness
 
 import ./geometry { Coordinate, Length, Point, Rect }
 import ./rules { square }
-import ./scene { Control }
 
 // The pixels from first to last, along one axis.
 type Span { first: Coordinate, last: Coordinate } where first <= last

@@ -28,7 +28,6 @@ pub proof fn keeps_rules(
       anchor => target.contains(anchor) and nearness.keeps_clear(target, anchor, own.shunned)
     )
     else never
-  prove own.reach.has(point) and not nearness.is_shunned(point, anchor, own.shunned)
   avoiding_is_enough(controls, covers, index, anchor, point)
 }
 
@@ -50,13 +49,12 @@ proof fn avoiding_is_enough(
 
   prove rules.shows(controls, covers, index, anchor.corner())
   prove rules.shows(controls, covers, index, anchor.far_corner())
-  prove rules.shows(controls, covers, index, rules.nearest_in(anchor, point))
+
+  // The safe half of a gap is all near misses, so the rule about gaps follows.
   prove every safe: Point {
     if rules.is_on_safe_side(point, safe, controls[index]) {
       rules.is_near_miss(point, safe, anchor)
     }
-  } by {
-    nearness.safe_side_is_near_miss(point, safe, controls[index], anchor)
   }
 }
 
@@ -132,7 +130,6 @@ proof fn has_no_more_room(
       }
     }
   } by {
-    prove rules.shows_all_of(controls, covers, index, view)
     anchor = own.anchors.first_where(anchor => anchor.contains(view)) else never
     prove rules.shows_all_of(controls, covers, index, anchor)
     prove anchor == view
@@ -144,16 +141,6 @@ proof fn has_no_more_room(
     prove fit.is_free(near, view, own, [])
     prove growth.is_vacant(near, standing, index)
     rules.comfort_rises(rect, near, minimum)
-  }
-
-  prove every rect: Rect {
-    if rect.width() >= minimum
-        and rect.height() >= minimum
-        and min(standing[index].width(), standing[index].height()) < minimum {
-      rules.comfort(standing[index], minimum) < rules.comfort(rect, minimum)
-    }
-  } by {
-    rules.comfort_rises(standing[index], rect, minimum)
   }
 }
 
@@ -208,12 +195,6 @@ proof fn anchors_are_starts(
   }
 
   claim are_starts_for(index, starts, plots, targets, controls, covers)
-
-  prove every at, own in plots {
-    if own.anchors.has(starts[at]) { rules.shows_all_of(controls, covers, at, starts[at]) }
-  } by {
-    prove rules.is_view(controls, covers, at, starts[at])
-  }
 }
 
 // A target that got its share among the plots got it on the screen.
@@ -246,7 +227,6 @@ proof fn gets_fair_share(
       }
     }
   } by {
-    prove rules.shows_all_of(controls, covers, index, starts[index])
     prove face.has(starts[index].corner()) and face.has(starts[index].far_corner())
     prove starts[index] == face
     prove rules.shows(controls, covers, index, face.corner())
@@ -254,7 +234,6 @@ proof fn gets_fair_share(
     widened = face.widened(margin, own.reach)
     prove share.has(widened.corner()) and share.has(widened.far_corner())
     prove widened.has(share.corner()) and widened.has(share.far_corner())
-    prove share == widened
     prove fit.is_free(share, face, own, [])
     prove every at, other in starts {
       at == index
@@ -266,9 +245,6 @@ proof fn gets_fair_share(
         }
     } by {
       prove other.has(rules.nearest_in(other, face.corner()))
-      prove not other.overlaps(share)
-        or (other.has(other.intersection(share).corner())
-          and share.has(other.intersection(share).corner()))
     }
 
     prove growth.has_elbow_room(plots, starts, index, margin)

@@ -252,7 +252,6 @@ fn anchors_of(controls: [Control], covers: [Cover], index: Size) -> List<Rect> {
   holes = scene.in_front_of(controls, covers, index)
   var anchors: List<Rect> = [face]
   for at, hole in holes {
-    invariant region.none_empty(anchors)
     invariant every point: Point {
       region.has(anchors, point) == (face.has(point) and not region.has(holes[..at], point))
     }

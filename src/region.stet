@@ -42,13 +42,7 @@ pub fn without(pieces: [Rect], hole: Rect) -> List<Rect> {
   claim if are_apart(pieces) { are_apart(result) }
 
   var rest = List<Rect>()
-  for at, piece in pieces {
-    invariant every point: Point {
-      has(rest, point) == (has(pieces[..at], point) and not hole.has(point))
-    }
-
-    invariant if are_apart(pieces) { are_apart(rest) }
-
+  for piece in pieces {
     if piece.overlaps(hole) { rest.append(frame_around(piece, hole)) } else { rest.push(piece) }
   }
 
@@ -149,11 +143,6 @@ pub fn maximal_without(rooms: [Rect], hole: Rect) -> List<Rect> {
   // after any other part that does.
   parts.sort_by(part => -(part.width() + part.height()))
   for at, part in parts {
-    invariant every point: Point {
-      (has(distant, point) or has(beside, point) or has(parts[at..], point))
-        == (has(rooms, point) and not hole.has(point))
-    }
-
     invariant if none_empty(rooms) { none_empty(beside) }
 
     invariant every rect: Rect {

@@ -80,9 +80,6 @@ pub proof fn comfort_rises(small: Rect, large: Rect, minimum: Int) {
         or small.height() < min(large.height(), minimum)) {
     comfort(small, minimum) < comfort(large, minimum)
   }
-
-  unfold comfort(small, minimum)
-  unfold comfort(large, minimum)
 }
 
 // Whether a target contains a view, and is wider or taller than that only to reach the minimum.

@@ -88,7 +88,6 @@ proof fn stuck_for_a_reason(
     prove own.reach.contains(grown) and share.contains(grown)
     prove own.fits(grown)
     region.overlap_has_point(grown, own.walls)
-    prove own.allows(grown)
     prove every at, other in board.targets { at == index or not other.overlaps(grown) }
   }
 }
@@ -110,10 +109,6 @@ proof fn stopped_late_enough(board: Board, starts: [Rect], index: Size) {
         <= rules.comfort(board.targets[index], board.minimum)
     }
   } by {
-    prove length(board.targets[index], :left) >= board.minimum
-      or (board.has_stopped(starts, (index, :left)) and board.has_stopped(starts, (index, :right)))
-    prove length(board.targets[index], :top) >= board.minimum
-      or (board.has_stopped(starts, (index, :top)) and board.has_stopped(starts, (index, :bottom)))
     rules.comfort_rises(
       starts[index].widened(margin, board.plots[index].reach),
       board.targets[index],

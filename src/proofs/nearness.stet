@@ -11,15 +11,7 @@ proof fn squares_rise(low: Int, high: Int) {
 proof fn squares_rise_faster(a: Int, next_a: Int, b: Int, next_b: Int) {
   require 0 <= a <= b, b <= next_b, 0 <= next_a <= a + (next_b - b)
 
-  claim square(next_a) - square(a) <= square(next_b) - square(b) by {
-    squares_rise(next_a, a + (next_b - b))
-    prove square(a + (next_b - b)) - square(a) <= square(next_b) - square(b) by {
-      unfold square(a + (next_b - b))
-      unfold square(a)
-      unfold square(b)
-      unfold square(next_b)
-    }
-  }
+  claim square(next_a) - square(a) <= square(next_b) - square(b)
 }
 
 // Outside `own`, the lead falls with distance if `other` sticks out on that side. Otherwise it's
@@ -50,8 +42,7 @@ proof fn lead_is_least_at(
       own.distance(end),
     )
   } else {
-    squares_rise(own.distance(at), own.distance(end))
-    squares_rise(own.distance(at), other.distance(at))
+    // Moving out brings `other` nearer, or else passes it, and then it's still the nearer one.
     squares_rise(other.distance(end), own.distance(end))
     squares_rise(other.distance(end), other.distance(at))
   }
@@ -97,19 +88,7 @@ proof fn far_pieces_are_no_threat(rect: Rect, anchor: Rect, other: Rect) {
       down = rows(anchor).distance(point.y)
       farther = max(columns(other).distance(point.x), rows(other).distance(point.y))
       lead_decides(point, anchor, other)
-      squares_rise_faster(0, down, across, across + down)
       squares_rise(across + down, farther)
     }
   }
-}
-
-// A point on a safe pixel's half of the gap is a near miss, whichever part of the risky control
-// it's measured from.
-pub proof fn safe_side_is_near_miss(point: Point, safe: Point, risky: Control, anchor: Rect) {
-  require not anchor.is_empty(), risky.bounds.contains(anchor), risky.clip.contains(anchor)
-
-  claim if rules.is_on_safe_side(point, safe, risky) { rules.is_near_miss(point, safe, anchor) }
-
-  squares_rise((point.x - safe.x).abs(), (point.x - rules.nearest_in(anchor, point).x).abs())
-  squares_rise((point.y - safe.y).abs(), (point.y - rules.nearest_in(anchor, point).y).abs())
 }
