@@ -22,3 +22,9 @@ test "a backdrop keeps every pixel between the many controls on it" {
   pixel_count = map.areas[0].pieces.sum(piece => piece.width() * piece.height())
   expect pixel_count == 720 * 720 - 30 * 30 * 16 * 16
 }
+
+test "a risky control moves clear of a safe one at the largest minimum" {
+  safe = Control { bounds: Rect(-100_000, -100_000, 100_000, 100_000) }
+  map = HitMap([safe, Control { bounds: Rect(2, 2, 20, 20), is_risky: true }], 65_535)
+  expect map.areas[1].target == Rect(1, 1, 65_535, 65_535)
+}
