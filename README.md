@@ -30,30 +30,44 @@ demo/main.stet is a whole program to start from, with layers and a cover. `stet 
 | `map.areas[i].target` | The rectangle that control `i` grew to, or none if it's hidden. |
 | `map.areas[i].pieces` | Its whole hit area, as rectangles: the target, and the rest of what shows of a partly hidden control. |
 | `map.control_at(point)` | The index of the control that a tap belongs to, or none. |
-| `map.too_small()` | The visible controls whose target is narrower or shorter than the minimum, with the size that each reached. |
+| `map.too_small()` | The visible controls whose target is narrower or shorter than the minimum, in order, with the size that each reached. |
 
 Numbers are whole pixels, so pass device pixels if your layout has fractions. A `Rect` has its left and top edges but not its right and bottom ones. The minimum size is from 1 to 65,535, and coordinates are within ±2^59. A number out of range, or a negative width or height, panics where it's passed in.
 
 ## How areas grow
 1. Each safe control grows at the same speed on all sides until it's the minimum size, so rivals meet in the middle of a gap. When one side is blocked, the other carries on.
 2. One that's still too small moves to the best free rectangle around it, if there's a better one. It never pushes a neighbor aside.
-3. Risky controls then do the same in what's left, but take only pixels that are nearer to them than to any safe control.
+3. Risky controls then do the same in what's left, but take only pixels that are nearer to them than to any safe control. So one that's close beside a larger safe control can't spread far along it, and may be reported.
 
 ## What's proved
-For every screen that a map is returned for:
-- No point is in two controls' areas, and `control_at` returns the control whose area has the point, if any does.
+These hold for every screen. A *view* of a control is a rectangle of its visible part that no larger one contains, so a control with nothing in front of it has just one. One rectangle is *better* than another if it holds more of a minimum-sized square.
+
+**Who gets a tap**
+- No point is in two controls' areas, or in two pieces of one, and `control_at` returns the control whose area has the point, if any does.
 - A point on a control's visible part belongs to that control.
 - No area has a point outside its clip, or under a cover on a higher layer. All that it gains is in one rectangle that it owns and that overlaps its visible part, so it can't jump across a cover.
-- A risky control gets no point between itself and a safe control's visible part that's on the safe one's half of the gap.
-- `too_small` lists just the controls whose target is below the minimum, with their sizes.
 
-Making a map is also proved to end. src/rules.stet defines the words in these claims.
+**Risky controls**
+- A tap goes to a risky control only if it's nearer, in a straight line, to that control's visible part than to any safe control's. So it gets nothing on a safe one's half of a gap.
+- Their growth costs a safe control nothing. Even if they gave it all back, no safe control would have room for a better target around any of its views.
+
+**How far areas grow**
+- A target contains a whole view, and is wider or taller than that only to reach the minimum. No visible rectangle of the control is better.
+- A control is too small only if no full-size rectangle around any of its views is free, on whichever side the room is. A rectangle is free if it's inside the clip, and off covers, other controls and their targets. For a risky control, it also has to be all nearer to that view than to any safe control.
+- A control whose visible part is a rectangle does at least as well as it would with the same margin on every side, up to its clip. That's any margin that's at most half of the gap to each rival of its own kind, safe or risky, and is otherwise free.
+- `too_small` lists just the controls whose target is below the minimum, in order and once each, with their sizes.
+
+Making a map always ends, and making one, `control_at` and `too_small` never panic.
+
+**Where the proofs stop.** The claims are in touchtargets.stet, and src/rules.stet defines their words. They trust Stet's standard library, and that memory doesn't run out. "Free" takes the neighbors' targets as they ended up, so moving several controls at once might do better. The proof about even gaps covers only a control's tightest one.
 
 ## What's only tested
-- How far areas grow: that gaps are halved, that free sides are borrowed from, and that a safe control in full view is reported only if no free rectangle of the minimum size fits around it.
-- That safe controls get just the areas that they would if the risky ones couldn't grow.
-- That one area's pieces don't overlap each other, and that the order of the lists decides only what's in front.
-- That nothing panics on numbers in range. Indexes and sums are checked at run time.
+- That each gap is halved, and not just the tightest. That's tested exactly on random rows and columns of unequal controls, and by examples in two dimensions.
+- That a risky control that stays too small can't gain even a row or a column. It may miss a better rectangle that's still too narrow.
+- That safe controls get exactly the areas that they would if the risky ones were clipped to their bounds. What's proved is that their targets are fixed before any risky one grows.
+- How ties are broken, as NOTES.md lists, and that the order of the lists decides only what's in front.
+
+The ranges of the numbers that you pass in are checked at run time.
 
 ## Speed
-With a minimum of 44, a map took about 2 ms for 200 crowded controls, 20 ms for 1,000 and 1 s for 10,000, and up to four times that with a tappable backdrop under them all. The time grows with the square of the number of visible controls, and with the minimum size: 1,000 controls took 60 ms at 132, and 23 s at 65,535. Controls that are scrolled out of their clip cost little. A tap scans the areas, which took about 2 µs for 1,000.
+With a minimum of 44, a map took about 2 ms for 200 crowded controls, 20 ms for 1,000 and 1 s for 10,000, and up to four times that with a tappable backdrop under them all. The time grows with the square of the number of visible controls, and with the minimum size: 1,000 controls took 60 ms at 132, and 23 s at 65,535. Risky controls cost more: with half of them risky, a map took up to twice as long. Controls that are scrolled out of their clip cost little. A tap scans the areas, which took about 2 µs for 1,000.
