@@ -86,3 +86,10 @@ test "a risky control takes the room that another one moved out of" {
   expect map.areas[1].target == Rect(-5, 5, 8, 7)
   expect map.areas[0].target == Rect(3, 4, 6, 7)
 }
+
+test "a risky control gives up some width, if that gains it much more height" {
+  clip = Rect(0, 0, 140, 140)
+  delete = Control { bounds: Rect(12, 52, 24, 16), clip, is_risky: true }
+  map = HitMap([delete, Control { bounds: Rect(42, 50, 40, 48), clip }], 44)
+  expect map.too_small() == [TooSmall { control: 0, width: 36, height: 35 }]
+}
