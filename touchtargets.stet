@@ -113,8 +113,8 @@ pub fn HitMap.new(controls: [Control], minimum_size: MinimumSize, covers: [Cover
     }
   }
 
-  // A control is too small only if there was no room for it. A safe one has the best target that
-  // there's room for, even counting all the space that risky ones grew into.
+  // A control is too small only if there was no room for it, and has the best target that there's
+  // room for. For a safe one, that counts all the space that risky ones grew into.
   claim every index, area in result.areas {
     if area.target is some(target) {
       rules.had_no_more_room(controls, covers, result.targets(), index, target, minimum_size)

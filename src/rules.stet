@@ -260,7 +260,7 @@ pub spec fn is_full_size(rect: Rect, minimum: Int) -> Bool {
   rect.right - rect.left >= minimum and rect.bottom - rect.top >= minimum
 }
 
-// A target is full size if it could have been, and a safe one is as comfortable as it could be.
+// A target is full size if it could have been, and is as comfortable as it could be.
 pub spec fn had_no_more_room(
   controls: [Control],
   covers: [Cover],
@@ -275,7 +275,7 @@ pub spec fn had_no_more_room(
     every rect: Rect {
       if could_have(controls, covers, targets, index, view, rect) {
         (is_full_size(target, minimum) or not is_full_size(rect, minimum))
-          and (controls[index].is_risky or comfort(rect, minimum) <= comfort(target, minimum))
+          and comfort(rect, minimum) <= comfort(target, minimum)
       }
     }
   }

@@ -1,6 +1,7 @@
 // Checks on random screens that a control is as large as it could be, by trying every rectangle.
 
-import touchtargets { HitMap, Point, Rect }
+import random
+import touchtargets { Control, HitMap, Point, Rect }
 import ./screens {
   Screen, comfort, map_of, padded, paint, pixels, random_screen, safe_pixels, squared_distance,
 }
@@ -99,24 +100,34 @@ test "a target holds a whole visible rectangle, and grows no more than it needs"
   }
 }
 
-test "a reported control had no room, and a safe one has the best that there is" (seed: u32) {
-  screen = random_screen(seed)
+fn expect_best_targets(screen: Screen) {
   picture = paint(screen)
   map = map_of(screen)
   for entry in map.too_small() {
-    best_allowed = if screen.controls[entry.control].is_risky {
-      screen.minimum * screen.minimum - 1
-    } else {
-      comfort(Rect(0, 0, entry.width, entry.height), screen.minimum)
-    }
-
+    reached = comfort(Rect(0, 0, entry.width, entry.height), screen.minimum)
     for view in views(picture, entry.control) {
       free = free_pixels(screen, picture, map, entry.control, view)
       for rect in rects_around(view, screen.minimum) {
-        expect comfort(rect, screen.minimum) <= best_allowed or not lies_in(rect, free)
+        expect comfort(rect, screen.minimum) <= reached or not lies_in(rect, free)
       }
     }
   }
+}
+
+test "a reported control has the best target that there was room for" (seed: u32) {
+  expect_best_targets(random_screen(seed))
+}
+
+test "so does a risky one that near misses hem in" (seed: u32) {
+  var rng = random.new(seed), controls = List<Control>()
+  for _ in 0..2 + rng.below(3) {
+    bounds = Rect(rng.below(20), rng.below(20), 1 + rng.below(4), 1 + rng.below(4))
+    controls.push(Control { bounds, clip: bounds })
+  }
+
+  bounds = Rect(9, 9, 1 + rng.below(3), 1 + rng.below(3))
+  controls.push(Control { bounds, clip: Rect(0, 0, 20, 20), is_risky: true })
+  expect_best_targets(Screen { controls, covers: [], minimum: 8 + rng.below(5) })
 }
 
 test "a reported control can't gain a single row or column" (seed: u32) {
