@@ -17,7 +17,7 @@
 ## Other rules that a user would notice
 - The odd pixel of a gap goes to the control on the right, or below. A control that needs an odd number of pixels takes the extra one on its left, or above.
 - Nearness is measured in a straight line, to what can be seen of each control. A risky control that's partly hidden measures from the visible rectangle that it grows from.
-- A risky control that has to trade width for height to avoid near misses tries for width first.
+- A risky control that has to trade width for height to avoid near misses takes the rectangle that holds most of a minimum-sized square, and then the best centered one.
 - Controls that meet corner to corner grow sideways first.
 - A control grows only as far as it needs to, so a large one leaves its half of a gap to a small safe neighbor.
 - A higher layer has no priority over free space. Only visible parts and covers block.

@@ -53,7 +53,7 @@ These hold for every screen. A *view* of a control is a rectangle of its visible
 
 **How far areas grow**
 - A target contains a whole view, and is wider or taller than that only to reach the minimum. No visible rectangle of the control is better.
-- A control is too small only if no full-size rectangle around any of its views is free, on whichever side the room is. A rectangle is free if it's inside the clip, and off covers, other controls and their targets. For a risky control, it also has to be all nearer to that view than to any safe control.
+- A control is too small only if no full-size rectangle around any of its views is free, on whichever side the room is, and then no free one is better than its target. A rectangle is free if it's inside the clip, and off covers, other controls and their targets. For a risky control, it also has to be all nearer to that view than to any safe control.
 - A control whose visible part is a rectangle does at least as well as it would with the same margin on every side, up to its clip. That's any margin that's at most half of the gap to each rival of its own kind, safe or risky, and is otherwise free.
 - `too_small` lists just the controls whose target is below the minimum, in order and once each, with their sizes.
 
@@ -63,7 +63,6 @@ Making a map always ends, and making one, `control_at` and `too_small` never pan
 
 ## What's only tested
 - That each gap is halved, and not just the tightest. That's tested exactly on random rows and columns of unequal controls, and by examples in two dimensions.
-- That a risky control that stays too small can't gain even a row or a column. It may miss a better rectangle that's still too narrow.
 - That safe controls get exactly the areas that they would if the risky ones were clipped to their bounds. What's proved is that their targets are fixed before any risky one grows.
 - How ties are broken, as NOTES.md lists, and that the order of the lists decides only what's in front.
 

@@ -52,13 +52,12 @@ pub spec fn is_free(rect: Rect, anchor: Rect, own: Plot, taken: [Rect]) -> Bool 
   }
 }
 
-// The search is sure to match these. It tries for width first if there are near misses to avoid,
-// and then may miss a better rectangle that's narrow.
-pub spec fn is_sought(rect: Rect, shunned: [Rect], minimum: Int) -> Bool {
-  shunned.is_empty() or rect.width() >= minimum
-}
+type Candidate { target: Rect, anchor: Rect }
 
-type Candidate { target: Rect, lopsidedness: Int }
+// The better of two targets has the lower rank.
+fn rank(target: Rect, anchor: Rect, minimum: MinimumSize) -> (Int, Int, (Int, Int, Int, Int)) {
+  (-comfort(target, minimum), lopsidedness(target, anchor), reading_order(target))
+}
 
 // Returns the most comfortable target that avoids what others have taken. Of several, it returns
 // the one that's best centered on the control.
@@ -69,10 +68,7 @@ pub fn best_target(own: Plot, taken: [Rect], minimum: MinimumSize) -> Rect? {
   claim every anchor in own.anchors {
     every rect: Rect {
       if is_free(rect, anchor, own, taken) {
-        result is some(best)
-          and if is_sought(rect, own.shunned, minimum) {
-            rules.comfort(rect, minimum) <= rules.comfort(best, minimum)
-          }
+        result is some(best) and rules.comfort(rect, minimum) <= rules.comfort(best, minimum)
       }
     }
   }
@@ -82,26 +78,19 @@ pub fn best_target(own: Plot, taken: [Rect], minimum: MinimumSize) -> Rect? {
     invariant every candidate in candidates { is_possible(candidate.target, own, taken, minimum) }
     invariant every done in own.anchors[..at] {
       every rect: Rect {
-        if is_free(rect, done, own, taken) { is_matched(rect, candidates, own.shunned, minimum) }
+        if is_free(rect, done, own, taken) { is_matched(rect, candidates, minimum) }
       }
     }
 
     candidates.append(candidates_around(anchor, own, taken, minimum))
   }
 
-  candidates.min_by(
-    candidate => (
-      -comfort(candidate.target, minimum),
-      candidate.lopsidedness,
-      reading_order(candidate.target),
-    )
-  )?.target
+  candidates.min_by(candidate => rank(candidate.target, candidate.anchor, minimum))?.target
 }
 
-spec fn is_matched(rect: Rect, candidates: [Candidate], shunned: [Rect], minimum: Int) -> Bool {
+spec fn is_matched(rect: Rect, candidates: [Candidate], minimum: Int) -> Bool {
   any candidate in candidates {
-    not is_sought(rect, shunned, minimum)
-      or rules.comfort(rect, minimum) <= rules.comfort(candidate.target, minimum)
+    rules.comfort(rect, minimum) <= rules.comfort(candidate.target, minimum)
   }
 }
 
@@ -115,7 +104,7 @@ fn candidates_around(
 
   claim every candidate in result { is_possible(candidate.target, own, taken, minimum) }
   claim every rect: Rect {
-    if is_free(rect, anchor, own, taken) { is_matched(rect, result, own.shunned, minimum) }
+    if is_free(rect, anchor, own, taken) { is_matched(rect, result, minimum) }
   }
 
   obstacles = taken + own.walls
@@ -131,15 +120,11 @@ fn candidates_around(
   for at, room in rooms {
     invariant every rect: Rect {
       if is_free(rect, anchor, own, taken) and region.holds(rooms[..at], rect) {
-        is_matched(rect, candidates, own.shunned, minimum)
+        is_matched(rect, candidates, minimum)
       }
     }
 
-    targets = targets_in(room, anchor, own.shunned, minimum)
-    candidates.append(targets.map(target => Candidate {
-      target,
-      lopsidedness: lopsidedness(target, anchor),
-    }))
+    candidates.push(Candidate { target: best_in(room, anchor, own.shunned, minimum), anchor })
   }
 
   candidates
@@ -172,25 +157,16 @@ fn rooms_around(anchor: Rect, reach: Rect, obstacles: [Rect]) -> List<Rect> {
   rooms
 }
 
-// Returns the targets that are worth trying in one room. That's the best centered one, unless it
-// would take a near miss. Then they're as wide as they can be, and each is as tall as it can be
-// where it stands.
-fn targets_in(room: Rect, anchor: Rect, shunned: [Rect], minimum: MinimumSize) -> List<Rect> {
+// Returns the best target in one room. That's the best centered one, unless it would take a near
+// miss.
+fn best_in(room: Rect, anchor: Rect, shunned: [Rect], minimum: MinimumSize) -> Rect {
   require room.contains(anchor)
   proved require not anchor.is_empty(), nearness.keeps_clear(anchor, anchor, shunned)
 
-  claim every target in result {
-    room.contains(target)
-      and rules.is_grown_from(target, anchor, minimum)
-      and nearness.keeps_clear(target, anchor, shunned)
-  }
-
-  claim not result.is_empty()
+  claim is_target_in(result, room, anchor, shunned, minimum)
   claim every rect: Rect {
-    if nearness.is_clear_strip(rect, room, anchor, shunned) and is_sought(rect, shunned, minimum) {
-      any target in result {
-        rules.comfort(rect, minimum) <= rules.comfort(target, minimum)
-      }
+    if nearness.is_clear_strip(rect, room, anchor, shunned) {
+      rules.comfort(rect, minimum) <= rules.comfort(result, minimum)
     }
   }
 
@@ -204,7 +180,7 @@ fn targets_in(room: Rect, anchor: Rect, shunned: [Rect], minimum: MinimumSize) -
       rules.comfort_rises(rect, whole, minimum)
     }
 
-    return [whole]
+    return whole
   }
 
   near = shunned.filter(piece => not nearness.is_nearer(room, anchor, piece))
@@ -214,26 +190,110 @@ fn targets_in(room: Rect, anchor: Rect, shunned: [Rect], minimum: MinimumSize) -
     }
   }
 
-  band = nearness.widest(anchor, room, anchor, near)
-  width = centered(anchor, band, minimum).width()
-  first = max(band.left, anchor.right - width)
-  count = min(anchor.left, band.right - width) - first + 1
-  targets = List.filled_by(count, step => {
-    strip = Rect { ..anchor, left: first + step, right: first + step + width }
-    centered(anchor, nearness.tallest(strip, room, anchor, near), minimum)
-  })
-
+  best = best_trade(room, anchor, near, minimum)
   prove every rect: Rect {
-    if nearness.is_clear_strip(rect, room, anchor, near) and rect.width() >= minimum {
-      any target in targets {
-        rules.comfort(rect, minimum) <= rules.comfort(target, minimum)
-      }
+    if nearness.is_clear_strip(rect, room, anchor, near) {
+      rules.comfort(rect, minimum) <= rules.comfort(best, minimum)
     }
   } by {
-    rules.comfort_rises(rect, targets[max(rect.left, first) - first], minimum)
+    prove is_target_in(centered(anchor, rect, minimum), room, anchor, near, minimum)
+    rules.comfort_rises(rect, centered(anchor, rect, minimum), minimum)
   }
 
-  targets
+  best
+}
+
+spec fn is_target_in(
+  target: Rect,
+  room: Rect,
+  anchor: Rect,
+  shunned: [Rect],
+  minimum: Int,
+) -> Bool {
+  nearness.is_clear_strip(target, room, anchor, shunned)
+    and rules.is_grown_from(target, anchor, minimum)
+}
+
+// To avoid near misses, a wider target may have to be shorter. This finds how tall it can be with
+// its left edge in each place, and with its right edge in each place, and returns the best pair.
+fn best_trade(room: Rect, anchor: Rect, shunned: [Rect], minimum: MinimumSize) -> Rect {
+  proved require nearness.is_clear_strip(anchor, room, anchor, shunned)
+
+  claim is_target_in(result, room, anchor, shunned, minimum)
+  claim every rect: Rect {
+    if is_target_in(rect, room, anchor, shunned, minimum) {
+      rules.comfort(rect, minimum) <= rules.comfort(result, minimum)
+    }
+  }
+
+  band = nearness.widest(anchor, room, anchor, shunned)
+  spare = max(0, minimum - anchor.width())
+  rightward = List.filled_by(min(spare, band.right - anchor.right) + 1, step => {
+    nearness.tallest(Rect { ..anchor, right: anchor.right + step }, room, anchor, shunned)
+  })
+
+  var best = anchor
+  for leftward in 0..=min(spare, anchor.left - band.left) {
+    invariant is_target_in(best, room, anchor, shunned, minimum)
+    invariant every rect: Rect {
+      if is_target_in(rect, room, anchor, shunned, minimum) and anchor.left - rect.left < leftward {
+        rules.comfort(rect, minimum) <= rules.comfort(best, minimum)
+      }
+    }
+
+    left = nearness.tallest(Rect { ..anchor, left: anchor.left - leftward }, room, anchor, shunned)
+    var step = 0
+    while step < rightward.size and leftward + step <= spare {
+      decreases rightward.size - step
+      invariant step >= 0 and is_target_in(best, room, anchor, shunned, minimum)
+      invariant every rect: Rect {
+        if is_target_in(rect, room, anchor, shunned, minimum)
+            and (anchor.left - rect.left, rect.right - anchor.right) < (leftward, step) {
+          rules.comfort(rect, minimum) <= rules.comfort(best, minimum)
+        }
+      }
+
+      right = rightward[step]
+      column = Rect { ..left.intersection(right), left: left.left, right: right.right }
+      target = centered(anchor, column, minimum)
+      prove every rect: Rect {
+        if is_target_in(rect, room, anchor, shunned, minimum)
+            and rect.left == column.left
+            and rect.right >= column.right {
+          min(rect.height(), minimum) <= target.height()
+        }
+      }
+
+      prove every rect: Rect {
+        if rect.width() == column.width() and min(rect.height(), minimum) <= target.height() {
+          rules.comfort(rect, minimum) <= rules.comfort(target, minimum)
+        }
+      } by {
+        rules.comfort_rises(rect, target, minimum)
+      }
+
+      if rank(target, anchor, minimum) < rank(best, anchor, minimum) { best = target }
+
+      // A wider target is no taller, so this skips those that are too narrow to match the best.
+      step = max(step + 1, width_to_match(best, target, minimum) - left.width())
+    }
+  }
+
+  best
+}
+
+// A rectangle that's narrower than this, and no taller than the target, can't beat the best.
+fn width_to_match(best: Rect, target: Rect, minimum: MinimumSize) -> Int {
+  require not target.is_empty()
+
+  claim 0 <= result <= minimum * minimum
+  claim every rect: Rect {
+    if rect.width() < result and min(rect.height(), minimum) <= target.height() {
+      rules.comfort(rect, minimum) <= rules.comfort(best, minimum)
+    }
+  }
+
+  comfort(best, minimum) / min(target.height(), minimum)
 }
 
 fn centered(anchor: Rect, room: Rect, minimum: MinimumSize) -> Rect {

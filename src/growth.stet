@@ -85,9 +85,7 @@ pub spec fn is_settled(own: Plot, targets: [Rect], index: Int, minimum: Int) -> 
 
   0 <= index < targets.size and every anchor in own.anchors {
     every rect: Rect {
-      if fit.is_free(rect, anchor, own, [])
-          and is_vacant(rect, targets, index)
-          and fit.is_sought(rect, own.shunned, minimum) {
+      if fit.is_free(rect, anchor, own, []) and is_vacant(rect, targets, index) {
         rules.comfort(rect, minimum) <= rules.comfort(targets[index], minimum)
       }
     }
@@ -452,8 +450,7 @@ fn Board.settle(edit self, growers: [Size]) {
       if @improve(index) { has_changed = true }
     }
 
-    // A risky control may have no better place, and yet have room to grow where it stands.
-    if not has_changed and not @inflate(growers) { return }
+    if not has_changed { return }
   }
 }
 

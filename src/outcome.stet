@@ -124,8 +124,7 @@ proof fn has_no_more_room(
 
   prove every view: Rect {
     every rect: Rect {
-      if rules.could_have(controls, covers, targets, index, view, rect)
-          and (not controls[index].is_risky or rect.width() >= minimum) {
+      if rules.could_have(controls, covers, targets, index, view, rect) {
         rules.comfort(rect, minimum) <= rules.comfort(standing[index], minimum)
       }
     }

@@ -28,3 +28,11 @@ test "a risky control moves clear of a safe one at the largest minimum" {
   map = HitMap([safe, Control { bounds: Rect(2, 2, 20, 20), is_risky: true }], 65_535)
   expect map.areas[1].target == Rect(1, 1, 65_535, 65_535)
 }
+
+// Every width from 1 up is worth a try here, and can be placed anywhere along the diagonal.
+test "a risky control between two safe ones finds its best target at the largest minimum" {
+  dots = [Rect(-16_383, -16_383, 1, 1), Rect(16_383, 16_383, 1, 1)]
+  delete = Control { bounds: Rect(0, 0, 1, 1), is_risky: true }
+  map = HitMap([delete] + dots.map(bounds => Control { bounds, clip: bounds }), 65_535)
+  expect map.areas[0].target == Rect(-8191, -8191, 16_383, 16_383)
+}
