@@ -1,7 +1,7 @@
 // Checks that gaps are shared evenly, among controls of unequal sizes.
 
 import random
-import touchtargets { Control, HitMap, Rect }
+import touchtargets { Control, Cover, HitMap, Rect }
 import ./screens { comfort, map_of, padded, paint, random_screen }
 
 fn targets(controls: [Control], minimum: Int) -> List<Rect> {
@@ -107,4 +107,29 @@ test "on any screen, a control gets at least what half of its tightest gap gives
       expect comfort(target, screen.minimum) >= comfort(share, screen.minimum)
     }
   }
+}
+
+test "a risky control isn't left too small by a rival that's past the middle of their gap" {
+  clip = Rect(0, 0, 120, 120)
+  controls = [
+    Control { bounds: Rect(6, 46, 28, 20), clip, is_risky: true },
+    Control { bounds: Rect(30, 82, 36, 20), clip, is_risky: true },
+    Control { bounds: Rect(72, 38, 40, 40), clip },
+  ]
+
+  expect HitMap(controls, 44).too_small() == []
+}
+
+// Each icon is first wedged in a slot, on its own side of an 84-pixel room.
+test "two controls that move out of narrow slots halve the room between them" {
+  jaws = [
+    Rect(-52, -52, 50, 50),
+    Rect(-52, 23, 50, 50),
+    Rect(82, -52, 50, 50),
+    Rect(82, 23, 50, 50),
+  ]
+  icons = [Control { bounds: Rect(0, 0, 20, 20) }, Control { bounds: Rect(60, 0, 20, 20) }]
+  map = HitMap(icons, 44, jaws.map(bounds => Cover { bounds, layer: 1 }))
+  expect map.areas[0].target == Rect(-2, -12, 42, 44)
+  expect map.areas[1].target == Rect(40, -12, 42, 44)
 }
