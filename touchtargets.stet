@@ -128,6 +128,13 @@ pub fn HitMap.new(controls: [Control], minimum_size: MinimumSize, covers: [Cover
     }
   }
 
+  // A control does at least as well as it could on its own half of every gap.
+  claim every index, area in result.areas {
+    if area.target is some(target) {
+      rules.got_half_of_every_gap(controls, covers, result.targets(), index, target, minimum_size)
+    }
+  }
+
   count = controls.size
   visible = List.filled_by(count, index => scene.visible_part(controls, covers, index))
   plots = List.filled_by(count, at => plot.survey(controls, covers, visible, at, minimum_size))

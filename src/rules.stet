@@ -345,3 +345,80 @@ pub spec fn got_fair_share(
     }
   }
 }
+
+// Whether a point is no farther toward a rival than half of the gap to it. A rival that's off a
+// corner lies in two directions, and its gap is the larger of the two.
+pub spec fn is_on_own_half(point: Point, own: Rect, rival: Rect) -> Bool {
+  across = max(rival.left - own.right, own.left - rival.right)
+  down = max(rival.top - own.bottom, own.top - rival.bottom)
+  gap = max(across, down)
+  (own.left < rival.right or 2 * (own.left - point.x) <= gap)
+    and (rival.left < own.right or 2 * (point.x + 1 - own.right) <= gap)
+    and (own.top < rival.bottom or 2 * (own.top - point.y) <= gap)
+    and (rival.top < own.bottom or 2 * (point.y + 1 - own.bottom) <= gap)
+}
+
+// Whether another control has a right to a point, whatever this one needs. One of the same kind
+// has all that's past the middle of a gap between their views, and a safe one has its target,
+// against a risky one.
+pub spec fn is_owed_to(
+  controls: [Control],
+  covers: [Cover],
+  targets: [Rect?],
+  index: Int,
+  other: Int,
+  point: Point,
+) -> Bool {
+  if not (0 <= index < controls.size and 0 <= other < controls.size) { return false }
+  if controls[index].is_risky == controls[other].is_risky {
+    other != index and any own: Rect {
+      any rival: Rect {
+        is_view(controls, covers, index, own)
+          and is_view(controls, covers, other, rival)
+          and not is_on_own_half(point, own, rival)
+      }
+    }
+  } else {
+    controls[index].is_risky and targets.get(other) is some(some(target)) and target.has(point)
+  }
+}
+
+// Whether a rectangle around one of a control's views is in the open, and on its own half of every
+// gap. Unlike could_have, it doesn't matter where the rivals of its own kind ended up.
+pub spec fn is_own_share(
+  controls: [Control],
+  covers: [Cover],
+  targets: [Rect?],
+  index: Int,
+  view: Rect,
+  share: Rect,
+) -> Bool {
+  is_view(controls, covers, index, view) and encloses(share, view) and every point: Point {
+    if share.has(point) {
+      is_in_the_open(controls, covers, index, point)
+        and not must_avoid(controls, covers, index, view, point)
+        and every other in 0..controls.size {
+          not is_owed_to(controls, covers, targets, index, other, point)
+        }
+    }
+  }
+}
+
+pub spec fn got_half_of_every_gap(
+  controls: [Control],
+  covers: [Cover],
+  targets: [Rect?],
+  index: Int,
+  target: Rect,
+  minimum: Int,
+) -> Bool {
+  opaque
+
+  every view: Rect {
+    every share: Rect {
+      if is_own_share(controls, covers, targets, index, view, share) {
+        comfort(share, minimum) <= comfort(target, minimum)
+      }
+    }
+  }
+}

@@ -55,9 +55,9 @@ fn views(picture: Map<Point, Int>, index: Int) -> List<Rect> {
   found
 }
 
-// The pixels that a control could have, if it grew from one of its views. To a safe control, what
-// a risky one grew into is still free.
-fn free_pixels(
+// The pixels that a control could have, if it grew from one of its views, and no other of its own
+// kind grew at all. To a safe control, what a risky one grew into is still open.
+fn open_pixels(
   screen: Screen,
   picture: Map<Point, Int>,
   map: HitMap,
@@ -67,23 +67,44 @@ fn free_pixels(
   control = screen.controls[index]
   own = pixels(view)
   safe = safe_pixels(screen, picture)
-  var free = Set<Point>()
+  var open = Set<Point>()
   for point in pixels(padded(view, screen.minimum).intersection(control.clip)) {
     if screen.covers.any(cover => cover.layer > control.layer and cover.bounds.has(point)) {
       continue
     }
 
     if map.control_at(point) is some(owner) and owner != index {
-      if control.is_risky or not screen.controls[owner].is_risky or picture.has(point) { continue }
+      if (control.is_risky and not screen.controls[owner].is_risky) or picture.has(point) {
+        continue
+      }
     }
 
     if control.is_risky and squared_distance(point, safe) <= squared_distance(point, own) {
       continue
     }
 
-    free.add(point)
+    open.add(point)
   }
 
+  open
+}
+
+fn is_rival(screen: Screen, index: Int, other: Int) -> Bool {
+  other != index and screen.controls[other].is_risky == screen.controls[index].is_risky
+}
+
+// The open pixels that no rival did grow into.
+fn free_pixels(
+  screen: Screen,
+  picture: Map<Point, Int>,
+  map: HitMap,
+  index: Int,
+  view: Rect,
+) -> Set<Point> {
+  var free = open_pixels(screen, picture, map, index, view)
+  free.retain(
+    point => not (map.control_at(point) is some(owner) and is_rival(screen, index, owner))
+  )
   free
 }
 
@@ -156,4 +177,54 @@ test "a reported control can't gain a single row or column" (seed: u32) {
       expect not larger.any(rect => lies_in(rect, free))
     }
   }
+}
+
+// Whether a rectangle has grown toward a rival by no more than half of the gap.
+fn keeps_to_half(rect: Rect, own: Rect, rival: Rect) -> Bool {
+  // For each side, the space to the rival if it's that way, and how far the rectangle has grown.
+  sides = [
+    (own.left - rival.right, own.left - rect.left),
+    (rival.left - own.right, rect.right - own.right),
+    (own.top - rival.bottom, own.top - rect.top),
+    (rival.top - own.bottom, rect.bottom - own.bottom),
+  ]
+
+  sides.all(((space, growth)) => space < 0 or sides.any(((gap, _)) => 2 * growth <= gap))
+}
+
+fn expect_own_halves(screen: Screen) {
+  picture = paint(screen)
+  map = map_of(screen)
+  all_views = List.filled_by(screen.controls.size, index => views(picture, index))
+  for entry in map.too_small() {
+    own = all_views[entry.control]
+    var rivals = List<Rect>()
+    for other, seen in all_views {
+      if is_rival(screen, entry.control, other) { rivals.extend(seen) }
+    }
+
+    reached = comfort(Rect(0, 0, entry.width, entry.height), screen.minimum)
+    for view in own {
+      open = open_pixels(screen, picture, map, entry.control, view)
+      for rect in rects_around(view, screen.minimum) {
+        expect comfort(rect, screen.minimum) <= reached
+          or not own.all(from => rivals.all(rival => keeps_to_half(rect, from, rival)))
+          or not lies_in(rect, open)
+      }
+    }
+  }
+}
+
+test "a reported control would do no better on its own half of every gap" (seed: u32) {
+  expect_own_halves(random_screen(seed))
+}
+
+test "nor would one of several risky controls that near misses push about" (seed: u32) {
+  var rng = random.new(seed), controls = List<Control>()
+  for at in 0..6 {
+    bounds = Rect(rng.below(20), rng.below(20), 1 + rng.below(6), 1 + rng.below(6))
+    controls.push(Control { bounds, clip: Rect(0, 0, 24, 24), is_risky: at > 0 })
+  }
+
+  expect_own_halves(Screen { controls, covers: [], minimum: 8 + rng.below(3) })
 }
