@@ -23,5 +23,5 @@
 - A higher layer has no priority over free space. Only visible parts and covers block.
 - An edge moves as a whole, so a small obstacle beside a long link blocks that whole side.
 - A partly hidden control grows from the visible rectangle that gives it the best target, and is measured by that target. The best is the one that holds most of a minimum-sized square.
-- When two controls that are still too small could move into the same free space, the one nearer the top gets it, and then the one nearer the left.
+- When two controls that are still too small could move into the same free space, each is sure of its own half. What's over, such as an odd pixel, goes to the one nearer the top, and then the one nearer the left.
 - A control with no width or height is hidden, and so has no area.

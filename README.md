@@ -36,8 +36,9 @@ Numbers are whole pixels, so pass device pixels if your layout has fractions. A 
 
 ## How areas grow
 1. Each safe control grows at the same speed on all sides until it's the minimum size, so rivals meet in the middle of a gap. When one side is blocked, the other carries on.
-2. One that's still too small moves to the best free rectangle around it, if there's a better one. It never pushes a neighbor aside.
-3. Risky controls then do the same in what's left, but take only pixels that are nearer to them than to any safe control. So one that's close beside a larger safe control can't spread far along it, and may be reported.
+2. One that's still too small moves to the best free rectangle around it, if there's a better one.
+3. One that would do better on its own half of every gap takes its half back, and the rivals that were there grow again. Otherwise it never pushes a neighbor aside.
+4. Risky controls then do the same in what's left, but take only pixels that are nearer to them than to any safe control. So one that's close beside a larger safe control can't spread far along it, and may be reported.
 
 ## What's proved
 These hold for every screen. A *view* of a control is a rectangle of its visible part that no larger one contains, so a control with nothing in front of it has just one. One rectangle is *better* than another if it holds more of a minimum-sized square.
@@ -54,15 +55,15 @@ These hold for every screen. A *view* of a control is a rectangle of its visible
 **How far areas grow**
 - A target contains a whole view, and is wider or taller than that only to reach the minimum. No visible rectangle of the control is better.
 - A control is too small only if no full-size rectangle around any of its views is free, on whichever side the room is, and then no free one is better than its target. A rectangle is free if it's inside the clip, and off covers, other controls and their targets. For a risky control, it also has to be all nearer to that view than to any safe control.
-- A control whose visible part is a rectangle does at least as well as it would with the same margin on every side, up to its clip. That's any margin that's at most half of the gap to each rival of its own kind, safe or risky, and is otherwise free.
+- No rectangle around one of a control's views is better than its target, if it keeps to the control's own half of every gap and is otherwise free. That holds wherever its rivals ended up. The gaps are those between its views and the views of others of its own kind, safe or risky. Toward a rival that's off a corner, its half goes as far both ways as half of the larger gap.
 - `too_small` lists just the controls whose target is below the minimum, in order and once each, with their sizes.
 
 Making a map always ends, and making one, `control_at` and `too_small` never panic.
 
-**Where the proofs stop.** The claims are in touchtargets.stet, and src/rules.stet defines their words. They trust Stet's standard library, and that memory doesn't run out. "Free" takes the neighbors' targets as they ended up, so moving several controls at once might do better. The proof about even gaps covers only a control's tightest one.
+**Where the proofs stop.** The claims are in touchtargets.stet, and src/rules.stet defines their words. They trust Stet's standard library, and that memory doesn't run out. "Free" takes the neighbors' targets as they ended up, so moving several controls at once might do better. The proofs say how large a target is, and not where it lies, so they don't say that a gap is halved when both rivals have all that they can use.
 
 ## What's only tested
-- That each gap is halved, and not just the tightest. That's tested exactly on random rows and columns of unequal controls, and by examples in two dimensions.
+- That a target is centered on its control where there's room, and that rivals meet in the middle of a gap. That's tested exactly on random rows and columns of unequal controls, and by examples in two dimensions.
 - That safe controls get exactly the areas that they would if the risky ones were clipped to their bounds. What's proved is that their targets are fixed before any risky one grows.
 - How ties are broken, as NOTES.md lists, and that the order of the lists decides only what's in front.
 

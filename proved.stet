@@ -43,7 +43,14 @@ pub proof fn a_control_has_half_of_the_gap_to_its_rival(
     and rules.comfort(padded(own, margin), minimum) <= rules.comfort(target, minimum)
 
   prove rules.shows(controls, [], 0, Point { x: own.left, y: own.top })
-  prove rules.is_fair_share(controls, [], map.targets(), 0, own, margin, padded(own, margin))
+  only_view(controls, own)
+  prove every view: Rect {
+    if rules.is_view(controls, [], 1, view) { rival.left <= view.left }
+  } by {
+    prove rules.shows(controls, [], 1, Point { x: view.left, y: view.top })
+  }
+
+  prove rules.is_own_share(controls, [], map.targets(), 0, own, padded(own, margin))
 }
 
 spec fn padded(rect: Rect, margin: MinimumSize) -> Rect {

@@ -121,13 +121,6 @@ pub fn HitMap.new(controls: [Control], minimum_size: MinimumSize, covers: [Cover
     }
   }
 
-  // A control does at least as well as it would with half of its tightest gap on every side.
-  claim every index, area in result.areas {
-    if area.target is some(target) {
-      rules.got_fair_share(controls, covers, result.targets(), index, target, minimum_size)
-    }
-  }
-
   // A control does at least as well as it could on its own half of every gap.
   claim every index, area in result.areas {
     if area.target is some(target) {

@@ -51,7 +51,9 @@ pub spec fn are_anchors_reserved(plots: [Plot]) -> Bool {
 
 spec fn has_every_rival(listed: [Size], plots: [Plot], index: Int) -> Bool {
   0 <= index < plots.size
-    and (every at in listed { at < plots.size and at != index })
+    and (every at in listed {
+      at < plots.size and at != index and plots[at].reach.overlaps(plots[index].reach)
+    })
     and every at, other in plots {
       if at != index and other.reach.overlaps(plots[index].reach) { listed.has(at) }
     }
@@ -61,13 +63,8 @@ spec fn shows(plots: [Plot], index: Int) -> Bool {
   0 <= index < plots.size and not plots[index].anchors.is_empty()
 }
 
-// Visible controls that are all safe or all risky, with none listed twice.
-spec fn is_group(growers: [Size], plots: [Plot]) -> Bool {
-  are_distinct(growers)
-    and (every index in growers { shows(plots, index) })
-    and every index in growers {
-      every other in growers { plots[index].is_risky == plots[other].is_risky }
-    }
+spec fn all_show(growers: [Size], plots: [Plot]) -> Bool {
+  every index in growers { shows(plots, index) }
 }
 
 // Whether a rectangle has no pixel of another control's target.
@@ -92,8 +89,26 @@ pub spec fn is_settled(own: Plot, targets: [Rect], index: Int, minimum: Int) -> 
   }
 }
 
-// The comfort that a control is sure of, if its own kind are at least two margins away and
-// nothing else is within one.
+// Whether two controls have the same right to the space between them.
+pub fn are_equals(plots: [Plot], index: Size, other: Size) -> Bool {
+  require index < plots.size, other < plots.size
+
+  plots[other].is_risky == plots[index].is_risky and not plots[other].anchors.is_empty()
+}
+
+// Returns all that's no farther toward a rival than half of the gap. If it's off to one side that
+// limits one edge, and if it's off a corner, two.
+fn own_half(own: Rect, rival: Rect) -> Rect {
+  limit = own.widened(max(0, nearness.gap(own, rival)) / 2, geometry.everywhere)
+  Rect {
+    left: if rival.right <= own.left { limit.left } else { geometry.everywhere.left },
+    top: if rival.bottom <= own.top { limit.top } else { geometry.everywhere.top },
+    right: if own.right <= rival.left { limit.right } else { geometry.everywhere.right },
+    bottom: if own.bottom <= rival.top { limit.bottom } else { geometry.everywhere.bottom },
+  }
+}
+
+// Whether a target is as comfortable as any that's on its own half of every gap.
 pub spec fn has_share(
   target: Rect,
   plots: [Plot],
@@ -103,33 +118,58 @@ pub spec fn has_share(
 ) -> Bool {
   opaque
 
-  0 <= index < plots.size and starts.size == plots.size and every margin: Length {
-    if has_elbow_room(plots, starts, index, margin) {
-      rules.comfort(starts[index].widened(margin, plots[index].reach), minimum)
-        <= rules.comfort(target, minimum)
+  0 <= index < plots.size and starts.size == plots.size and every anchor in plots[index].anchors {
+    every rect: Rect {
+      if fit.is_free(rect, anchor, plots[index], []) and is_own_side(rect, plots, starts, index) {
+        rules.comfort(rect, minimum) <= rules.comfort(target, minimum)
+      }
     }
   }
 }
 
-pub spec fn has_elbow_room(plots: [Plot], starts: [Rect], index: Int, margin: Length) -> Bool {
+// Whether a rectangle leaves alone each control that can reach some of the same pixels.
+pub spec fn is_own_side(rect: Rect, plots: [Plot], starts: [Rect], index: Int) -> Bool {
   opaque
 
-  if not (0 <= index < plots.size and starts.size == plots.size) { return false }
-  own = plots[index]
-  start = starts[index]
-  share = start.widened(margin, own.reach)
-  (any anchor in own.anchors {
-    start.contains(anchor) and fit.is_free(share, anchor, own, [])
-  })
-    and every at, other in starts {
-      at == index
-        or other.is_empty()
-        or if plots[at].is_risky == own.is_risky {
-          nearness.gap(start, other) >= 2 * margin
-        } else {
-          not other.overlaps(share)
-        }
+  0 <= index < plots.size and every other, rival in plots {
+    other == index
+      or not rival.reach.overlaps(plots[index].reach)
+      or leaves_alone(rect, plots, starts, index, other)
+  }
+}
+
+// An equal has a right to its half of the gap, and any other control to what it started with.
+pub spec fn leaves_alone(
+  rect: Rect,
+  plots: [Plot],
+  starts: [Rect],
+  index: Int,
+  other: Int,
+) -> Bool {
+  0 <= index < plots.size
+    and 0 <= other < plots.size
+    and starts.size == plots.size
+    and if are_equals(plots, index, other) {
+      own_half(starts[index], starts[other]).contains(rect)
+    } else {
+      not rect.overlaps(starts[other])
     }
+}
+
+// Whether a control is one of the safe ones or the risky ones, and can be seen.
+spec fn is_grower(plots: [Plot], index: Int, is_risky: Bool) -> Bool {
+  shows(plots, index) and plots[index].is_risky == is_risky
+}
+
+// Each safe control, or else each risky one, started from an anchor, and the rest haven't moved.
+spec fn Board.grew_from(self, starts: [Rect], is_risky: Bool) -> Bool {
+  starts.size == @plots.size and every index, own in @plots {
+    if is_grower(@plots, index, is_risky) {
+      own.anchors.has(starts[index]) and fit.is_well_sized(starts[index], own, @minimum)
+    } else {
+      @targets[index] == starts[index]
+    }
+  }
 }
 
 // Only the growers' targets have changed, and none for the worse.
@@ -247,6 +287,8 @@ pub fn first_targets(plots: [Plot], minimum: MinimumSize) -> List<Rect> {
 
 // Grows either the safe controls or the risky ones.
 fn Board.grow_group(edit self, is_risky: Bool) {
+  proved require @grew_from(@targets, is_risky)
+
   claim identical(@plots, old @plots) and @minimum == old @minimum
   claim every index, own in @plots {
     if own.is_risky == is_risky and not own.anchors.is_empty() {
@@ -257,21 +299,25 @@ fn Board.grow_group(edit self, is_risky: Bool) {
     }
   }
 
+  starts = @targets
   growers = @growers(is_risky)
-  _ = @inflate(growers)
+  @inflate(growers)
   @settle(growers)
+  if @enforce_shares(growers, starts, is_risky) {
+    @inflate(growers)
+    @settle(growers)
+  }
 }
 
 // Returns the safe or the risky controls that can be seen, in reading order.
 fn Board.growers(self, is_risky: Bool) -> List<Size> {
-  claim is_group(result, @plots) and every index in result { @plots[index].is_risky == is_risky }
+  claim all_show(result, @plots) and every index in result { @plots[index].is_risky == is_risky }
   claim every index, own in @plots {
     own.anchors.is_empty() or own.is_risky != is_risky or result.has(index)
   }
 
   var growers = List<Size>()
   for index, own in @plots {
-    invariant are_distinct(growers)
     invariant every grower in growers {
       grower < index and shows(@plots, grower) and @plots[grower].is_risky == is_risky
     }
@@ -304,80 +350,31 @@ fn rivals_of(plots: [Plot], index: Size) -> List<Size> {
 //
 // All the left edges move, then all the right ones, and so on. Two edges that face the same way
 // can't want the same pixel, so the order of the controls makes no difference.
-//
-// Returns whether any edge moved.
-fn Board.inflate(edit self, growers: [Size]) -> Bool {
-  proved require is_group(growers, @plots)
+fn Board.inflate(edit self, growers: [Size]) {
+  proved require all_show(growers, @plots)
 
-  claim if result { @shortfall() < (old self).shortfall() } else { identical(self, old self) }
   claim @keeps_the_rest(old self, growers)
-  claim every index in growers {
-    has_share(@targets[index], @plots, old @targets, index, @minimum)
-  } by {
-    stopped_late_enough(self, old @targets, index)
-  }
 
-  var edges = edges_of(growers), has_grown = false
-  for round in 0..@minimum {
-    invariant @is_within(old @targets, round) and are_distinct(edges)
-    invariant every edge in edges { @headway(old @targets, edge) == round }
-    invariant every index in growers {
-      every side: Side {
-        edges.has((index, side)) or @has_stopped(old @targets, (index, side))
-      }
-    }
-
+  var edges = edges_of(growers)
+  for _ in 0..@minimum {
     invariant @keeps_the_rest(old self, growers) and every edge in edges { growers.has(edge.0) }
 
-    spec before = self
     var still_moving = List<Edge>()
-    for at, (index, side) in edges {
-      invariant @is_within(old @targets, round + 1) and are_distinct(still_moving)
-      invariant every edge in edges[at..] { @headway(old @targets, edge) == round }
-      invariant every edge in still_moving {
-        @headway(old @targets, edge) == round + 1 and edges[..at].has(edge)
-      }
-
-      invariant every grower in growers {
-        every facing: Side {
-          edges[at..].has((grower, facing))
-            or still_moving.has((grower, facing))
-            or @has_stopped(old @targets, (grower, facing))
-        }
-      }
-
-      invariant if still_moving.is_empty() {
-        identical(self, before)
-      } else {
-        @shortfall() < before.shortfall()
-      }
-
+    for (index, side) in edges {
       invariant @keeps_the_rest(old self, growers)
         and every edge in still_moving { growers.has(edge.0) }
 
-      if @advance(index, side) {
-        still_moving.push((index, side))
-      } else {
-        proof stuck_for_a_reason(self, old self, growers, index, side, round)
-      }
+      if @advance(index, side) { still_moving.push((index, side)) }
     }
 
-    if still_moving.is_empty() { break }
+    if still_moving.is_empty() { return }
     edges = still_moving
-    has_grown = true
   }
-
-  has_grown
 }
 
 // All the left edges, then all the right ones, and so on.
 fn edges_of(growers: [Size]) -> List<Edge> {
   claim every edge in result { growers.has(edge.0) }
-  claim every index in growers {
-    every side: Side { result.has((index, side)) }
-  }
-
-  claim if are_distinct(growers) { are_distinct(result) }
 
   growers.map(index => (index, Side.left))
     + growers.map(index => (index, Side.right))
@@ -390,14 +387,7 @@ fn Board.advance(edit self, index: Size, side: Side) -> Bool {
   require index < @plots.size
   proved require shows(@plots, index)
 
-  claim if result { @shortfall() < (old self).shortfall() } else { identical(self, old self) }
   claim @keeps_the_rest(old self, [index])
-  claim if result {
-    @targets[index] == nudged((old @targets)[index], side, @plots[index].reach)
-      and @targets[index] != (old @targets)[index]
-  } else {
-    @is_stuck(index, side)
-  }
 
   target = @targets[index]
   if length(target, side) >= @minimum { return false }
@@ -427,7 +417,7 @@ fn nudged(target: Rect, side: Side, reach: Rect) -> Rect {
 // Inflating can wedge a target in a narrow slot, when there's more room beside it. So this moves
 // targets to better places until none is left. One that moves may free some room for another.
 fn Board.settle(edit self, growers: [Size]) {
-  proved require is_group(growers, @plots)
+  proved require all_show(growers, @plots)
 
   claim @keeps_the_rest(old self, growers)
   claim every index in growers { is_settled(@plots[index], @targets, index, @minimum) }
@@ -484,6 +474,133 @@ fn Board.improve(edit self, index: Size) -> Bool {
   if fit.comfort(best, @minimum) <= comfort { return false }
   @targets[index] = best
   true
+}
+
+// A target can spread past the middle of a gap while the rival on the other side is held up
+// elsewhere. If that leaves the rival worse off than it would be on its own half, it takes its half
+// back. Whoever was there starts again, and takes its own half too.
+//
+// Returns whether any target changed.
+fn Board.enforce_shares(edit self, growers: [Size], starts: [Rect], is_risky: Bool) -> Bool {
+  proved require @grew_from(starts, is_risky)
+  proved require every index in growers { is_grower(@plots, index, is_risky) }
+
+  claim identical(@plots, old @plots) and @minimum == old @minimum
+  claim @grew_from(starts, is_risky) and (result or identical(self, old self))
+  claim every index in growers { has_share(@targets[index], @plots, starts, index, @minimum) }
+
+  // One that has had to start again keeps to its own side, so it won't have to a second time.
+  spec var may_trespass = List.filled(@plots.size, true)
+  var waiting = copy growers, has_changed = false
+  loop {
+    decreases waiting.size + may_trespass.count(may => may)
+    invariant identical(@plots, old @plots) and @minimum == old @minimum
+    invariant @grew_from(starts, is_risky) and (has_changed or identical(self, old self))
+    invariant @keeps_to_own_sides(may_trespass, starts)
+    invariant every other in waiting { is_grower(@plots, other, is_risky) }
+    invariant every other in growers {
+      waiting.has(other) or has_share(@targets[other], @plots, starts, other, @minimum)
+    }
+
+    index = waiting.pop() else return has_changed
+    share = @better_share(index, starts, is_risky) else continue
+    spec work = waiting.size + may_trespass.count(may => may)
+    rivals = @rivals[index]
+    for at, rival in rivals {
+      invariant waiting.size + may_trespass.count(may => may) <= work
+      invariant identical(@plots, old @plots) and @minimum == old @minimum
+      invariant @grew_from(starts, is_risky) and @keeps_to_own_sides(may_trespass, starts)
+      invariant every other in waiting { is_grower(@plots, other, is_risky) }
+      invariant every other in growers {
+        other == index
+          or waiting.has(other)
+          or has_share(@targets[other], @plots, starts, other, @minimum)
+      }
+
+      invariant every done in rivals[..at] { not @targets[done].overlaps(share) }
+
+      if not @targets[rival].overlaps(share) { continue }
+      proof only_trespassers_overlap(self, starts, is_risky, index, rival, share)
+      proof start_is_free(self, starts, is_risky, rival)
+      @place(rival, starts[rival])
+      proof only_trespassers_overlap(self, starts, is_risky, index, rival, share)
+      spec may_trespass[rival] = false
+      waiting.push(rival)
+    }
+
+    @place(index, share)
+    has_changed = true
+  }
+}
+
+// Returns the best target on a control's own half of every gap, if that beats the one that it has.
+fn Board.better_share(self, index: Size, starts: [Rect], is_risky: Bool) -> Rect? {
+  proved require @grew_from(starts, is_risky), is_grower(@plots, index, is_risky)
+
+  claim has_share(result else @targets[index], @plots, starts, index, @minimum)
+  claim if result is some(share) {
+    @plots[index].fits(share)
+      and fit.is_well_sized(share, @plots[index], @minimum)
+      and is_own_side(share, @plots, starts, index)
+  }
+
+  comfort = fit.comfort(@targets[index], @minimum)
+  if comfort == @minimum * @minimum { return none }
+
+  proof start_is_free(self, starts, is_risky, index)
+  taken = @ceded(index, starts)
+  prove fit.is_free(starts[index], starts[index], @plots[index], taken)
+  best = fit.best_target(@plots[index], taken, @minimum) else panic("its start fits")
+  if fit.comfort(best, @minimum) > comfort { best } else { none }
+}
+
+// Returns what a control has to leave to others, given where they all started.
+fn Board.ceded(self, index: Size, starts: [Rect]) -> List<Rect> {
+  require index < @plots.size, starts.size == @plots.size
+
+  claim every rect: Rect {
+    if not rect.is_empty() {
+      is_own_side(rect, @plots, starts, index) == every point: Point {
+        if rect.has(point) { not region.has(result, point) }
+      }
+    }
+  } by {
+    region.overlap_has_point(rect, result)
+    prove rect.has(rect.corner()) and rect.has(rect.far_corner())
+  }
+
+  var own_side = geometry.everywhere, ceded = List<Rect>()
+  for at, rival in @rivals[index] {
+    invariant every rect: Rect {
+      if not rect.is_empty() {
+        (own_side.contains(rect) and every piece in ceded { not rect.overlaps(piece) })
+          == every done in @rivals[index][..at] { leaves_alone(rect, @plots, starts, index, done) }
+      }
+    }
+
+    if are_equals(@plots, index, rival) {
+      own_side = own_side.intersection(own_half(starts[index], starts[rival]))
+    } else {
+      ceded.push(starts[rival])
+    }
+  }
+
+  ceded + region.without([geometry.everywhere], own_side)
+}
+
+// Gives a control a target that no other is in the way of.
+fn Board.place(edit self, index: Size, target: Rect) {
+  require index < @plots.size
+  proved require @plots[index].fits(target), fit.is_well_sized(target, @plots[index], @minimum)
+  proved require every rival in @rivals[index] { not @targets[rival].overlaps(target) }
+
+  claim identical(@plots, old @plots) and @minimum == old @minimum and @rivals == old @rivals
+  claim every at, now in @targets {
+    now == if at == index { target } else { (old @targets)[at] }
+  }
+
+  prove is_vacant(target, @targets, index)
+  @targets[index] = target
 }
 
 fn Board.is_free(self, index: Size, target: Rect) -> Bool {

@@ -98,6 +98,39 @@ proof fn sized_by_views(
   }
 }
 
+// The part of an open rectangle that's in a control's reach is free, and is just as comfortable.
+proof fn is_free_within_reach(
+  own: Plot,
+  view: Rect,
+  rect: Rect,
+  controls: [Control],
+  covers: [Cover],
+  index: Int,
+  minimum: MinimumSize,
+) {
+  require own.is_survey_of(controls, covers, index, minimum)
+  require rules.is_view(controls, covers, index, view), rect.contains(view)
+  require every point: Point {
+    if rect.has(point) {
+      rules.is_in_the_open(controls, covers, index, point)
+        and not rules.must_avoid(controls, covers, index, view, point)
+    }
+  }
+
+  claim own.anchors.has(view) and rect.intersection(own.reach).contains(view)
+  claim fit.is_free(rect.intersection(own.reach), view, own, [])
+  claim rules.comfort(rect, minimum) <= rules.comfort(rect.intersection(own.reach), minimum)
+
+  anchor = own.anchors.first_where(anchor => anchor.contains(view)) else never
+  prove rules.shows_all_of(controls, covers, index, anchor)
+  prove anchor == view
+  prove rules.shows(controls, covers, index, view.corner())
+    and rules.shows(controls, covers, index, view.far_corner())
+  prove rules.is_in_the_open(controls, covers, index, rect.corner())
+    and rules.is_in_the_open(controls, covers, index, rect.far_corner())
+  rules.comfort_rises(rect, rect.intersection(own.reach), minimum)
+}
+
 // A target that's settled in its plot is the best that the rules leave room for. It was settled
 // against `standing`, and each pixel that another control had there has to be out of bounds.
 proof fn has_no_more_room(
@@ -129,17 +162,8 @@ proof fn has_no_more_room(
       }
     }
   } by {
-    anchor = own.anchors.first_where(anchor => anchor.contains(view)) else never
-    prove rules.shows_all_of(controls, covers, index, anchor)
-    prove anchor == view
-    prove rules.shows(controls, covers, index, view.corner())
-      and rules.shows(controls, covers, index, view.far_corner())
-    prove rules.is_in_the_open(controls, covers, index, rect.corner())
-      and rules.is_in_the_open(controls, covers, index, rect.far_corner())
-    near = rect.intersection(own.reach)
-    prove fit.is_free(near, view, own, [])
-    prove growth.is_vacant(near, standing, index)
-    rules.comfort_rises(rect, near, minimum)
+    is_free_within_reach(own, view, rect, controls, covers, index, minimum)
+    prove growth.is_vacant(rect.intersection(own.reach), standing, index)
   }
 }
 
@@ -159,12 +183,13 @@ spec fn are_starts_for(
     and targets.size == controls.size
     and every at, own in plots {
       own.is_risky == controls[at].is_risky
-        and (starts[at].is_empty()
-          or if controls[index].is_risky and not own.is_risky {
-            targets[at] == some(starts[at])
-          } else {
-            rules.shows_all_of(controls, covers, at, starts[at])
-          })
+        and if own.anchors.is_empty() {
+          starts[at].is_empty()
+        } else if controls[index].is_risky and not own.is_risky {
+          targets[at] == some(starts[at])
+        } else {
+          rules.is_view(controls, covers, at, starts[at])
+        }
     }
 }
 
@@ -185,19 +210,20 @@ proof fn anchors_are_starts(
   }
 
   require every at, own in plots {
-    starts[at].is_empty()
-      or if controls[index].is_risky and not own.is_risky {
-        targets[at] == some(starts[at])
-      } else {
-        own.anchors.has(starts[at])
-      }
+    if own.anchors.is_empty() {
+      starts[at].is_empty()
+    } else if controls[index].is_risky and not own.is_risky {
+      targets[at] == some(starts[at])
+    } else {
+      own.anchors.has(starts[at])
+    }
   }
 
   claim are_starts_for(index, starts, plots, targets, controls, covers)
 }
 
 // A target that got its share among the plots got it on the screen.
-proof fn gets_fair_share(
+proof fn gets_own_share(
   plots: [Plot],
   starts: [Rect],
   target: Rect,
@@ -214,39 +240,32 @@ proof fn gets_fair_share(
   require growth.has_share(target, plots, starts, index, minimum)
   require are_starts_for(index, starts, plots, targets, controls, covers)
 
-  claim rules.got_fair_share(controls, covers, targets, index, target, minimum)
+  claim rules.got_half_of_every_gap(controls, covers, targets, index, target, minimum)
 
   own = plots[index]
-  prove every face: Rect {
+  prove every view: Rect {
     every share: Rect {
-      every margin in 0..=minimum {
-        if rules.is_fair_share(controls, covers, targets, index, face, margin, share) {
-          rules.comfort(share, minimum) <= rules.comfort(target, minimum)
-        }
+      if rules.is_own_share(controls, covers, targets, index, view, share) {
+        rules.comfort(share, minimum) <= rules.comfort(target, minimum)
       }
     }
   } by {
-    prove face.has(starts[index].corner()) and face.has(starts[index].far_corner())
-    prove starts[index] == face
-    prove rules.shows(controls, covers, index, face.corner())
-      and rules.shows(controls, covers, index, face.far_corner())
-    widened = face.widened(margin, own.reach)
-    prove share.has(widened.corner()) and share.has(widened.far_corner())
-    prove widened.has(share.corner()) and widened.has(share.far_corner())
-    prove fit.is_free(share, face, own, [])
-    prove every at, other in starts {
-      at == index
-        or other.is_empty()
-        or if plots[at].is_risky == own.is_risky {
-          nearness.gap(face, other) >= 2 * margin
-        } else {
-          not other.overlaps(share)
-        }
+    near = share.intersection(own.reach)
+    is_free_within_reach(own, view, share, controls, covers, index, minimum)
+    prove every other in 0..plots.size {
+      other == index or growth.leaves_alone(near, plots, starts, index, other)
     } by {
-      prove other.has(rules.nearest_in(other, face.corner()))
+      if growth.are_equals(plots, index, other) {
+        prove rules.is_on_own_half(near.corner(), starts[index], starts[other])
+        prove rules.is_on_own_half(near.far_corner(), starts[index], starts[other])
+      } else if near.overlaps(starts[other]) {
+        point = near.intersection(starts[other]).corner()
+        prove share.has(point) and starts[other].has(point)
+        prove not rules.is_owed_to(controls, covers, targets, index, other, point)
+      }
     }
 
-    prove growth.has_elbow_room(plots, starts, index, margin)
+    prove growth.is_own_side(near, plots, starts, index)
   }
 }
 
@@ -261,7 +280,7 @@ pub spec fn is_good_target(
   rules.shows_within(controls, covers, index, target)
     and rules.is_well_sized(controls, covers, index, target, minimum)
     and rules.had_no_more_room(controls, covers, shown, index, target, minimum)
-    and rules.got_fair_share(controls, covers, shown, index, target, minimum)
+    and rules.got_half_of_every_gap(controls, covers, shown, index, target, minimum)
 }
 
 // The three lists of targets are from the start, from before the risky controls grew, and from the
@@ -297,10 +316,10 @@ pub proof fn target_is_good(
   if own.is_risky {
     has_no_more_room(own, last, shown, controls, covers, index, minimum)
     anchors_are_starts(index, before, plots, shown, controls, covers)
-    gets_fair_share(plots, before, last[index], shown, controls, covers, index, minimum)
+    gets_own_share(plots, before, last[index], shown, controls, covers, index, minimum)
   } else {
     has_no_more_room(own, before, shown, controls, covers, index, minimum)
     anchors_are_starts(index, first, plots, shown, controls, covers)
-    gets_fair_share(plots, first, last[index], shown, controls, covers, index, minimum)
+    gets_own_share(plots, first, last[index], shown, controls, covers, index, minimum)
   }
 }

@@ -281,71 +281,6 @@ pub spec fn had_no_more_room(
   }
 }
 
-// Whether a point is on a rectangle that has had a margin added all round.
-pub spec fn is_within(point: Point, rect: Rect, margin: Int) -> Bool {
-  rect.left - margin <= point.x < rect.right + margin
-    and rect.top - margin <= point.y < rect.bottom + margin
-}
-
-// Whether `share` is a control's visible part, `face`, with a margin all round as far as its clip
-// allows, and no rival has a better right to any of it. A rival of its own kind has to be two
-// margins away, so that the margin is at most half of the gap.
-pub spec fn is_fair_share(
-  controls: [Control],
-  covers: [Cover],
-  targets: [Rect?],
-  index: Int,
-  face: Rect,
-  margin: Int,
-  share: Rect,
-) -> Bool {
-  if not (0 <= index < controls.size and targets.size == controls.size) { return false }
-  own = controls[index]
-  shows_all_of(controls, covers, index, face)
-    and (every point: Point { face.has(point) or not shows(controls, covers, index, point) })
-    and (every point: Point {
-      share.has(point) == (is_within(point, face, margin) and own.clip.has(point))
-    })
-    and (every point: Point {
-      if share.has(point) {
-        is_in_the_open(controls, covers, index, point)
-          and not must_avoid(controls, covers, index, face, point)
-      }
-    })
-    and every other, rival in controls {
-      every point: Point {
-        if other != index and rival.is_risky == own.is_risky {
-          not (shows(controls, covers, other, point) and is_within(point, face, 2 * margin))
-        } else if own.is_risky and not rival.is_risky {
-          not (targets[other] is some(target) and target.has(point) and share.has(point))
-        } else {
-          true
-        }
-      }
-    }
-}
-
-pub spec fn got_fair_share(
-  controls: [Control],
-  covers: [Cover],
-  targets: [Rect?],
-  index: Int,
-  target: Rect,
-  minimum: Int,
-) -> Bool {
-  opaque
-
-  every face: Rect {
-    every share: Rect {
-      every margin in 0..=minimum {
-        if is_fair_share(controls, covers, targets, index, face, margin, share) {
-          comfort(share, minimum) <= comfort(target, minimum)
-        }
-      }
-    }
-  }
-}
-
 // Whether a point is no farther toward a rival than half of the gap to it. A rival that's off a
 // corner lies in two directions, and its gap is the larger of the two.
 pub spec fn is_on_own_half(point: Point, own: Rect, rival: Rect) -> Bool {

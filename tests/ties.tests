@@ -12,24 +12,25 @@ test "controls that meet corner to corner grow sideways first" {
     == [Rect(-12, -20, 44, 44), Rect(16, 24, 44, 44)]
 }
 
-// A slot opens on each side of an 84-pixel room. Each icon is first wedged in its slot.
+// A slot opens on each side of an 87-pixel room. Each icon is first wedged in its slot. Each has a
+// right to 43 pixels of the room, and there's one over.
 const jaws = [
   Rect(-52, -52, 50, 50),
   Rect(-52, 23, 50, 50),
-  Rect(82, -52, 50, 50),
-  Rect(82, 23, 50, 50),
+  Rect(85, -52, 50, 50),
+  Rect(85, 23, 50, 50),
 ]
 
 test "of two controls that could move into the same space, the higher one gets it" {
-  icons = [Rect(0, 1, 20, 20), Rect(60, 0, 20, 20)]
-  expected = [Rect(-2, -11, 40, 44), Rect(38, -12, 44, 44)]
+  icons = [Rect(0, 1, 20, 20), Rect(63, 0, 20, 20)]
+  expected = [Rect(-2, -11, 43, 44), Rect(41, -12, 44, 44)]
   expect targets(icons, jaws) == expected
   expect targets(icons.reversed(), jaws) == expected.reversed()
 }
 
 test "if they're level, the one on the left gets it" {
-  icons = [Rect(0, 0, 20, 20), Rect(60, 0, 20, 20)]
-  expected = [Rect(-2, -12, 44, 44), Rect(42, -12, 40, 44)]
+  icons = [Rect(0, 0, 20, 20), Rect(63, 0, 20, 20)]
+  expected = [Rect(-2, -12, 44, 44), Rect(42, -12, 43, 44)]
   expect targets(icons, jaws) == expected
   expect targets(icons.reversed(), jaws) == expected.reversed()
 }
