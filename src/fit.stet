@@ -171,17 +171,7 @@ fn best_in(room: Rect, anchor: Rect, shunned: [Rect], minimum: MinimumSize) -> R
   }
 
   whole = centered(anchor, room, minimum)
-  if nearness.is_clear(whole, anchor, shunned) {
-    prove every rect: Rect {
-      if room.contains(rect) {
-        rules.comfort(rect, minimum) <= rules.comfort(whole, minimum)
-      }
-    } by {
-      rules.comfort_rises(rect, whole, minimum)
-    }
-
-    return whole
-  }
+  if nearness.is_clear(whole, anchor, shunned) { return whole }
 
   near = shunned.filter(piece => not nearness.is_nearer(room, anchor, piece))
   prove every rect: Rect {
@@ -235,11 +225,6 @@ fn best_trade(room: Rect, anchor: Rect, shunned: [Rect], minimum: MinimumSize) -
   var best = anchor
   for leftward in 0..=min(spare, anchor.left - band.left) {
     invariant is_target_in(best, room, anchor, shunned, minimum)
-    invariant every rect: Rect {
-      if is_target_in(rect, room, anchor, shunned, minimum) and anchor.left - rect.left < leftward {
-        rules.comfort(rect, minimum) <= rules.comfort(best, minimum)
-      }
-    }
 
     left = nearness.tallest(Rect { ..anchor, left: anchor.left - leftward }, room, anchor, shunned)
     var step = 0

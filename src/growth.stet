@@ -494,9 +494,6 @@ fn Board.enforce_shares(edit self, growers: [Size], starts: [Rect], is_risky: Bo
   var waiting = copy growers, has_changed = false
   loop {
     decreases waiting.size + may_trespass.count(may => may)
-    invariant identical(@plots, old @plots) and @minimum == old @minimum
-    invariant @grew_from(starts, is_risky) and (has_changed or identical(self, old self))
-    invariant @keeps_to_own_sides(may_trespass, starts)
     invariant every other in waiting { is_grower(@plots, other, is_risky) }
     invariant every other in growers {
       waiting.has(other) or has_share(@targets[other], @plots, starts, other, @minimum)
@@ -508,9 +505,7 @@ fn Board.enforce_shares(edit self, growers: [Size], starts: [Rect], is_risky: Bo
     rivals = @rivals[index]
     for at, rival in rivals {
       invariant waiting.size + may_trespass.count(may => may) <= work
-      invariant identical(@plots, old @plots) and @minimum == old @minimum
       invariant @grew_from(starts, is_risky) and @keeps_to_own_sides(may_trespass, starts)
-      invariant every other in waiting { is_grower(@plots, other, is_risky) }
       invariant every other in growers {
         other == index
           or waiting.has(other)
@@ -520,6 +515,8 @@ fn Board.enforce_shares(edit self, growers: [Size], starts: [Rect], is_risky: Bo
       invariant every done in rivals[..at] { not @targets[done].overlaps(share) }
 
       if not @targets[rival].overlaps(share) { continue }
+
+      // The lemma shows first that the rival is trespassing, and then that it's out of the way.
       proof only_trespassers_overlap(self, starts, is_risky, index, rival, share)
       proof start_is_free(self, starts, is_risky, rival)
       @place(rival, starts[rival])
@@ -599,7 +596,6 @@ fn Board.place(edit self, index: Size, target: Rect) {
     now == if at == index { target } else { (old @targets)[at] }
   }
 
-  prove is_vacant(target, @targets, index)
   @targets[index] = target
 }
 

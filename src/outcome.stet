@@ -128,7 +128,6 @@ proof fn is_free_within_reach(
     and rules.shows(controls, covers, index, view.far_corner())
   prove rules.is_in_the_open(controls, covers, index, rect.corner())
     and rules.is_in_the_open(controls, covers, index, rect.far_corner())
-  rules.comfort_rises(rect, rect.intersection(own.reach), minimum)
 }
 
 // A target that's settled in its plot is the best that the rules leave room for. It was settled
@@ -193,35 +192,6 @@ spec fn are_starts_for(
     }
 }
 
-proof fn anchors_are_starts(
-  index: Int,
-  starts: [Rect],
-  plots: [Plot],
-  targets: [Rect?],
-  controls: [Control],
-  covers: [Cover],
-) {
-  require 0 <= index < controls.size,
-    plots.size == controls.size,
-    starts.size == controls.size,
-    targets.size == controls.size
-  require every at, own in plots {
-    own.is_risky == controls[at].is_risky and plot.are_views(own.anchors, controls, covers, at)
-  }
-
-  require every at, own in plots {
-    if own.anchors.is_empty() {
-      starts[at].is_empty()
-    } else if controls[index].is_risky and not own.is_risky {
-      targets[at] == some(starts[at])
-    } else {
-      own.anchors.has(starts[at])
-    }
-  }
-
-  claim are_starts_for(index, starts, plots, targets, controls, covers)
-}
-
 // A target that got its share among the plots got it on the screen.
 proof fn gets_own_share(
   plots: [Plot],
@@ -264,8 +234,6 @@ proof fn gets_own_share(
         prove not rules.is_owed_to(controls, covers, targets, index, other, point)
       }
     }
-
-    prove growth.is_own_side(near, plots, starts, index)
   }
 }
 
@@ -315,11 +283,9 @@ pub proof fn target_is_good(
   sized_by_views(own, last[index], controls, covers, index, minimum)
   if own.is_risky {
     has_no_more_room(own, last, shown, controls, covers, index, minimum)
-    anchors_are_starts(index, before, plots, shown, controls, covers)
     gets_own_share(plots, before, last[index], shown, controls, covers, index, minimum)
   } else {
     has_no_more_room(own, before, shown, controls, covers, index, minimum)
-    anchors_are_starts(index, first, plots, shown, controls, covers)
     gets_own_share(plots, first, last[index], shown, controls, covers, index, minimum)
   }
 }

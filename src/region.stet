@@ -112,10 +112,6 @@ pub fn maximal_without(rooms: [Rect], hole: Rect) -> List<Rect> {
         == (has(rooms[..at], point) and not hole.has(point))
     }
 
-    invariant if none_empty(rooms) {
-      none_empty(distant) and none_empty(beside) and none_empty(parts)
-    }
-
     invariant every rect: Rect {
       if not rect.is_empty() {
         (holds(distant, rect) or holds(beside, rect) or holds(parts, rect))
