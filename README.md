@@ -70,4 +70,9 @@ Making a map always ends, and making one, `control_at` and `too_small` never pan
 The ranges of the numbers that you pass in are checked at run time.
 
 ## Speed
-With a minimum of 44, a map took about 2 ms for 200 crowded controls, 20 ms for 1,000 and 1 s for 10,000, and up to four times that with a tappable backdrop under them all. The time grows with the square of the number of visible controls, and with the minimum size: 1,000 controls took 60 ms at 132, and 23 s at 65,535. Risky controls cost more: with half of them risky, a map took up to twice as long. Controls that are scrolled out of their clip cost little. A tap scans the areas, which took about 2 µs for 1,000.
+With a minimum of 44, a map took about 3 ms for 200 crowded controls, 20 ms for 1,000 and 1 s for 10,000. Controls that are scrolled out of their clip cost little. A tap scans the areas, which took about 2 µs for 1,000.
+
+The time grows with the square of the number of visible controls, and these add to it:
+- **A larger minimum.** 1,000 controls took 40 ms at 132, and 15 s at 65,535.
+- **Risky controls.** With half of them risky, a map took up to two and a half times as long at 44, and three and a half at 132. At 65,535, one that's hemmed in by safe controls can take a second on its own.
+- **A control that others cut into many pieces,** all of them too small. A tappable backdrop under 1,000 uneven controls made it 300 ms. If many controls are cut up, the time grows with the cube: 125 thin rows under 125 thin columns took 0.3 s, and 500 under 500 took 20 s.
