@@ -73,6 +73,39 @@ fn frame_around(piece: Rect, hole: Rect) -> List<Rect> {
   frame
 }
 
+// A rectangle, and the holes that are still to be cut out of it.
+type Patch { rect: Rect, holes: List<Rect> }
+
+fn Patch.new(rect: Rect, holes: [Rect]) -> Patch {
+  Patch { rect, holes: holes.filter(hole => hole.overlaps(rect)) }
+}
+
+// Returns a rectangle with many holes cut out. Calling `without` for each would scan every piece
+// every time, and could shred the rest into slivers. This cuts the middle hole, so that each part
+// has about half of the others at most, and then does the same to the parts.
+pub fn without_all(rect: Rect, holes: [Rect]) -> List<Rect> {
+  if rect.is_empty() { return [] }
+
+  var whole = Patch(rect, holes)
+  whole.holes.sort_by(hole => (hole.top, hole.left))
+  var pieces = List<Rect>(), patches: List<Patch> = [whole]
+  while not patches.is_empty() {
+    var smaller = List<Patch>()
+    for patch in patches {
+      if patch.holes.is_empty() {
+        pieces.push(patch.rect)
+      } else {
+        parts = frame_around(patch.rect, patch.holes[patch.holes.size / 2])
+        smaller.append(parts.map(part => Patch(part, patch.holes)))
+      }
+    }
+
+    patches = smaller
+  }
+
+  pieces
+}
+
 // Whether one room alone contains a rectangle.
 pub spec fn holds(rooms: [Rect], rect: Rect) -> Bool {
   any room in rooms { room.contains(rect) }

@@ -1,3 +1,5 @@
+import random
+
 test "a hole in the middle leaves a frame" {
   expect without([Rect(0, 0, 9, 9)], Rect(3, 3, 3, 3))
     == [Rect(0, 0, 9, 3), Rect(0, 3, 3, 3), Rect(6, 3, 3, 3), Rect(0, 6, 9, 3)]
@@ -21,4 +23,32 @@ test "an L has two maximal rectangles, and loses one when its arm is cut off" {
   arms = maximal_without([Rect(0, 0, 9, 9)], Rect(6, 0, 3, 3))
   expect arms == [Rect(0, 0, 6, 9), Rect(0, 3, 9, 6)]
   expect maximal_without(arms, Rect(6, 3, 3, 6)) == [Rect(0, 0, 6, 9)]
+}
+
+fn random_rects(edit rng: random.Rng, count: Int) -> List<Rect> {
+  List.filled_by(count, _ => Rect(rng.below(14), rng.below(14), rng.below(7), rng.below(7)))
+}
+
+test "each pixel outside all the holes is left in exactly one piece" (seed: u32) {
+  var rng = random.new(seed)
+  whole = Rect(2, 2, rng.below(15), rng.below(15))
+  count = rng.below(20)
+  holes = random_rects(edit rng, count)
+  pieces = without_all(whole, holes)
+  expect not pieces.any(piece => piece.is_empty())
+  for x in 0..20 {
+    for y in 0..20 {
+      point = Point { x, y }
+      is_left = whole.has(point) and not holes.any(hole => hole.has(point))
+      expect pieces.count(piece => piece.has(point)) == if is_left { 1 } else { 0 }
+    }
+  }
+}
+
+test "scattered holes leave only a few pieces each, in whatever order they come" {
+  var rng = random.new(1)
+  var holes = List.filled_by(1000, _ => Rect(rng.below(2000), rng.below(2000), 20, 20))
+  (across, down) = each((0, 0), (1, 0), (0, 1))
+  holes.sort_by(hole => across * hole.left + down * hole.top)
+  expect without_all(Rect(0, 0, 2020, 2020), holes).size < 5 * holes.size
 }
