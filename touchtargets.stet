@@ -20,10 +20,10 @@ pub type MinimumSize = plot.MinimumSize
 
 // Where one control can be tapped.
 pub data HitArea {
-  // The rectangle that the control grew to, or none if it's hidden.
+  // The rectangle that the control grew to, or none if its bounds are hidden or empty.
   target: Rect?,
-  // The whole area, as rectangles that don't overlap. That's just the target, unless something in
-  // front leaves the control's visible part with a shape that isn't a rectangle.
+  // The whole area, as rectangles that don't overlap. That's the target, the rest of the visible
+  // part if something in front leaves that an uneven shape, and what's left of the backing.
   pieces: List<Rect>,
 }
 
@@ -34,7 +34,7 @@ spec fn HitArea.is_joined(self, controls: [Control], covers: [Cover], index: Int
   }
 }
 
-fn hit_area(visible: [Rect], target: Rect) -> HitArea {
+fn hit_area(visible: [Rect], target: Rect, leftover: [Rect]) -> HitArea {
   claim result.target == if visible.is_empty() { none } else { some(target) }
   claim every point: Point {
     result.has(point)
@@ -43,10 +43,11 @@ fn hit_area(visible: [Rect], target: Rect) -> HitArea {
 
   claim if region.are_apart(visible) { region.are_apart(result.pieces) }
 
-  if visible.is_empty() { return HitArea { target: none, pieces: [] } }
+  if visible.is_empty() { return HitArea { target: none, pieces: leftover } }
 
   var pieces = region.without(visible, target)
   pieces.push(target)
+  pieces.extend(leftover)
   HitArea { target, pieces }
 }
 
@@ -130,9 +131,12 @@ pub fn HitMap.new(controls: [Control], minimum_size: MinimumSize, covers: [Cover
 
   count = controls.size
   visible = List.filled_by(count, index => scene.visible_part(controls, covers, index))
-  plots = List.filled_by(count, at => plot.survey(controls, covers, visible, at, minimum_size))
+  seen = List.filled_by(count, at => visible[at] + scene.backing_part(controls, covers, at, []))
+  plots =
+    List.filled_by(count, at => plot.survey(controls, covers, visible, seen, at, minimum_size))
   targets = growth.grow(plots, minimum_size)
-  areas = List.filled_by(count, index => hit_area(visible[index], targets[index]))
+  leftovers = List.filled_by(count, index => scene.backing_part(controls, covers, index, targets))
+  areas = List.filled_by(count, index => hit_area(visible[index], targets[index], leftovers[index]))
   prove every index, area in areas {
     every point: Point {
       if area.has(point) {

@@ -109,15 +109,17 @@ pub spec fn Plot.is_survey_of(
     and (@is_risky or @shunned.is_empty())
 }
 
-// Returns one control's plot, given the visible part of every control.
+// Returns one control's plot, given the visible part of every control, and all that's seen of each,
+// which includes its backing.
 pub fn survey(
   controls: [Control],
   covers: [Cover],
   visible: [List<Rect>],
+  seen: [List<Rect>],
   index: Size,
   minimum: MinimumSize,
 ) -> Plot {
-  require index < controls.size, visible.size == controls.size
+  require index < controls.size, visible.size == controls.size, seen.size == controls.size
   proved require are_visible_parts(visible, controls, covers)
 
   claim result.is_survey_of(controls, covers, index, minimum)
@@ -146,21 +148,21 @@ pub fn survey(
     prove rules.shows(controls, covers, index, anchor.far_corner())
   }
 
-  walls = walls_of(controls, covers, visible, index, reach)
-  shunned = shunned_by(controls, covers, visible, index, anchors, reach)
+  walls = walls_of(controls, covers, seen, index, reach)
+  shunned = shunned_by(controls, covers, seen, index, anchors, reach)
   Plot { anchors, reach, walls, shunned, is_risky: control.is_risky }
 }
 
-// Returns the covers and the other controls that are in a control's way.
+// Returns the covers, the other controls and the backings that are in a control's way.
 fn walls_of(
   controls: [Control],
   covers: [Cover],
-  visible: [List<Rect>],
+  seen: [List<Rect>],
   index: Size,
   reach: Rect,
 ) -> List<Rect> {
-  require index < controls.size, visible.size == controls.size
-  proved require are_visible_parts(visible, controls, covers), controls[index].clip.contains(reach)
+  require index < controls.size, seen.size == controls.size
+  proved require are_visible_parts(seen, controls, covers), controls[index].clip.contains(reach)
 
   claim every point: Point {
     if reach.has(point) {
@@ -169,7 +171,7 @@ fn walls_of(
   }
 
   var walls = scene.covering(covers, controls[index], reach)
-  for other, pieces in visible {
+  for other, pieces in seen {
     invariant every point: Point {
       if reach.has(point) {
         region.has(walls, point)
@@ -185,19 +187,19 @@ fn walls_of(
   walls
 }
 
-// Returns the pieces of safe controls whose near misses a risky one could reach. A near miss
-// mustn't set off a risky control, even if the safe one is so large that it has no use for the
-// space.
+// Returns the pieces of safe controls and their backings whose near misses a risky one could reach.
+// A near miss mustn't set off a risky control, even if the safe one is so large that it has no use
+// for the space.
 fn shunned_by(
   controls: [Control],
   covers: [Cover],
-  visible: [List<Rect>],
+  seen: [List<Rect>],
   index: Size,
   anchors: [Rect],
   reach: Rect,
 ) -> List<Rect> {
-  require index < controls.size, visible.size == controls.size
-  proved require are_visible_parts(visible, controls, covers)
+  require index < controls.size, seen.size == controls.size
+  proved require are_visible_parts(seen, controls, covers)
   proved require scene.is_visible_part(anchors, controls, covers, index)
   proved require every anchor in anchors { reach.contains(anchor) }
 
@@ -211,12 +213,12 @@ fn shunned_by(
   var shunned = List<Rect>()
   if not controls[index].is_risky { return shunned }
 
-  for other, pieces in visible {
+  for other, pieces in seen {
     invariant every anchor in anchors {
       every point: Point {
         if reach.has(point) {
           nearness.is_shunned(point, anchor, shunned) == any done in 0..other {
-            not controls[done].is_risky and nearness.is_shunned(point, anchor, visible[done])
+            not controls[done].is_risky and nearness.is_shunned(point, anchor, seen[done])
           }
         }
       }
@@ -249,7 +251,7 @@ fn anchors_of(controls: [Control], covers: [Cover], index: Size) -> List<Rect> {
   claim are_views(result, controls, covers, index)
 
   face = controls[index].clipped_bounds()
-  holes = scene.in_front_of(controls, covers, index)
+  holes = scene.in_front_of(controls, covers, index, face)
   var anchors: List<Rect> = [face]
   for at, hole in holes {
     invariant every point: Point {

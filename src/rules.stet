@@ -8,15 +8,24 @@ pub spec fn is_drawn_at(control: Control, point: Point) -> Bool {
   control.bounds.has(point) and control.clip.has(point)
 }
 
+pub spec fn is_backed_at(control: Control, point: Point) -> Bool {
+  control.backing is some(backing) and backing.has(point) and control.clip.has(point)
+}
+
 pub spec fn is_covered(control: Control, covers: [Cover], point: Point) -> Bool {
   any cover in covers { cover.layer > control.layer and cover.bounds.has(point) }
 }
 
+pub spec fn is_in_front(controls: [Control], index: Int, other: Int) -> Bool {
+  0 <= index < controls.size
+    and 0 <= other < controls.size
+    and (controls[index].layer > controls[other].layer
+      or (controls[index].layer == controls[other].layer and index > other))
+}
+
 pub spec fn is_behind_another(controls: [Control], index: Int, point: Point) -> Bool {
-  0 <= index < controls.size and any at, other in controls {
-    is_drawn_at(other, point)
-      and (other.layer > controls[index].layer
-        or (other.layer == controls[index].layer and at > index))
+  any at, other in controls {
+    (is_drawn_at(other, point) or is_backed_at(other, point)) and is_in_front(controls, at, index)
   }
 }
 

@@ -11,7 +11,9 @@ pub data Control {
   layer: Int = 0,
   clip: Rect = geometry.everywhere,  // It's neither drawn nor tapped outside this.
   is_risky: Bool = false,
-}
+  // A tappable background, such as the control's row. It isn't part of the visible part.
+  backing: Rect? = none,
+} where not is_risky or backing is none, "a risky control can't have a backing"
 
 // A surface, such as a sheet or a toolbar, that hides and blocks the controls on lower layers.
 // The controls on its own layer sit on top of it.
@@ -19,6 +21,17 @@ pub data Cover { bounds: Rect, layer: Int }
 
 // The rectangle that would be seen if nothing were in front of it.
 internal fn Control.clipped_bounds(self) -> Rect { @bounds.intersection(@clip) }
+
+// The same for its backing, which is empty if it has none.
+internal fn Control.clipped_backing(self) -> Rect {
+  (@backing else geometry.nowhere).intersection(@clip)
+}
+
+fn is_in_front(controls: [Control], index: Size, other: Size) -> Bool {
+  require index < controls.size, other < controls.size
+
+  (controls[index].layer, index) > (controls[other].layer, other)
+}
 
 // Returns the covers that are over a control's layer, and overlap a part of the screen.
 pub fn covering(covers: [Cover], control: Control, extent: Rect) -> List<Rect> {
@@ -33,34 +46,39 @@ pub fn covering(covers: [Cover], control: Control, extent: Rect) -> List<Rect> {
     .map(cover => cover.bounds)
 }
 
-// Returns the rectangles that hide some of a control.
-pub fn in_front_of(controls: [Control], covers: [Cover], index: Size) -> List<Rect> {
+// Returns the rectangles that hide some of a control's face, which is its bounds or its backing.
+pub fn in_front_of(controls: [Control], covers: [Cover], index: Size, face: Rect) -> List<Rect> {
   require index < controls.size
 
   claim every point: Point {
-    if rules.is_drawn_at(controls[index], point) {
-      region.has(result, point) == not rules.shows(controls, covers, index, point)
+    if face.has(point) {
+      region.has(result, point)
+        == (rules.is_covered(controls[index], covers, point)
+          or rules.is_behind_another(controls, index, point))
     }
   }
 
   control = controls[index]
-  face = control.clipped_bounds()
-  if face.is_empty() { return [] }
-
   var in_front = covering(covers, control, face)
   for at, other in controls {
     invariant every point: Point {
       if face.has(point) {
         region.has(in_front, point)
           == (rules.is_covered(control, covers, point) or any done in 0..at {
-            rules.is_drawn_at(controls[done], point)
-              and (controls[done].layer, done) > (control.layer, index)
+            (rules.is_drawn_at(controls[done], point) or rules.is_backed_at(controls[done], point))
+              and rules.is_in_front(controls, done, index)
           })
       }
     }
 
-    if other.bounds.overlaps(face) and (other.layer, at) > (control.layer, index) {
+    if other.bounds.overlaps(face) and is_in_front(controls, at, index) {
       in_front.push(other.clipped_bounds())
+    }
+
+    if other.backing is some(backing)
+        and backing.overlaps(face)
+        and is_in_front(controls, at, index) {
+      in_front.push(other.clipped_backing())
     }
   }
 
@@ -89,7 +107,7 @@ pub fn visible_part(controls: [Control], covers: [Cover], index: Size) -> List<R
   if face.is_empty() { return [] }
 
   var pieces: List<Rect> = [face]
-  holes = in_front_of(controls, covers, index)
+  holes = in_front_of(controls, covers, index, face)
   for at, hole in holes {
     invariant region.none_empty(pieces) and region.are_apart(pieces)
     invariant every point: Point {
@@ -100,4 +118,25 @@ pub fn visible_part(controls: [Control], covers: [Cover], index: Size) -> List<R
   }
 
   pieces
+}
+
+// Returns what shows of a control's backing, outside the targets that may have grown over it.
+pub fn backing_part(
+  controls: [Control],
+  covers: [Cover],
+  index: Size,
+  targets: [Rect],
+) -> List<Rect> {
+  require index < controls.size, targets.size <= controls.size
+
+  face = controls[index].clipped_backing()
+  if face.is_empty() { return [] }
+
+  var holes = in_front_of(controls, covers, index, face)
+  holes.push(controls[index].bounds)
+  for at, target in targets {
+    if at == index { holes.push(target) }
+  }
+
+  region.without_all(face, holes)
 }

@@ -3,7 +3,8 @@
 import random
 import touchtargets { Control, HitMap, Point, Rect }
 import ./screens {
-  Screen, comfort, map_of, padded, paint, pixels, random_screen, safe_pixels, squared_distance,
+  Screen, barred_pixels, comfort, map_of, padded, paint, pixels, random_screen, safe_pixels,
+  squared_distance,
 }
 
 // The rectangles that contain this one, and are no larger than a finger needs.
@@ -67,8 +68,10 @@ fn open_pixels(
   control = screen.controls[index]
   own = pixels(view)
   safe = safe_pixels(screen, picture)
+  barred = barred_pixels(screen, index)
   var open = Set<Point>()
   for point in pixels(padded(view, screen.minimum).intersection(control.clip)) {
+    if barred.has(point) { continue }
     if screen.covers.any(cover => cover.layer > control.layer and cover.bounds.has(point)) {
       continue
     }

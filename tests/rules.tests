@@ -2,7 +2,8 @@
 
 import touchtargets { Control, Cover, HitMap, Point, Rect }
 import ./screens {
-  Screen, canvas, map_of, paint, pixels, random_screen, safe_pixels, squared_distance,
+  Screen, barred_pixels, canvas, map_of, paint, paint_backings, pixels, random_screen, safe_pixels,
+  squared_distance,
 }
 
 test "no pixel is in two pieces, and a tap goes to the area that has it" (seed: u32) {
@@ -36,9 +37,10 @@ test "no area lies outside its clip or under a cover" (seed: u32) {
 }
 
 // A rectangle that touches the control and has no covered pixel can't have crossed a cover.
-test "an area is its visible part, and one rectangle that overlaps that" (seed: u32) {
+test "an area is its visible part, one rectangle that overlaps that, and its backing" (seed: u32) {
   screen = random_screen(seed)
   picture = paint(screen)
+  backings = paint_backings(screen)
   map = map_of(screen)
   for index, area in map.areas {
     expect (area.target is not none) == picture.values().has(index)
@@ -46,9 +48,15 @@ test "an area is its visible part, and one rectangle that overlaps that" (seed: 
     expect area.target is none or in_target.any(point => picture.get(point) == index)
     expect in_target.all(point => map.control_at(point) == index)
     for point in area.pieces.flat_map(pixels) {
-      expect picture.get(point) == index or in_target.has(point)
+      expect picture.get(point) == index or in_target.has(point) or backings.get(point) == index
     }
   }
+}
+
+test "a tap on a backing that shows goes to its owner" (seed: u32) {
+  screen = random_screen(seed)
+  map = map_of(screen)
+  for point, owner in paint_backings(screen) { expect map.control_at(point) == owner }
 }
 
 test "safe controls get just what they would if the risky ones couldn't grow" (seed: u32) {
@@ -89,12 +97,13 @@ test "a control in full view is reported only if no free square fits around it" 
       continue
     }
 
+    barred = barred_pixels(screen, entry.control)
     width = max(face.width(), screen.minimum)
     height = max(face.height(), screen.minimum)
     for x in face.right - width..=face.left {
       for y in face.bottom - height..=face.top {
         expect pixels(Rect(x, y, width, height))
-          .any(at => is_denied(screen, map, entry.control, at))
+          .any(at => barred.has(at) or is_denied(screen, map, entry.control, at))
       }
     }
   }

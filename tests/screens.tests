@@ -25,7 +25,18 @@ pub fn random_screen(seed: u32) -> Screen {
     covers.push(Cover { bounds: random_rect(edit rng, 10), layer: rng.below(4) })
   }
 
-  Screen { controls, covers, minimum: 1 + rng.below(10) }
+  minimum = 1 + rng.below(10)
+
+  // Each screen is tried as it is, and with backings, which are mostly around their bounds.
+  if each(false, true) {
+    for edit control in controls {
+      if control.is_risky or rng.below(2) == 0 { continue }
+      around = padded(control.bounds, rng.below(5))
+      control.backing = if rng.below(3) == 0 { random_rect(edit rng, 24) } else { around }
+    }
+  }
+
+  Screen { controls, covers, minimum }
 }
 
 pub fn map_of(screen: Screen) -> HitMap { HitMap(screen.controls, screen.minimum, screen.covers) }
@@ -51,9 +62,11 @@ pub fn comfort(rect: Rect, minimum: Int) -> Int {
   min(rect.width(), minimum) * min(rect.height(), minimum)
 }
 
-// Paints the layers from the back, and returns the control that shows at each pixel.
-pub fn paint(screen: Screen) -> Map<Point, Int> {
-  var picture = Map<Point, Int>()
+type Ink = bounds(Int) | backing(Int)
+
+// Paints the layers from the back, and returns what shows at each pixel.
+fn inks(screen: Screen) -> Map<Point, Ink> {
+  var picture = Map<Point, Ink>()
   for layer in 0..4 {
     for cover in screen.covers {
       if cover.layer != layer { continue }
@@ -62,8 +75,12 @@ pub fn paint(screen: Screen) -> Map<Point, Int> {
 
     for index, control in screen.controls {
       if control.layer != layer { continue }
+      for point in control.backing.map(pixels) else [] {
+        if control.clip.has(point) { picture[point] = :backing(index) }
+      }
+
       for point in pixels(control.bounds) {
-        if control.clip.has(point) { picture[point] = index }
+        if control.clip.has(point) { picture[point] = :bounds(index) }
       }
     }
   }
@@ -71,9 +88,36 @@ pub fn paint(screen: Screen) -> Map<Point, Int> {
   picture
 }
 
-// The pixels at which a safe control shows.
+// The control whose visible part is at each pixel.
+pub fn paint(screen: Screen) -> Map<Point, Int> {
+  var picture = Map<Point, Int>()
+  for point, ink in inks(screen) {
+    if ink is :bounds(index) { picture[point] = index }
+  }
+
+  picture
+}
+
+// The control whose backing shows at each pixel.
+pub fn paint_backings(screen: Screen) -> Map<Point, Int> {
+  var picture = Map<Point, Int>()
+  for point, ink in inks(screen) {
+    if ink is :backing(index) { picture[point] = index }
+  }
+
+  picture
+}
+
+// The pixels at which a backing keeps a control from growing.
+pub fn barred_pixels(screen: Screen, index: Int) -> Set<Point> {
+  backings = paint_backings(screen)
+  Set.of(backings.keys().filter(point => backings[point] != index))
+}
+
+// The pixels at which a safe control or its backing shows.
 pub fn safe_pixels(screen: Screen, picture: Map<Point, Int>) -> List<Point> {
   picture.keys().filter(point => not screen.controls[picture[point]].is_risky)
+    + paint_backings(screen).keys()
 }
 
 // The square of the distance to the nearest of some pixels.

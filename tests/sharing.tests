@@ -2,7 +2,7 @@
 
 import random
 import touchtargets { Control, Cover, HitMap, Rect }
-import ./screens { comfort, map_of, padded, paint, random_screen }
+import ./screens { barred_pixels, comfort, map_of, padded, paint, random_screen }
 
 fn targets(controls: [Control], minimum: Int) -> List<Rect> {
   HitMap(controls, minimum).areas.filter_map(area => area.target)
@@ -91,19 +91,24 @@ test "in any row or column, a control that's still narrow has at least half of e
 test "on any screen, a control gets at least what half of its tightest gap gives it" (seed: u32) {
   var screen = random_screen(seed)
   is_risky = each(false, true)
-  for edit control in screen.controls { control.is_risky = is_risky }
+  for edit control in screen.controls {
+    if is_risky { control.backing = none }
+    control.is_risky = is_risky
+  }
+
   picture = paint(screen)
   for index, area in map_of(screen).areas {
     target = area.target else continue
     control = screen.controls[index]
     face = control.bounds.intersection(control.clip)
+    barred = barred_pixels(screen, index)
     for margin in 0..=screen.minimum {
       share = padded(face, margin).intersection(control.clip)
       is_crowded =
         picture.any((point, owner) => owner != index and padded(face, 2 * margin).has(point))
       is_covered =
         screen.covers.any(cover => cover.layer > control.layer and cover.bounds.overlaps(share))
-      if is_crowded or is_covered { break }
+      if is_crowded or is_covered or barred.any(point => share.has(point)) { break }
       expect comfort(target, screen.minimum) >= comfort(share, screen.minimum)
     }
   }
