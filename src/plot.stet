@@ -148,7 +148,7 @@ pub fn survey(
     prove rules.shows(controls, covers, index, anchor.far_corner())
   }
 
-  walls = walls_of(controls, covers, seen, index, reach)
+  walls = walls_of(controls, covers, visible, seen, index, reach)
   shunned = shunned_by(controls, covers, seen, index, anchors, reach)
   Plot { anchors, reach, walls, shunned, is_risky: control.is_risky }
 }
@@ -157,12 +157,13 @@ pub fn survey(
 fn walls_of(
   controls: [Control],
   covers: [Cover],
+  visible: [List<Rect>],
   seen: [List<Rect>],
   index: Size,
   reach: Rect,
 ) -> List<Rect> {
-  require index < controls.size, seen.size == controls.size
-  proved require are_visible_parts(seen, controls, covers), controls[index].clip.contains(reach)
+  require index < controls.size, visible.size == controls.size, seen.size == controls.size
+  proved require are_visible_parts(visible, controls, covers), controls[index].clip.contains(reach)
 
   claim every point: Point {
     if reach.has(point) {
@@ -171,7 +172,7 @@ fn walls_of(
   }
 
   var walls = scene.covering(covers, controls[index], reach)
-  for other, pieces in seen {
+  for other in 0..controls.size {
     invariant every point: Point {
       if reach.has(point) {
         region.has(walls, point)
@@ -181,7 +182,9 @@ fn walls_of(
       }
     }
 
-    if other != index { walls.append(pieces.filter(piece => piece.overlaps(reach))) }
+    if other == index { continue }
+    pieces = if scene.may_grow_over(controls, index, other) { visible[other] } else { seen[other] }
+    walls.append(pieces.filter(piece => piece.overlaps(reach)))
   }
 
   walls

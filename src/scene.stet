@@ -33,6 +33,17 @@ fn is_in_front(controls: [Control], index: Size, other: Size) -> Bool {
   (controls[index].layer, index) > (controls[other].layer, other)
 }
 
+// Whether a control may grow over a backing, which it may if it's the owner, or is safe and sits
+// on it.
+pub fn may_grow_over(controls: [Control], index: Size, owner: Size) -> Bool {
+  require index < controls.size, owner < controls.size
+
+  index == owner
+    or (controls[owner].clipped_backing().overlaps(controls[index].bounds)
+      and is_in_front(controls, index, owner)
+      and not controls[index].is_risky)
+}
+
 // Returns the covers that are over a control's layer, and overlap a part of the screen.
 pub fn covering(covers: [Cover], control: Control, extent: Rect) -> List<Rect> {
   claim every point: Point {
@@ -135,7 +146,7 @@ pub fn backing_part(
   var holes = in_front_of(controls, covers, index, face)
   holes.push(controls[index].bounds)
   for at, target in targets {
-    if at == index { holes.push(target) }
+    if may_grow_over(controls, at, index) { holes.push(target) }
   }
 
   region.without_all(face, holes)

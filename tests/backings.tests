@@ -20,6 +20,54 @@ const row_a = backed(Rect(16, 22, 240, 20), Rect(0, 0, 390, 64))
 const star = button(Rect(310, 22, 20, 20))
 const row_b = backed(Rect(16, 86, 240, 20), Rect(0, 64, 390, 64))
 
+test "a star grows over its row, and the row keeps the rest" {
+  map = HitMap([row_a, star, row_b], 44)
+  expect targets(map) == [Rect(16, 10, 240, 44), Rect(298, 10, 44, 44), Rect(16, 74, 240, 44)]
+  expect tap(map, 300, 12) == 1
+  expect tap(map, 297, 12) == 0 and tap(map, 389, 63) == 0
+  expect tap(map, 320, 64) == 2
+  expect map.too_small() == []
+}
+
+test "a star takes no taps from the next row, whether that's in front of it or behind" {
+  low_star = button(Rect(310, 42, 20, 20))
+  (rows, star_at, next_at) =
+    each(([row_a, low_star, row_b], 1, 2), ([row_a, row_b, low_star], 2, 1))
+  map = HitMap(rows, 44)
+  expect map.areas[star_at].target == Rect(298, 20, 44, 44)
+  expect tap(map, 320, 64) == next_at
+}
+
+test "a clear button's target runs off its search field into free space" {
+  field = backed(Rect(28, 24, 290, 20), Rect(16, 16, 358, 36))
+  map = HitMap([field, button(Rect(346, 26, 16, 16))], 44)
+  expect targets(map) == [Rect(28, 12, 290, 44), Rect(332, 12, 44, 44)]
+  expect tap(map, 375, 13) == 1
+  expect tap(map, 20, 20) == 0
+  expect tap(map, 20, 13) is none
+}
+
+test "a cross grows over both its chip and the card under that" {
+  card = backed(Rect(16, 20, 200, 44), Rect(0, 0, 390, 200))
+  chip = backed(Rect(24, 106, 40, 20), Rect(16, 100, 76, 32))
+  map = HitMap([card, chip, button(Rect(68, 108, 16, 16))], 44)
+  expect targets(map)[1..] == [Rect(22, 94, 44, 44), Rect(66, 94, 44, 44)]
+  expect tap(map, 18, 116) == 1 and tap(map, 65, 116) == 1
+  expect tap(map, 66, 116) == 2 and tap(map, 109, 137) == 2
+  expect tap(map, 18, 96) == 0 and tap(map, 110, 116) == 0
+}
+
+test "a button that sticks out from behind a backing doesn't sit on it" {
+  map = HitMap([button(Rect(300, 54, 20, 20)), row_a], 44)
+  expect map.areas[0].target == Rect(288, 64, 44, 44)
+}
+
+test "a toolbar's button doesn't sit on the part of a row that's clipped away under it" {
+  scrolled = Control { ..row_a, clip: Rect(0, 50, 390, 700) }
+  map = HitMap([scrolled, button(Rect(310, 28, 20, 20))], 44)
+  expect map.areas[1].target == Rect(298, 6, 44, 44)
+}
+
 test "a row that's half scrolled away has no target, and keeps what shows of its backing" {
   rows = [row_a, star, row_b].map(control => Control { ..control, clip: Rect(0, 50, 390, 700) })
   map = HitMap(rows, 44)
@@ -48,6 +96,7 @@ test "a backing needn't touch its bounds" {
 test "a risky control doesn't grow over the row that it sits on" {
   map = HitMap([row_a, star, row_b, delete(Rect(354, 22, 20, 20))], 44)
   expect map.areas[3].target == Rect(354, 22, 20, 20)
+  expect map.too_small() == [TooSmall { control: 3, width: 20, height: 20 }]
   expect tap(map, 353, 30) == 0
 }
 
@@ -55,6 +104,12 @@ test "a risky control takes no near miss from a backing" {
   map = HitMap([row_a, delete(Rect(100, 66, 20, 20))], 44)
   expect map.areas[1].target == Rect(98, 66, 24, 44)
   expect map.too_small() == [TooSmall { control: 1, width: 24, height: 44 }]
+}
+
+test "nor does it take one from a part of a backing that another control has grown over" {
+  map = HitMap([row_a, button(Rect(310, 22, 20, 20)), delete(Rect(310, 66, 20, 20))], 64)
+  expect map.areas[1].target == Rect(288, 0, 64, 64)
+  expect map.areas[2].target == Rect(308, 66, 24, 64)
 }
 
 fn is_refused(is_risky: Bool, backing: Rect?) -> Bool {

@@ -3,8 +3,8 @@
 import random
 import touchtargets { Control, HitMap, Point, Rect }
 import ./screens {
-  Screen, barred_pixels, comfort, map_of, padded, paint, pixels, random_screen, safe_pixels,
-  squared_distance,
+  Screen, barred_pixels, comfort, is_in_target, map_of, padded, paint, pixels, random_screen,
+  safe_pixels, squared_distance,
 }
 
 // The rectangles that contain this one, and are no larger than a finger needs.
@@ -105,9 +105,10 @@ fn free_pixels(
   view: Rect,
 ) -> Set<Point> {
   var free = open_pixels(screen, picture, map, index, view)
-  free.retain(
-    point => not (map.control_at(point) is some(owner) and is_rival(screen, index, owner))
-  )
+  for other in 0..screen.controls.size {
+    if is_rival(screen, index, other) { free.retain(point => not is_in_target(map, other, point)) }
+  }
+
   free
 }
 

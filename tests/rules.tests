@@ -2,8 +2,8 @@
 
 import touchtargets { Control, Cover, HitMap, Point, Rect }
 import ./screens {
-  Screen, barred_pixels, canvas, map_of, paint, paint_backings, pixels, random_screen, safe_pixels,
-  squared_distance,
+  Screen, barred_pixels, canvas, is_in_target, map_of, paint, paint_backings, pixels, random_screen,
+  safe_pixels, squared_distance,
 }
 
 test "no pixel is in two pieces, and a tap goes to the area that has it" (seed: u32) {
@@ -53,10 +53,13 @@ test "an area is its visible part, one rectangle that overlaps that, and its bac
   }
 }
 
-test "a tap on a backing that shows goes to its owner" (seed: u32) {
+test "a tap on a backing that shows goes to its owner, or to a safe control on it" (seed: u32) {
   screen = random_screen(seed)
   map = map_of(screen)
-  for point, owner in paint_backings(screen) { expect map.control_at(point) == owner }
+  barred = List.filled_by(screen.controls.size, index => barred_pixels(screen, index))
+  for point, _ in paint_backings(screen) {
+    expect map.control_at(point) is some(index) and not barred[index].has(point)
+  }
 }
 
 test "safe controls get just what they would if the risky ones couldn't grow" (seed: u32) {
@@ -103,14 +106,21 @@ test "a control in full view is reported only if no free square fits around it" 
     for x in face.right - width..=face.left {
       for y in face.bottom - height..=face.top {
         expect pixels(Rect(x, y, width, height))
-          .any(at => barred.has(at) or is_denied(screen, map, entry.control, at))
+          .any(at => barred.has(at) or is_denied(screen, picture, map, entry.control, at))
       }
     }
   }
 }
 
-// Whether a safe control can't have a pixel. What a risky one grew into doesn't count.
-fn is_denied(screen: Screen, map: HitMap, index: Int, point: Point) -> Bool {
+// Whether a safe control can't have a pixel. What a risky one grew into doesn't count, and nor
+// does what's left to a backing's owner.
+fn is_denied(
+  screen: Screen,
+  picture: Map<Point, Int>,
+  map: HitMap,
+  index: Int,
+  point: Point,
+) -> Bool {
   control = screen.controls[index]
   if not control.clip.has(point) { return true }
   if screen.covers.any(cover => cover.layer > control.layer and cover.bounds.has(point)) {
@@ -118,8 +128,9 @@ fn is_denied(screen: Screen, map: HitMap, index: Int, point: Point) -> Bool {
   }
 
   owner = map.control_at(point) else return false
-  other = screen.controls[owner]
-  owner != index and (not other.is_risky or other.bounds.has(point))
+  owner != index
+    and (picture.has(point)
+      or (not screen.controls[owner].is_risky and is_in_target(map, owner, point)))
 }
 
 test "the order of the lists matters only for what's drawn in front" (seed: u32) {

@@ -41,6 +41,10 @@ pub fn random_screen(seed: u32) -> Screen {
 
 pub fn map_of(screen: Screen) -> HitMap { HitMap(screen.controls, screen.minimum, screen.covers) }
 
+pub fn is_in_target(map: HitMap, index: Int, point: Point) -> Bool {
+  map.areas[index].target is some(target) and target.has(point)
+}
+
 // No random screen has a hit area outside this.
 pub const canvas = Rect(-12, -12, 44, 44)
 
@@ -108,10 +112,22 @@ pub fn paint_backings(screen: Screen) -> Map<Point, Int> {
   picture
 }
 
+fn sits_on(screen: Screen, index: Int, owner: Int) -> Bool {
+  control = screen.controls[index]
+  under = screen.controls[owner]
+  backing = under.backing else return false
+  (control.layer > under.layer or (control.layer == under.layer and index > owner))
+    and pixels(control.bounds).any(point => backing.has(point) and under.clip.has(point))
+}
+
 // The pixels at which a backing keeps a control from growing.
 pub fn barred_pixels(screen: Screen, index: Int) -> Set<Point> {
   backings = paint_backings(screen)
-  Set.of(backings.keys().filter(point => backings[point] != index))
+  is_open = List.filled_by(screen.controls.size, owner => {
+    owner == index or (not screen.controls[index].is_risky and sits_on(screen, index, owner))
+  })
+
+  Set.of(backings.keys().filter(point => not is_open[backings[point]]))
 }
 
 // The pixels at which a safe control or its backing shows.
