@@ -59,7 +59,12 @@ pub fn HitArea.has(self, point: Point) -> Bool {
 
 // The hit areas of one screen. A control is known by its index in the list that the map was made
 // from, and its area has the same index.
-pub type HitMap { pub readonly minimum_size: MinimumSize, pub readonly areas: List<HitArea> }
+pub type HitMap {
+  pub readonly minimum_size: MinimumSize,
+  pub readonly areas: List<HitArea>,
+  // For each control. With a private field, callers couldn't compare maps or use them as keys.
+  pub readonly has_backing: List<Bool>,
+} where has_backing.size == areas.size
   // Hit areas never overlap.
   claim every index, area in @areas {
     every at, other in @areas {
@@ -162,7 +167,7 @@ pub fn HitMap.new(controls: [Control], minimum_size: MinimumSize, covers: [Cover
     )
   }
 
-  HitMap { minimum_size, areas }
+  HitMap { minimum_size, areas, has_backing: controls.map(control => control.backing is not none) }
 }
 
 // Returns the index of the control that a tap belongs to.
@@ -178,7 +183,7 @@ pub fn HitMap.control_at(self, point: Point) -> Size? {
 pub data TooSmall { control: Size, width: Length, height: Length }
 
 // Lists the controls that didn't reach the minimum size, in order. A hidden control isn't listed,
-// since nobody aims at it.
+// since nobody aims at it. Nor is one with a backing, if its area holds a square of that size.
 pub fn HitMap.too_small(self) -> List<TooSmall> {
   claim never panics
   claim every index, area in @areas {
@@ -204,6 +209,7 @@ pub fn HitMap.too_small(self) -> List<TooSmall> {
   var report = List<TooSmall>()
   for control, area in @areas {
     if area.target is some(target) and min(target.width(), target.height()) < @minimum_size {
+      if @has_backing[control] and region.holds_square(area.pieces, @minimum_size) { continue }
       report.push(TooSmall { control, width: target.width(), height: target.height() })
     }
   }

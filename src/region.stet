@@ -1,6 +1,6 @@
 // Shapes that are made of rectangles.
 
-import ./geometry { Point, Rect }
+import ./geometry { Length, Point, Rect }
 
 pub spec fn has(pieces: [Rect], point: Point) -> Bool {
   any piece in pieces { piece.has(point) }
@@ -104,6 +104,22 @@ pub fn without_all(rect: Rect, holes: [Rect]) -> List<Rect> {
   }
 
   pieces
+}
+
+// Whether a square fits in a region, even across several of its pieces. Each gap in the region
+// rules out some places for the square's top left corner, so this looks for a place that's left.
+pub fn holds_square(pieces: [Rect], side: Length) -> Bool {
+  require side > 0
+
+  plane = geometry.everywhere
+  corners = Rect { ..plane, right: plane.right - side + 1, bottom: plane.bottom - side + 1 }
+  ruled_out = without_all(plane, pieces).map(gap => Rect {
+    ..gap,
+    left: max(plane.left, gap.left - side + 1),
+    top: max(plane.top, gap.top - side + 1),
+  })
+
+  not without_all(corners, ruled_out).is_empty()
 }
 
 // Whether one room alone contains a rectangle.

@@ -52,3 +52,26 @@ test "scattered holes leave only a few pieces each, in whatever order they come"
   holes.sort_by(hole => across * hole.left + down * hole.top)
   expect without_all(Rect(0, 0, 2020, 2020), holes).size < 5 * holes.size
 }
+
+test "a region holds a square just if it has all the pixels of one" (seed: u32) {
+  var rng = random.new(seed)
+  count = rng.below(40)
+  pieces = random_rects(edit rng, count)
+  side = 1 + rng.below(9)
+  var is_found = false
+  for left in 0..20 {
+    for top in 0..20 {
+      var rest: List<Rect> = [Rect(left, top, side, side)]
+      for piece in pieces { rest = without(rest, piece) }
+      if rest.is_empty() { is_found = true }
+    }
+  }
+
+  expect holds_square(pieces, side) == is_found
+}
+
+test "a square is found in each corner of the plane, but doesn't stick out of it" {
+  plane = geometry.everywhere
+  piece = Rect(each(plane.left, plane.right - 5), each(plane.top, plane.bottom - 5), 5, 5)
+  expect holds_square([piece], 5) and not holds_square([piece], 6)
+}

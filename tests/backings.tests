@@ -112,6 +112,32 @@ test "nor does it take one from a part of a backing that another control has gro
   expect map.areas[2].target == Rect(308, 66, 24, 64)
 }
 
+fn card_screen(backing: Rect) -> HitMap {
+  card = backed(Rect(20, 4, 100, 18), backing)
+  HitMap([card, button(Rect(20, 30, 100, 18)), button(Rect(204, 70, 20, 20))], 44)
+}
+
+test "a card with a small target isn't reported, if a finger fits elsewhere on it" {
+  map = card_screen(Rect(0, 0, 200, 160))
+  expect targets(map) == [Rect(20, 0, 100, 26), Rect(20, 26, 100, 44), Rect(200, 58, 44, 44)]
+  expect map.too_small() == []
+}
+
+test "if none does, it's reported with its target's size" {
+  expect card_screen(Rect(0, 0, 140, 70)).too_small()
+    == [TooSmall { control: 0, width: 100, height: 26 }]
+}
+
+test "the square may lie across a control's target and its backing" {
+  // The dot keeps the target 20 pixels tall, and the backing is under the other end of the label.
+  label = Rect(0, 0, 100, 20)
+  dot = Control { bounds: Rect(0, 20, 10, 10), clip: Rect(0, 20, 10, 10) }
+  expect HitMap([dot, backed(label, Rect(56, 20, 44, 24))], 44).too_small().size == 1
+  expect HitMap([dot, backed(label, each(Rect(56, 20, 44, 23), Rect(57, 20, 44, 24)))], 44)
+      .too_small()[1]
+    == TooSmall { control: 1, width: 100, height: 20 }
+}
+
 fn is_refused(is_risky: Bool, backing: Rect?) -> Bool {
   _ = tasks.isolated(() => Control { bounds: phone, is_risky, backing }) catch _ { return true }
   false

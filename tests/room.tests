@@ -4,7 +4,7 @@ import random
 import touchtargets { Control, HitMap, Point, Rect }
 import ./screens {
   Screen, barred_pixels, comfort, is_in_target, map_of, padded, paint, pixels, random_screen,
-  safe_pixels, squared_distance,
+  safe_pixels, small_targets, squared_distance,
 }
 
 // The rectangles that contain this one, and are no larger than a finger needs.
@@ -128,7 +128,7 @@ test "a target holds a whole visible rectangle, and grows no more than it needs"
 fn expect_best_targets(screen: Screen) {
   picture = paint(screen)
   map = map_of(screen)
-  for entry in map.too_small() {
+  for entry in small_targets(map) {
     reached = comfort(Rect(0, 0, entry.width, entry.height), screen.minimum)
     for view in views(picture, entry.control) {
       free = free_pixels(screen, picture, map, entry.control, view)
@@ -159,7 +159,7 @@ test "a reported control can't gain a single row or column" (seed: u32) {
   screen = random_screen(seed)
   picture = paint(screen)
   map = map_of(screen)
-  for entry in map.too_small() {
+  for entry in small_targets(map) {
     target = map.areas[entry.control].target else panic("a reported control shows")
     var larger = List<Rect>()
     if entry.width < screen.minimum {
@@ -200,7 +200,7 @@ fn expect_own_halves(screen: Screen) {
   picture = paint(screen)
   map = map_of(screen)
   all_views = List.filled_by(screen.controls.size, index => views(picture, index))
-  for entry in map.too_small() {
+  for entry in small_targets(map) {
     own = all_views[entry.control]
     var rivals = List<Rect>()
     for other, seen in all_views {

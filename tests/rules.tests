@@ -1,9 +1,9 @@
 // Checks the package's rules on random screens, a pixel at a time.
 
-import touchtargets { Control, Cover, HitMap, Point, Rect }
+import touchtargets { Control, Cover, HitMap, Point, Rect, TooSmall }
 import ./screens {
   Screen, barred_pixels, canvas, is_in_target, map_of, paint, paint_backings, pixels, random_screen,
-  safe_pixels, squared_distance,
+  safe_pixels, small_targets, squared_distance,
 }
 
 test "no pixel is in two pieces, and a tap goes to the area that has it" (seed: u32) {
@@ -87,6 +87,24 @@ test "a tap goes to a risky control only if it's nearer to that than to any safe
       expect squared_distance(point, own) < squared_distance(point, safe)
     }
   }
+}
+
+test "a small target is reported, unless a backing gives its control room for a square" (
+  seed: u32,
+) {
+  screen = random_screen(seed)
+  map = map_of(screen)
+  var expected = List<TooSmall>()
+  for entry in small_targets(map) {
+    own = Set.of(map.areas[entry.control].pieces.flat_map(pixels))
+    has_square = own.any(corner => {
+      pixels(Rect(corner.x, corner.y, screen.minimum, screen.minimum)).all(point => own.has(point))
+    })
+
+    if screen.controls[entry.control].backing is none or not has_square { expected.push(entry) }
+  }
+
+  expect map.too_small() == expected
 }
 
 test "a control in full view is reported only if no free square fits around it" (seed: u32) {

@@ -1,7 +1,7 @@
 // Small, crowded screens for the tests, and a model that paints them a pixel at a time.
 
 import random
-import touchtargets { Control, Cover, HitMap, Point, Rect }
+import touchtargets { Control, Cover, HitMap, Point, Rect, TooSmall }
 
 pub data Screen { controls: List<Control>, covers: List<Cover>, minimum: Int }
 
@@ -40,6 +40,18 @@ pub fn random_screen(seed: u32) -> Screen {
 }
 
 pub fn map_of(screen: Screen) -> HitMap { HitMap(screen.controls, screen.minimum, screen.covers) }
+
+// The targets that are below the minimum, including those that a backing keeps out of the report.
+pub fn small_targets(map: HitMap) -> List<TooSmall> {
+  var found = List<TooSmall>()
+  for control, area in map.areas {
+    if area.target is some(target) and min(target.width(), target.height()) < map.minimum_size {
+      found.push(TooSmall { control, width: target.width(), height: target.height() })
+    }
+  }
+
+  found
+}
 
 pub fn is_in_target(map: HitMap, index: Int, point: Point) -> Bool {
   map.areas[index].target is some(target) and target.has(point)
