@@ -94,6 +94,11 @@ fn overhang(rect: Rect, anchor: Rect) -> Int {
     + max(anchor.top - rect.top, rect.bottom - anchor.bottom)
 }
 
+// Nothing outside this is as near to a pixel of the rectangle as an anchor inside it is.
+pub fn horizon(rect: Rect) -> Rect {
+  rect.widened(rect.width(), geometry.everywhere).widened(rect.height(), geometry.everywhere)
+}
+
 // Whether every pixel of a rectangle is nearer to the anchor inside it than to another rectangle.
 pub inline fn is_nearer(rect: Rect, anchor: Rect, other: Rect) -> Bool {
   require rect.contains(anchor), not anchor.is_empty()

@@ -182,7 +182,8 @@ fn walls_of(
       }
     }
 
-    if other == index { continue }
+    // Most controls are far away, and this finds that out with the least reading.
+    if other == index or not seen[other].any(piece => piece.overlaps(reach)) { continue }
     pieces = if scene.may_grow_over(controls, index, other) { visible[other] } else { seen[other] }
     walls.append(pieces.filter(piece => piece.overlaps(reach)))
   }
@@ -216,6 +217,8 @@ fn shunned_by(
   var shunned = List<Rect>()
   if not controls[index].is_risky { return shunned }
 
+  // A backing may have thousands of pieces, and those beyond this are quickly passed over.
+  horizon = nearness.horizon(reach)
   for other, pieces in seen {
     invariant every anchor in anchors {
       every point: Point {
@@ -229,7 +232,10 @@ fn shunned_by(
 
     if controls[other].is_risky { continue }
     shunned.append(
-      pieces.filter(piece => not anchors.all(anchor => nearness.is_nearer(reach, anchor, piece)))
+      pieces.filter(
+        piece => piece.overlaps(horizon)
+          and not anchors.all(anchor => nearness.is_nearer(reach, anchor, piece))
+      )
     )
   }
 

@@ -36,3 +36,11 @@ test "a risky control between two safe ones finds its best target at the largest
   map = HitMap([delete] + dots.map(bounds => Control { bounds, clip: bounds }), 65_535)
   expect map.areas[0].target == Rect(-8191, -8191, 16_383, 16_383)
 }
+
+test "a backing keeps every pixel between the targets of the many pins on it" {
+  screen = Rect(-12, -12, 740, 740)
+  map = HitMap([Control { bounds: Rect(0, 0, 0, 0), backing: screen }] + grid(30), 22)
+  expect map.too_small() == []
+  pixel_count = map.areas[0].pieces.sum(piece => piece.width() * piece.height())
+  expect pixel_count == 740 * 740 - 30 * 30 * 22 * 22
+}
