@@ -27,21 +27,43 @@ pub data HitArea {
   pieces: List<Rect>,
 }
 
-spec fn HitArea.is_joined(self, controls: [Control], covers: [Cover], index: Int) -> Bool {
-  target = @target else return every point: Point { not @has(point) }
+spec fn HitArea.is_joined(
+  self,
+  controls: [Control],
+  covers: [Cover],
+  targets: [Rect?],
+  index: Int,
+) -> Bool {
+  target = @target else return every point: Point {
+    @has(point) == rules.is_left_over(controls, covers, targets, index, point)
+  }
+
   rules.shows_within(controls, covers, index, target) and every point: Point {
-    @has(point) == (target.has(point) or rules.shows(controls, covers, index, point))
+    @has(point)
+      == (target.has(point)
+        or rules.shows(controls, covers, index, point)
+        or rules.is_left_over(controls, covers, targets, index, point))
   }
 }
 
+spec fn HitArea.holds_square(self, side: Int) -> Bool {
+  any corner: Point { region.has_square_at(@pieces, corner, side) }
+}
+
 fn hit_area(visible: [Rect], target: Rect, leftover: [Rect]) -> HitArea {
+  proved require region.are_apart(visible), region.are_apart(leftover)
+  proved require every point: Point {
+    if region.has(leftover, point) { not region.has(visible, point) and not target.has(point) }
+  }
+
   claim result.target == if visible.is_empty() { none } else { some(target) }
   claim every point: Point {
     result.has(point)
-      == (not visible.is_empty() and (region.has(visible, point) or target.has(point)))
+      == (region.has(leftover, point)
+        or (not visible.is_empty() and (region.has(visible, point) or target.has(point))))
   }
 
-  claim if region.are_apart(visible) { region.are_apart(result.pieces) }
+  claim region.are_apart(result.pieces)
 
   if visible.is_empty() { return HitArea { target: none, pieces: leftover } }
 
@@ -83,6 +105,9 @@ pub fn HitMap.new(controls: [Control], minimum_size: MinimumSize, covers: [Cover
   claim terminates
   claim never panics
   claim result.minimum_size == minimum_size and result.areas.size == controls.size
+  claim every index, control in controls {
+    result.has_backing[index] == (control.backing is not none)
+  }
 
   // A point on a control's visible part always belongs to that control.
   claim every index, area in result.areas {
@@ -91,15 +116,28 @@ pub fn HitMap.new(controls: [Control], minimum_size: MinimumSize, covers: [Cover
     }
   }
 
-  // No area is outside its clip or under a cover, and no risky one is on a safe one's side of a
-  // gap.
+  // A tap on a backing that shows goes to its owner, or to a safe control that sits on it.
+  claim every owner in 0..controls.size {
+    every point: Point {
+      if rules.backing_shows(controls, covers, owner, point) {
+        any index, area in result.areas {
+          area.has(point)
+            and not controls[index].is_risky
+            and rules.may_grow_over(controls, index, owner)
+        }
+      }
+    }
+  }
+
+  // No area is outside its clip, under a cover or on a backing that's closed to it, and no risky
+  // one is on a safe one's side of a gap.
   claim every index, area in result.areas {
     every point: Point {
       if area.has(point) { rules.may_take(controls, covers, index, point) }
     }
   }
 
-  // A tap goes to a risky control only if it's nearer to that than to any safe one.
+  // A tap goes to a risky control only if it's nearer to that than to any safe one or backing.
   claim every index, area in result.areas {
     every point: Point {
       if area.has(point) and controls[index].is_risky {
@@ -109,7 +147,10 @@ pub fn HitMap.new(controls: [Control], minimum_size: MinimumSize, covers: [Cover
   }
 
   // All growth is in one rectangle that the control owns and shows in, so it can't jump a cover.
-  claim every index, area in result.areas { area.is_joined(controls, covers, index) }
+  // Besides that and its visible part, it has just what no target took of its backing.
+  claim every index, area in result.areas {
+    area.is_joined(controls, covers, result.targets(), index)
+  }
 
   // A target contains a whole view, outgrows it only to reach the minimum, and is no worse than
   // any rectangle that can be seen of the control.
@@ -140,6 +181,20 @@ pub fn HitMap.new(controls: [Control], minimum_size: MinimumSize, covers: [Cover
   plots =
     List.filled_by(count, at => plot.survey(controls, covers, visible, seen, at, minimum_size))
   targets = growth.grow(plots, minimum_size)
+  prove every index, target in targets {
+    every point: Point {
+      if target.has(point) {
+        not visible[index].is_empty() and every owner in 0..count {
+          if rules.backing_shows(controls, covers, owner, point) {
+            rules.may_grow_over(controls, index, owner) and not controls[index].is_risky
+          }
+        }
+      }
+    }
+  } by {
+    outcome.takes_only_open_backings(plots[index], target, controls, covers, index, minimum_size)
+  }
+
   leftovers = List.filled_by(count, index => scene.backing_part(controls, covers, index, targets))
   areas = List.filled_by(count, index => hit_area(visible[index], targets[index], leftovers[index]))
   prove every index, area in areas {
@@ -151,10 +206,22 @@ pub fn HitMap.new(controls: [Control], minimum_size: MinimumSize, covers: [Cover
       }
     }
   } by {
-    outcome.keeps_rules(plots[index], targets[index], controls, covers, index, point)
+    if not rules.backing_shows(controls, covers, index, point) {
+      outcome.keeps_rules(plots[index], targets[index], controls, covers, index, point)
+    }
   }
 
   spec shown = areas.map(area => area.target)
+  prove every index, leftover in leftovers {
+    every point: Point {
+      region.has(leftover, point) == rules.is_left_over(controls, covers, shown, index, point)
+    }
+  } by {
+    if targets.find_where(target => target.has(point)) is some(at) {
+      prove shown[at] == some(targets[at])
+    }
+  }
+
   spec first = growth.first_targets(plots, minimum_size)
   spec before = growth.without_risky_growth(plots, minimum_size)
   prove every index, own in plots {
@@ -188,7 +255,8 @@ pub fn HitMap.too_small(self) -> List<TooSmall> {
   claim never panics
   claim every index, area in @areas {
     if area.target is some(target)
-        and min(target.right - target.left, target.bottom - target.top) < @minimum_size {
+        and min(target.right - target.left, target.bottom - target.top) < @minimum_size
+        and not (@has_backing[index] and area.holds_square(@minimum_size)) {
       result.any(entry => entry.control == index)
     }
   }
@@ -199,6 +267,7 @@ pub fn HitMap.too_small(self) -> List<TooSmall> {
       and entry.width == target.right - target.left
       and entry.height == target.bottom - target.top
       and (entry.width < @minimum_size or entry.height < @minimum_size)
+      and not (@has_backing[entry.control] and @areas[entry.control].holds_square(@minimum_size))
   }
 
   // They're in the order of the controls, so none is listed twice.

@@ -96,6 +96,16 @@ fn overhang(rect: Rect, anchor: Rect) -> Int {
 
 // Nothing outside this is as near to a pixel of the rectangle as an anchor inside it is.
 pub fn horizon(rect: Rect) -> Rect {
+  claim every anchor: Rect {
+    every other: Rect {
+      if rect.contains(anchor) and not anchor.is_empty() and not other.overlaps(result) {
+        has_no_near_miss(rect, anchor, other)
+      }
+    }
+  } by {
+    far_pieces_are_no_threat(rect, anchor, other)
+  }
+
   rect.widened(rect.width(), geometry.everywhere).widened(rect.height(), geometry.everywhere)
 }
 

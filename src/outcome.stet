@@ -31,6 +31,28 @@ pub proof fn keeps_rules(
   avoiding_is_enough(controls, covers, index, anchor, point)
 }
 
+// A target takes a point of a backing only if its control may grow over that.
+pub proof fn takes_only_open_backings(
+  own: Plot,
+  target: Rect,
+  controls: [Control],
+  covers: [Cover],
+  index: Int,
+  minimum: MinimumSize,
+) {
+  require own.is_survey_of(controls, covers, index, minimum), own.fits(target)
+
+  claim every point: Point {
+    if target.has(point) {
+      not own.anchors.is_empty() and every owner in 0..controls.size {
+        if rules.backing_shows(controls, covers, owner, point) {
+          rules.may_grow_over(controls, index, owner) and not controls[index].is_risky
+        }
+      }
+    }
+  }
+}
+
 proof fn avoiding_is_enough(
   controls: [Control],
   covers: [Cover],

@@ -94,6 +94,14 @@ pub spec fn are_visible_parts(visible: [List<Rect>], controls: [Control], covers
   every index, pieces in visible { scene.is_visible_part(pieces, controls, covers, index) }
 }
 
+pub spec fn are_seen_parts(seen: [List<Rect>], controls: [Control], covers: [Cover]) -> Bool {
+  every index, pieces in seen {
+    every point: Point {
+      region.has(pieces, point) == rules.is_seen(controls, covers, index, point)
+    }
+  }
+}
+
 pub spec fn Plot.is_survey_of(
   self,
   controls: [Control],
@@ -120,7 +128,8 @@ pub fn survey(
   minimum: MinimumSize,
 ) -> Plot {
   require index < controls.size, visible.size == controls.size, seen.size == controls.size
-  proved require are_visible_parts(visible, controls, covers)
+  proved require are_visible_parts(visible, controls, covers),
+    are_seen_parts(seen, controls, covers)
 
   claim result.is_survey_of(controls, covers, index, minimum)
   claim result.anchors.is_empty() == visible[index].is_empty()
@@ -163,7 +172,9 @@ fn walls_of(
   reach: Rect,
 ) -> List<Rect> {
   require index < controls.size, visible.size == controls.size, seen.size == controls.size
-  proved require are_visible_parts(visible, controls, covers), controls[index].clip.contains(reach)
+  proved require are_visible_parts(visible, controls, covers),
+    are_seen_parts(seen, controls, covers)
+  proved require controls[index].clip.contains(reach)
 
   claim every point: Point {
     if reach.has(point) {
@@ -177,7 +188,7 @@ fn walls_of(
       if reach.has(point) {
         region.has(walls, point)
           == (rules.is_covered(controls[index], covers, point) or any done in 0..other {
-            done != index and rules.shows(controls, covers, done, point)
+            done != index and rules.is_blocked_by(controls, covers, index, done, point)
           })
       }
     }
@@ -203,10 +214,11 @@ fn shunned_by(
   reach: Rect,
 ) -> List<Rect> {
   require index < controls.size, seen.size == controls.size
-  proved require are_visible_parts(seen, controls, covers)
+  proved require are_seen_parts(seen, controls, covers)
   proved require scene.is_visible_part(anchors, controls, covers, index)
   proved require every anchor in anchors { reach.contains(anchor) }
 
+  claim controls[index].is_risky or result.is_empty()
   claim shuns_near_misses(result, anchors, reach, controls, covers, index)
   claim every anchor in anchors { nearness.keeps_clear(anchor, anchor, result) } by {
     prove every point: Point {

@@ -57,6 +57,8 @@ fn frame_around(piece: Rect, hole: Rect) -> List<Rect> {
   }
 
   claim none_empty(result) and are_apart(result)
+  claim every part in result { piece.contains(part) }
+  claim result.sum(part => area(part)) < area(piece)
 
   cut = piece.intersection(hole)
   var frame = List<Rect>()
@@ -70,40 +72,107 @@ fn frame_around(piece: Rect, hole: Rect) -> List<Rect> {
   }
 
   if cut.bottom < piece.bottom { frame.push(Rect { ..piece, top: cut.bottom }) }
+  proof areas_add_up(piece, cut)
+  prove frame.sum(part => area(part)) + area(cut) == area(piece)
   frame
+}
+
+proof fn areas_add_up(piece: Rect, cut: Rect) {
+  require piece.contains(cut)
+
+  claim area(piece)
+    == area(cut)
+      + area(Rect { ..piece, bottom: cut.top })
+      + area(Rect { ..cut, left: piece.left, right: cut.left })
+      + area(Rect { ..cut, left: cut.right, right: piece.right })
+      + area(Rect { ..piece, top: cut.bottom })
 }
 
 // A rectangle, and the holes that are still to be cut out of it.
 type Patch { rect: Rect, holes: List<Rect> }
+  claim not @rect.is_empty() and every hole in @holes { @rect.overlaps(hole) }
+
+spec fn Patch.has(self, point: Point) -> Bool { @rect.has(point) and not has(@holes, point) }
 
 fn Patch.new(rect: Rect, holes: [Rect]) -> Patch {
+  proved require not rect.is_empty()
+
+  claim result.rect == rect and every point: Point {
+    result.has(point) == (rect.has(point) and not has(holes, point))
+  }
+
   Patch { rect, holes: holes.filter(hole => hole.overlaps(rect)) }
 }
 
+// No pixel is in two patches, or in a patch and a piece.
+spec fn are_separate(patches: [Patch], pieces: [Rect]) -> Bool {
+  every index, patch in patches {
+    every point: Point {
+      if patch.rect.has(point) {
+        not has(pieces, point) and every at, other in patches {
+          if other.rect.has(point) { at == index }
+        }
+      }
+    }
+  }
+}
+
+spec fn area(rect: Rect) -> Int {
+  opaque
+
+  claim result >= 0 and (result == 0) == rect.is_empty()
+
+  rect.width() * rect.height()
+}
+
+// Cuts out the middle hole, and returns the parts around it.
+fn Patch.cut(self) -> List<Patch> {
+  require not @holes.is_empty()
+
+  claim every point: Point {
+    (any part in result { part.has(point) }) == @has(point)
+  }
+
+  claim are_separate(result, []) and every part in result { @rect.contains(part.rect) }
+  claim result.sum(part => area(part.rect)) < area(@rect)
+
+  frame_around(@rect, @holes[@holes.size / 2]).map(part => Patch(part, @holes))
+}
+
 // Returns a rectangle with many holes cut out. Calling `without` for each would scan every piece
-// every time, and could shred the rest into slivers. This cuts the middle hole, so that each part
-// has about half of the others at most, and then does the same to the parts.
+// every time, and could shred the rest into slivers. This halves the sorted holes at each cut.
 pub fn without_all(rect: Rect, holes: [Rect]) -> List<Rect> {
+  claim every point: Point {
+    has(result, point) == (rect.has(point) and not has(holes, point))
+  }
+
+  claim none_empty(result) and are_apart(result)
+
   if rect.is_empty() { return [] }
 
   var whole = Patch(rect, holes)
   whole.holes.sort_by(hole => (hole.top, hole.left))
   var pieces = List<Rect>(), patches: List<Patch> = [whole]
-  while not patches.is_empty() {
-    var smaller = List<Patch>()
-    for patch in patches {
-      if patch.holes.is_empty() {
-        pieces.push(patch.rect)
-      } else {
-        parts = frame_around(patch.rect, patch.holes[patch.holes.size / 2])
-        smaller.append(parts.map(part => Patch(part, patch.holes)))
-      }
+  loop {
+    decreases patches.sum(patch => area(patch.rect))
+    invariant none_empty(pieces) and are_apart(pieces) and are_separate(patches, pieces)
+    invariant every point: Point {
+      (has(pieces, point) or any patch in patches { patch.has(point) })
+        == (rect.has(point) and not has(holes, point))
     }
 
-    patches = smaller
+    patch = patches.pop() else return pieces
+    if patch.holes.is_empty() { pieces.push(patch.rect) } else { patches.append(patch.cut()) }
   }
+}
 
-  pieces
+// Whether a region has every pixel of the square with this top left corner.
+pub spec fn has_square_at(pieces: [Rect], corner: Point, side: Int) -> Bool {
+  every point: Point {
+    if corner.x <= point.x < corner.x + side and corner.y <= point.y < corner.y + side {
+      has(pieces, point)
+    }
+  }
 }
 
 // Whether a square fits in a region, even across several of its pieces. Each gap in the region
@@ -111,15 +180,43 @@ pub fn without_all(rect: Rect, holes: [Rect]) -> List<Rect> {
 pub fn holds_square(pieces: [Rect], side: Length) -> Bool {
   require side > 0
 
+  claim result == any corner: Point { has_square_at(pieces, corner, side) }
+
   plane = geometry.everywhere
   corners = Rect { ..plane, right: plane.right - side + 1, bottom: plane.bottom - side + 1 }
-  ruled_out = without_all(plane, pieces).map(gap => Rect {
+  gaps = without_all(plane, pieces)
+  ruled_out = gaps.map(gap => Rect {
     ..gap,
     left: max(plane.left, gap.left - side + 1),
     top: max(plane.top, gap.top - side + 1),
   })
 
-  not without_all(corners, ruled_out).is_empty()
+  places = without_all(corners, ruled_out)
+  prove every corner: Point {
+    if has(places, corner) { has_square_at(pieces, corner, side) }
+  } by {
+    prove every point: Point {
+      if corner.x <= point.x < corner.x + side and corner.y <= point.y < corner.y + side {
+        not has(gaps, point)
+      }
+    } by {
+      if gaps.find_where(gap => gap.has(point)) is some(at) { prove ruled_out[at].has(corner) }
+    }
+  }
+
+  prove every corner: Point {
+    if has_square_at(pieces, corner, side) { has(places, corner) }
+  } by {
+    prove has(pieces, corner)
+    prove has(pieces, Point { x: corner.x + side - 1, y: corner.y + side - 1 })
+    if ruled_out.find_where(rect => rect.has(corner)) is some(at) {
+      point = Point { x: max(corner.x, gaps[at].left), y: max(corner.y, gaps[at].top) }
+      prove has(gaps, point) and has(pieces, point)
+    }
+  }
+
+  prove places.is_empty() or has(places, places[0].corner())
+  not places.is_empty()
 }
 
 // Whether one room alone contains a rectangle.

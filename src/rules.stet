@@ -37,6 +37,58 @@ pub spec fn shows(controls: [Control], covers: [Cover], index: Int, point: Point
     and not is_behind_another(controls, index, point)
 }
 
+// Whether a control's backing shows at a point. Its own bounds are drawn over it.
+pub spec fn backing_shows(controls: [Control], covers: [Cover], index: Int, point: Point) -> Bool {
+  0 <= index < controls.size
+    and is_backed_at(controls[index], point)
+    and not is_drawn_at(controls[index], point)
+    and not is_covered(controls[index], covers, point)
+    and not is_behind_another(controls, index, point)
+}
+
+// Whether a point is on a control's visible part, or on what shows of its backing.
+pub spec fn is_seen(controls: [Control], covers: [Cover], index: Int, point: Point) -> Bool {
+  shows(controls, covers, index, point) or backing_shows(controls, covers, index, point)
+}
+
+// Whether a control is a backing's owner, or is safe and sits on it.
+pub spec fn may_grow_over(controls: [Control], index: Int, owner: Int) -> Bool {
+  opaque
+
+  0 <= index < controls.size
+    and 0 <= owner < controls.size
+    and (index == owner
+      or (not controls[index].is_risky
+        and is_in_front(controls, index, owner)
+        and any point: Point {
+          controls[index].bounds.has(point) and is_backed_at(controls[owner], point)
+        }))
+}
+
+// Whether a point is on another control's visible part, or on a backing that's closed to this one.
+pub spec fn is_blocked_by(
+  controls: [Control],
+  covers: [Cover],
+  index: Int,
+  other: Int,
+  point: Point,
+) -> Bool {
+  shows(controls, covers, other, point)
+    or (backing_shows(controls, covers, other, point) and not may_grow_over(controls, index, other))
+}
+
+// Whether a control's backing shows at a point that's in nobody's target.
+pub spec fn is_left_over(
+  controls: [Control],
+  covers: [Cover],
+  targets: [Rect?],
+  index: Int,
+  point: Point,
+) -> Bool {
+  backing_shows(controls, covers, index, point)
+    and not any grown in targets { grown is some(target) and target.has(point) }
+}
+
 pub spec fn shows_within(controls: [Control], covers: [Cover], index: Int, rect: Rect) -> Bool {
   opaque
 
@@ -155,12 +207,13 @@ pub spec fn must_avoid(
 
   0 <= index < controls.size and controls[index].is_risky and any other, control in controls {
     not control.is_risky and any safe: Point {
-      shows(controls, covers, other, safe) and is_near_miss(point, safe, from)
+      is_seen(controls, covers, other, safe) and is_near_miss(point, safe, from)
     }
   }
 }
 
-// Whether some of a control's visible part is nearer to a point than any of a safe control's is.
+// Whether some of a control's visible part is nearer to a point than any of a safe control's is,
+// and than any backing that shows.
 pub spec fn beats_safe_controls(
   controls: [Control],
   covers: [Cover],
@@ -172,7 +225,7 @@ pub spec fn beats_safe_controls(
   any own: Point {
     shows(controls, covers, index, own) and every other, control in controls {
       every safe: Point {
-        if not control.is_risky and shows(controls, covers, other, safe) {
+        if not control.is_risky and is_seen(controls, covers, other, safe) {
           squared_distance(point, own) < squared_distance(point, safe)
         }
       }
@@ -180,13 +233,13 @@ pub spec fn beats_safe_controls(
   }
 }
 
-// Whether a point is in a control's clip, and neither covered nor on another's visible part.
+// Whether a point is in a control's clip, and neither covered nor blocked by another control.
 pub spec fn is_in_the_open(controls: [Control], covers: [Cover], index: Int, point: Point) -> Bool {
   0 <= index < controls.size
     and controls[index].clip.has(point)
     and not is_covered(controls[index], covers, point)
     and every other in 0..controls.size {
-      other == index or not shows(controls, covers, other, point)
+      other == index or not is_blocked_by(controls, covers, index, other, point)
     }
 }
 
@@ -216,10 +269,10 @@ pub spec fn respects(
 ) -> Bool {
   0 <= index < controls.size
     and 0 <= other < controls.size
-    and not shows(controls, covers, other, point)
+    and not is_blocked_by(controls, covers, index, other, point)
     and if controls[index].is_risky and not controls[other].is_risky {
       every safe: Point {
-        if shows(controls, covers, other, safe) {
+        if is_seen(controls, covers, other, safe) {
           not is_on_safe_side(point, safe, controls[index])
         }
       }

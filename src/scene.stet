@@ -38,6 +38,11 @@ fn is_in_front(controls: [Control], index: Size, other: Size) -> Bool {
 pub fn may_grow_over(controls: [Control], index: Size, owner: Size) -> Bool {
   require index < controls.size, owner < controls.size
 
+  claim result == rules.may_grow_over(controls, index, owner) by {
+    shared = controls[owner].clipped_backing().intersection(controls[index].bounds)
+    prove shared.is_empty() or shared.has(shared.corner())
+  }
+
   index == owner
     or (controls[owner].clipped_backing().overlaps(controls[index].bounds)
       and is_in_front(controls, index, owner)
@@ -140,12 +145,28 @@ pub fn backing_part(
 ) -> List<Rect> {
   require index < controls.size, targets.size <= controls.size
 
+  claim region.none_empty(result) and region.are_apart(result)
+  claim every point: Point {
+    region.has(result, point)
+      == (rules.backing_shows(controls, covers, index, point) and not any at, target in targets {
+        rules.may_grow_over(controls, at, index) and target.has(point)
+      })
+  }
+
   face = controls[index].clipped_backing()
   if face.is_empty() { return [] }
 
   var holes = in_front_of(controls, covers, index, face)
   holes.push(controls[index].bounds)
+  spec hidden = holes
   for at, target in targets {
+    invariant every point: Point {
+      region.has(holes, point)
+        == (region.has(hidden, point) or any done in 0..at {
+          rules.may_grow_over(controls, done, index) and targets[done].has(point)
+        })
+    }
+
     if may_grow_over(controls, at, index) { holes.push(target) }
   }
 

@@ -22,11 +22,14 @@ fn main() -> u8 {
       pins.push(Control { bounds, clip: screen, is_risky: at < risky_count })
     }
 
+    pins.push(dot)
+    on_map = [map] + pins
+
     // The best of several turns leaves out the time that other programs took.
     var alone = 1h, backed = 1h
     for _ in 0..9 {
-      alone = min(alone, time_of([dot] + pins))
-      backed = min(backed, time_of([map, dot] + pins))
+      alone = min(alone, time_of(pins))
+      backed = min(backed, time_of(on_map))
     }
 
     Console.print("With {risky_count} risky, the pins took {alone}, and {backed} on a backing.")
