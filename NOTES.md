@@ -2,6 +2,7 @@
 
 ## Open questions about the spec
 - **Does a control sit on a backing if it overlaps only a part that's clipped away?** We took the safer reading, which is no, since a backing has its control's clip. So a toolbar's button doesn't take taps from a row that has scrolled half out of the list below it. A part that's only hidden, as by a cover, does count.
+- **Must a program that takes a `Control` or a `HitMap` apart by naming every field still compile?** We assumed not, since Stet refuses such a pattern whenever a record gains a field. It needs `..` at its end. Building, comparing and reading them work as before.
 
 ## Rules that must always hold
 1. No tap belongs to two controls.

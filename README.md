@@ -24,39 +24,69 @@ demo/main.stet is a whole program to start from, with layers and a cover. `stet 
 
 | Name | What it is |
 |-|-|
-| `Control { bounds, layer, clip, is_risky }` | Something to tap. By default it's safe, on layer 0, and has no clip. Give it the screen as its clip if it has no other, or it may grow off the screen. |
+| `Control { bounds, layer, clip, is_risky, backing }` | Something to tap. By default it's safe, on layer 0, and has no clip or backing. Give it the screen as its clip if it has no other, or it may grow off the screen. |
 | `Cover { bounds, layer }` | A sheet, a bar or another surface that hides and blocks the controls on lower layers. |
 | `HitMap(controls, minimum_size, covers)` | Works out the areas. `covers` is optional. Make a new map when the layout changes. |
-| `map.areas[i].target` | The rectangle that control `i` grew to, or none if it's hidden. |
-| `map.areas[i].pieces` | Its whole hit area, as rectangles: the target, and the rest of what shows of a partly hidden control. |
+| `map.areas[i].target` | The rectangle that control `i` grew to, or none if its bounds are hidden or empty. |
+| `map.areas[i].pieces` | Its whole hit area, as rectangles: the target, the rest of what shows of a partly hidden control, and what's left of its backing. |
+| `map.has_backing[i]` | Whether control `i` was given a backing. |
 | `map.control_at(point)` | The index of the control that a tap belongs to, or none. |
-| `map.too_small()` | The visible controls whose target is narrower or shorter than the minimum, in order, with the size that each reached. |
+| `map.too_small()` | The visible controls whose target is narrower or shorter than the minimum, in order, with the size that each reached. One with a backing is left out if its whole area holds a square of the minimum size. |
 
-Numbers are whole pixels, so pass device pixels if your layout has fractions. A `Rect` has its left and top edges but not its right and bottom ones. The minimum size is from 1 to 65,535, and coordinates are within ±2^59. A number out of range, or a negative width or height, panics where it's passed in.
+Numbers are whole pixels, so pass device pixels if your layout has fractions. A `Rect` has its left and top edges but not its right and bottom ones. The minimum size is from 1 to 65,535, and coordinates are within ±2^59. A number out of range, a negative width or height, or a backing on a risky control panics where it's passed in.
+
+## Buttons on a row or a card
+A button never grows over another control's visible part. To offer it room, pass the row as a *backing*, which is a rectangle of tappable background.
+
+```stet
+import ui/touchtargets { Control, HitMap, Point, Rect }
+
+test "a star on a mail row" {
+  screen = Rect(0, 0, 390, 844)
+  row = Control { bounds: Rect(16, 22, 240, 20), backing: Rect(0, 0, 390, 64), clip: screen }
+  star = Control { bounds: Rect(310, 22, 20, 20), clip: screen }
+  map = HitMap([row, star], minimum_size: 44)
+
+  // The star grows over the row, and the row keeps the rest.
+  expect map.areas[1].target == Rect(298, 10, 44, 44)
+  expect map.control_at(Point { x: 300, y: 12 }) == 1
+  expect map.control_at(Point { x: 297, y: 12 }) == 0
+  expect map.too_small() == []
+}
+```
+
+**Choose as the row's bounds just what must stay its own,** such as its label, and give the whole row as the backing.
+- Don't stretch the bounds under or up to a button, since it can't grow over them. The row grows from its bounds too, and gaps are measured from them.
+- If nothing has to stay its own, as with a scrim or a map, give it empty bounds. It gets whatever its buttons leave, but it has no target, and so is never reported.
+- List the row before its buttons, or put it on a lower layer. Otherwise its backing hides them.
+
+A backing has its control's layer and clip. A control *sits on* it if it's in front, and its bounds overlap the backing within that clip. Only the owner and the safe controls that sit on a backing may grow where it shows, so a star takes no taps from the next row, and a Delete in the middle of a row doesn't grow at all.
 
 ## How areas grow
 1. Each safe control grows at the same speed on all sides until it's the minimum size, so rivals meet in the middle of a gap. When one side is blocked, the other carries on.
 2. One that's still too small moves to the best free rectangle around it, if there's a better one.
 3. One that would do better on its own half of every gap takes its half back, and the rivals that were there grow again. Otherwise it never pushes a neighbor aside.
-4. Risky controls then do the same in what's left, but take only pixels that are nearer to them than to any safe control. So one that's close beside a larger safe control can't spread far along it, and may be reported.
+4. Risky controls then do the same in what's left, but take only pixels that are nearer to them than to any safe control or backing. So one that's close beside a larger safe control can't spread far along it, and may be reported.
+5. What's left of each backing goes to its owner.
 
 ## What's proved
-These hold for every screen. A *view* of a control is a rectangle of its visible part that no larger one contains, so a control with nothing in front of it has just one. One rectangle is *better* than another if it holds more of a minimum-sized square.
+These hold for every screen. A *view* of a control is a rectangle of its visible part that no larger one contains, so a control with nothing in front of it has just one. A backing isn't part of the visible part. One rectangle is *better* than another if it holds more of a minimum-sized square.
 
 **Who gets a tap**
 - No point is in two controls' areas, or in two pieces of one, and `control_at` returns the control whose area has the point, if any does.
 - A point on a control's visible part belongs to that control.
-- No area has a point outside its clip, or under a cover on a higher layer. All that it gains is in one rectangle that it owns and that overlaps its visible part, so it can't jump across a cover.
+- A tap on a backing that shows goes to its owner, or to a safe control that sits on it. The owner gets all of it that's in no other control's target.
+- No area has a point outside its clip, or under a cover on a higher layer. Apart from its own backing, all that it gains is in one rectangle that it owns and that overlaps its visible part, so it can't jump across a cover.
 
 **Risky controls**
-- A tap goes to a risky control only if it's nearer, in a straight line, to that control's visible part than to any safe control's. So it gets nothing on a safe one's half of a gap.
+- A tap goes to a risky control only if it's nearer, in a straight line, to that control's visible part than to any safe control's, and than to any backing that shows. So it gets nothing on a safe one's half of a gap.
 - Their growth costs a safe control nothing. Even if they gave it all back, no safe control would have room for a better target around any of its views.
 
 **How far areas grow**
 - A target contains a whole view, and is wider or taller than that only to reach the minimum. No visible rectangle of the control is better.
-- A control is too small only if no full-size rectangle around any of its views is free, on whichever side the room is, and then no free one is better than its target. A rectangle is free if it's inside the clip, and off covers, other controls and their targets. For a risky control, it also has to be all nearer to that view than to any safe control.
+- A control is too small only if no full-size rectangle around any of its views is free, on whichever side the room is, and then no free one is better than its target. A rectangle is free if it's inside the clip, and off covers, other controls' visible parts and targets, and backings that it may not grow over. For a risky control, it also has to be all nearer to that view than to any safe control or backing.
 - No rectangle around one of a control's views is better than its target, if it keeps to the control's own half of every gap and is otherwise free. That holds wherever its rivals ended up. The gaps are those between its views and the views of others of its own kind, safe or risky. Toward a rival that's off a corner, its half goes as far both ways as half of the larger gap.
-- `too_small` lists just the controls whose target is below the minimum, in order and once each, with their sizes.
+- `too_small` lists just the controls whose target is below the minimum, in order and once each, with their sizes. The exception is one with a backing, which is left out just if its area holds a square of the minimum size.
 
 Making a map always ends, and making one, `control_at` and `too_small` never panic.
 
@@ -67,7 +97,7 @@ Making a map always ends, and making one, `control_at` and `too_small` never pan
 - That safe controls get exactly the areas that they would if the risky ones were clipped to their bounds. What's proved is that their targets are fixed before any risky one grows.
 - How ties are broken, as NOTES.md lists, and that the order of the lists decides only what's in front.
 
-The ranges of the numbers that you pass in are checked at run time.
+The ranges of the numbers that you pass in, and that a risky control has no backing, are checked at run time.
 
 ## Speed
 With a minimum of 44, a map took about 3 ms for 200 crowded controls, 20 ms for 1,000 and 1 s for 10,000. Controls that are scrolled out of their clip cost little. A tap scans the areas, which took about 2 µs for 1,000.
@@ -75,4 +105,5 @@ With a minimum of 44, a map took about 3 ms for 200 crowded controls, 20 ms for 
 The time grows with the square of the number of visible controls, and these add to it:
 - **A larger minimum.** 1,000 controls took 40 ms at 132, and 15 s at 65,535.
 - **Risky controls.** With half of them risky, a map took up to two and a half times as long at 44, and three and a half at 132. At 65,535, one that's hemmed in by safe controls can take a second on its own.
-- **A control that others cut into many pieces,** all of them too small. A tappable backdrop under 1,000 uneven controls made it 300 ms. If many controls are cut up, the time grows with the cube: 125 thin rows under 125 thin columns took 0.3 s, and 500 under 500 took 20 s.
+- **A backing.** One under 1,000 scattered pins took from one to two and a half times as long as the pins alone, and a little over three if they were all risky. test/speed.stet checks a typical case. It also adds several pieces for each pin, which a tap may have to scan.
+- **A control that others cut into many pieces,** all of them too small. A backdrop with 1,000 uneven controls on its bounds made it 300 ms, so pass one as a backing. If many controls are cut up, the time grows with the cube: 125 thin rows under 125 thin columns took 0.3 s, and 500 under 500 took 20 s.
