@@ -1,18 +1,22 @@
 # Notes
 
 ## Open questions about the spec
-- **Does a control sit on a backing if it overlaps only a part that's clipped away?** We took the safer reading, which is no, since a backing has its control's clip. So a toolbar's button doesn't take taps from a row that has scrolled half out of the list below it. A part that's only hidden, as by a cover, does count.
-- **Must a program that takes a `Control` or a `HitMap` apart by naming every field still compile?** We assumed not, since Stet refuses such a pattern whenever a record gains a field. It needs `..` at its end. Building, comparing and reading them work as before.
+- **May a tolerance carry a tap past a clip, or give a risky control a tap that's as near to a safe one?** The ticket gives a miss to the nearest area, but doesn't name rules 3 and 5, so we kept them. A control that would break one is passed over.
+- **May it carry a tap through a cover?** Rule 4 speaks of growth, and we took the safer reading, that forgiving a tap counts. Otherwise a tap just inside a sheet would hit the scrim behind it.
+- **Who gets a tap when the nearest control is passed over?** We chose the next nearest within the tolerance, rather than nobody, so that a near miss on Save still saves.
+- **Must two maps with the same areas still be equal?** We assumed not, since layers, clips and covers now decide taps too. Maps are equal if they were made from equal controls, covers and minimums.
 
 ## Rules that must always hold
 1. No tap belongs to two controls.
 2. A tap on a part of a control that I can see goes to that control.
 3. No control takes a tap outside its clip.
-4. No control grows under a layer that covers it, or out on the far side.
+4. No control grows under a layer that covers it, or out on the far side. Nor is it forgiven a tap there.
 5. A risky control never takes contested space from a safe one: its growth costs a safe one no area, and it gets no tap that's as near to a safe one as to itself. A backing that shows counts as part of its safe owner, even where another control has grown over it.
 6. Rivals share a gap evenly, and a control that's blocked on one side uses the room on the other.
 7. Every control whose target is still too small is reported, and no other. The exception is one with a backing whose whole area holds a square of the minimum size.
 8. A tap on a backing that shows goes to its owner, or to a safe control that sits on it. It never goes to nobody, to a neighbor or to a risky control.
+9. A tap that goes to a control without a tolerance goes to the same one with any tolerance.
+10. No tap goes to a control whose hit area is farther away than the tolerance.
 
 ## Other rules that a user would notice
 - Space is contested even when the safe control doesn't need it, so that a near miss on Save doesn't delete. A 20-pixel Delete that's 2 pixels under a wide Save gets only 24 pixels of width, and is reported.
@@ -23,7 +27,7 @@
 - A long link doesn't grow along just part of its length. Its target is one rectangle that contains it, so a small obstacle beside it blocks that whole side.
 - A visible safe control holds back a risky one even from the other side of a cover, or of a clip's edge. Nearness ignores what lies between them.
 - A backing has its control's layer, clip and place in the list, and hides and is hidden as bounds are. It isn't part of the visible part, so gaps aren't measured from it.
-- A control sits on a backing if it's in front of it and its bounds overlap it. Where a backing shows, only its owner and the safe controls that sit on it may grow.
+- A control sits on a backing if it's in front of it and its bounds overlap it. A part that's clipped away doesn't count, but one that's only hidden does. Where a backing shows, only its owner and the safe controls that sit on it may grow.
 - What's left of a backing that shows goes to its owner, even one that has no target. One with no target isn't reported.
 - A risky control can't have a backing, even an empty one.
 - The odd pixel of a gap goes to the control on the right, or below. A control that needs an odd number of pixels takes the extra one on its left, or above.
@@ -35,3 +39,7 @@
 - A partly hidden control grows from the visible rectangle that gives it the best target, and is measured by that target. The best is the one that holds most of a minimum-sized square.
 - When two controls that are still too small could move into the same free space, each is sure of its own half. What's over, such as an odd pixel, goes to the one nearer the top, and then the one nearer the left.
 - A control whose bounds have no width or height is hidden, and so has no area but what's left of its backing.
+- Of controls that are equally near to a tap that misses, the one on the higher layer gets it, and then the later one in the list.
+- A tap is on the far side of a cover if the straight line to the area's nearest pixel, from center to center, passes through the cover. Touching a corner doesn't count. If several pixels are nearest, one clear line is enough.
+- A control with no clip can be forgiven a tap that's just beyond ±2^59.
+- A record may gain fields, so a program that takes one apart should end its pattern with `..`.
