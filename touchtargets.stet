@@ -2,6 +2,8 @@
 
 pub module
 
+import ./src/distance
+import ./src/forgiveness
 import ./src/geometry
 import ./src/growth
 import ./src/outcome
@@ -17,6 +19,8 @@ pub type Rect = geometry.Rect
 pub type Control = scene.Control
 pub type Cover = scene.Cover
 pub type MinimumSize = plot.MinimumSize
+pub type Tolerance = forgiveness.Tolerance
+pub type Layout = forgiveness.Layout
 
 // Where one control can be tapped.
 pub data HitArea {
@@ -86,7 +90,8 @@ pub type HitMap {
   pub readonly areas: List<HitArea>,
   // For each control. With a private field, callers couldn't compare maps or use them as keys.
   pub readonly has_backing: List<Bool>,
-} where has_backing.size == areas.size
+  pub readonly layout: Layout,
+} where has_backing.size == areas.size and layout.controls.size == areas.size
   // Hit areas never overlap.
   claim every index, area in @areas {
     every at, other in @areas {
@@ -234,16 +239,46 @@ pub fn HitMap.new(controls: [Control], minimum_size: MinimumSize, covers: [Cover
     )
   }
 
-  HitMap { minimum_size, areas, has_backing: controls.map(control => control.backing is not none) }
+  has_backing = controls.map(control => control.backing is not none)
+  HitMap { minimum_size, areas, has_backing, layout: forgiveness.layout_of(controls, covers, seen) }
 }
 
-// Returns the index of the control that a tap belongs to.
-pub fn HitMap.control_at(self, point: Point) -> Size? {
+// Returns the index of the control that a tap belongs to. One that misses every area goes to the
+// nearest within the tolerance. But no control gets a tap outside its clip or through a cover, and
+// a risky one gets none that's as near to a safe one.
+pub fn HitMap.control_at(self, point: Point, tolerance: Tolerance = 0) -> Size? {
   claim never panics
-  claim every index, area in @areas { area.has(point) == (result == index) }
+  claim every index, area in @areas {
+    if tolerance == 0 { area.has(point) == (result == index) }
+  }
+
   claim if result is some(index) { index < @areas.size }
 
-  @areas.find_where(area => area.has(point))
+  hit = @areas.find_where(area => area.has(point))
+  if hit is not none or tolerance == 0 or not distance.is_measurable(point) { return hit }
+
+  @forgive(point, tolerance)
+}
+
+fn HitMap.forgive(self, tap: Point, tolerance: Tolerance) -> Size? {
+  require distance.is_measurable(tap)
+
+  to_safe = forgiveness.distance_to_safe(@layout, tap)
+  var winner: Size? = none, least = i128(0)
+  for index, area in @areas {
+    miss = forgiveness.forgivable_miss(@layout, index, area.pieces, tap, tolerance, to_safe)
+      else continue
+    if winner is some(rival)
+        and (least < miss
+          or (least == miss and scene.is_in_front(@layout.controls, rival, index))) {
+      continue
+    }
+
+    winner = index
+    least = miss
+  }
+
+  winner
 }
 
 // A control whose target is too narrow or too short, and the size that it did reach.

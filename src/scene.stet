@@ -27,7 +27,7 @@ internal fn Control.clipped_backing(self) -> Rect {
   (@backing else geometry.nowhere).intersection(@clip)
 }
 
-fn is_in_front(controls: [Control], index: Size, other: Size) -> Bool {
+pub fn is_in_front(controls: [Control], index: Size, other: Size) -> Bool {
   require index < controls.size, other < controls.size
 
   (controls[index].layer, index) > (controls[other].layer, other)
