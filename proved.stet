@@ -1,8 +1,8 @@
-// Two plain consequences of the claims on HitMap.new. They show that those claims' conditions can
+// Plain consequences of the claims on HitMap. The first two show that those claims' conditions can
 // be met, so that the claims do make controls grow.
 
 import ./src/rules
-import ./touchtargets { Control, HitMap, MinimumSize, Point, Rect }
+import ./touchtargets { Control, Cover, HitMap, MinimumSize, Point, Rect, Tolerance }
 
 // Far enough from the ends of the plane to have room on every side.
 const inland = Rect(-(1 << 58), -(1 << 58), 1 << 59, 1 << 59)
@@ -51,6 +51,37 @@ pub proof fn a_control_has_half_of_the_gap_to_its_rival(
   }
 
   prove rules.is_own_share(controls, [], map.targets(), 0, own, padded(own, margin))
+}
+
+pub proof fn no_tolerance_lifts_a_rule(
+  controls: [Control],
+  covers: [Cover],
+  minimum: MinimumSize,
+  tap: Point,
+  tolerance: Tolerance,
+) {
+  spec map = HitMap(controls, minimum, covers)
+
+  claim if map.control_at(tap, tolerance) is some(index) {
+    rules.is_in_clip(controls[index], tap)
+      and not rules.is_covered(controls[index], covers, tap)
+      and (not controls[index].is_risky or rules.beats_safe_controls(controls, covers, index, tap))
+  }
+
+  if map.control_at(tap, tolerance) is some(index) and not map.areas[index].has(tap) {
+    prove any pixel: Point {
+      rules.may_forgive(controls, covers, index, map.areas[index].pieces, tap, tolerance, pixel)
+    }
+
+    // A line that starts under a cover crosses it.
+    prove every pixel: Point {
+      if pixel != tap and rules.is_covered(controls[index], covers, tap) {
+        rules.is_cut_off(controls[index], covers, tap, pixel)
+      }
+    } by {
+      prove rules.offset(tap, tap, pixel) == 0
+    }
+  }
 }
 
 spec fn padded(rect: Rect, margin: MinimumSize) -> Rect {

@@ -110,6 +110,7 @@ pub fn HitMap.new(controls: [Control], minimum_size: MinimumSize, covers: [Cover
   claim terminates
   claim never panics
   claim result.minimum_size == minimum_size and result.areas.size == controls.size
+  claim identical(result.layout.controls, controls) and identical(result.layout.covers, covers)
   claim every index, control in controls {
     result.has_backing[index] == (control.backing is not none)
   }
@@ -243,6 +244,38 @@ pub fn HitMap.new(controls: [Control], minimum_size: MinimumSize, covers: [Cover
   HitMap { minimum_size, areas, has_backing, layout: forgiveness.layout_of(controls, covers, seen) }
 }
 
+spec fn HitMap.may_forgive(self, index: Int, tap: Point, tolerance: Int, pixel: Point) -> Bool {
+  0 <= index < @areas.size
+    and rules.may_forgive(
+      @layout.controls,
+      @layout.covers,
+      index,
+      @areas[index].pieces,
+      tap,
+      tolerance,
+      pixel,
+    )
+}
+
+// Whether a miss goes to the nearest of the first few controls that may have it, and to the one in
+// front if there's a tie.
+spec fn HitMap.is_winner(self, winner: Size?, tap: Point, tolerance: Int, count: Int) -> Bool {
+  index = winner else return every other in 0..count {
+    every pixel: Point { not @may_forgive(other, tap, tolerance, pixel) }
+  }
+
+  index < count and any own: Point {
+    @may_forgive(index, tap, tolerance, own) and every other in 0..count {
+      every pixel: Point {
+        if other != index and @may_forgive(other, tap, tolerance, pixel) {
+          lead = rules.squared_distance(tap, pixel) - rules.squared_distance(tap, own)
+          lead > 0 or (lead == 0 and rules.is_in_front(@layout.controls, index, other))
+        }
+      }
+    }
+  }
+}
+
 // Returns the index of the control that a tap belongs to. One that misses every area goes to the
 // nearest within the tolerance. But no control gets a tap outside its clip or through a cover, and
 // a risky one gets none that's as near to a safe one.
@@ -254,6 +287,20 @@ pub fn HitMap.control_at(self, point: Point, tolerance: Tolerance = 0) -> Size? 
 
   claim if result is some(index) { index < @areas.size }
 
+  // A tap in an area goes to its control, whatever the tolerance.
+  claim every index, area in @areas {
+    if area.has(point) { result == index }
+  }
+
+  // No tap goes to a control whose area is farther away than the tolerance.
+  claim if result is some(index) {
+    any pixel: Point {
+      @areas[index].has(pixel) and rules.squared_distance(point, pixel) <= tolerance * tolerance
+    }
+  }
+
+  claim @areas.any(area => area.has(point)) or @is_winner(result, point, tolerance, @areas.size)
+
   hit = @areas.find_where(area => area.has(point))
   if hit is not none or tolerance == 0 or not distance.is_measurable(point) { return hit }
 
@@ -263,9 +310,18 @@ pub fn HitMap.control_at(self, point: Point, tolerance: Tolerance = 0) -> Size? 
 fn HitMap.forgive(self, tap: Point, tolerance: Tolerance) -> Size? {
   require distance.is_measurable(tap)
 
+  claim @is_winner(result, tap, tolerance, @areas.size)
+
   to_safe = forgiveness.distance_to_safe(@layout, tap)
   var winner: Size? = none, least = i128(0)
   for index, area in @areas {
+    invariant @is_winner(winner, tap, tolerance, index)
+    invariant every pixel: Point {
+      if winner is some(rival) and @may_forgive(rival, tap, tolerance, pixel) {
+        least == rules.squared_distance(tap, pixel)
+      }
+    }
+
     miss = forgiveness.forgivable_miss(@layout, index, area.pieces, tap, tolerance, to_safe)
       else continue
     if winner is some(rival)

@@ -1,5 +1,5 @@
 // The words of the specification, defined a pixel at a time. Only claims use these, and they share
-// nothing with the code that they judge, apart from Rect.has.
+// nothing with the code that they judge, apart from Rect.has and the default clip.
 
 import ./geometry { Point, Rect }
 import ./scene { Control, Cover }
@@ -418,4 +418,74 @@ pub spec fn got_half_of_every_gap(
       }
     }
   }
+}
+
+// A control with no clip isn't held to the plane, though its area is.
+pub spec fn is_in_clip(control: Control, tap: Point) -> Bool {
+  control.clip == geometry.everywhere or control.clip.has(tap)
+}
+
+pub spec fn is_between(pixel: Point, start: Point, end: Point) -> Bool {
+  min(start.x, end.x) <= pixel.x <= max(start.x, end.x)
+    and min(start.y, end.y) <= pixel.y <= max(start.y, end.y)
+}
+
+// How far a pixel's center is to one side of a line, times the line's length.
+pub spec fn offset(pixel: Point, start: Point, end: Point) -> Int {
+  opaque
+
+  (end.x - start.x) * (pixel.y - start.y) - (end.y - start.y) * (pixel.x - start.x)
+}
+
+// A line passes through a rectangle if, between its ends, there's some of that on each side of it.
+pub spec fn crosses(start: Point, end: Point, rect: Rect) -> Bool {
+  opaque
+
+  // Measured as an offset is.
+  pixel_width = (end.x - start.x).abs() + (end.y - start.y).abs()
+  (any pixel: Point {
+    rect.has(pixel)
+      and is_between(pixel, start, end)
+      and 2 * offset(pixel, start, end) < pixel_width
+  })
+    and any pixel: Point {
+      rect.has(pixel)
+        and is_between(pixel, start, end)
+        and 2 * offset(pixel, start, end) > -pixel_width
+    }
+}
+
+pub spec fn is_cut_off(control: Control, covers: [Cover], tap: Point, pixel: Point) -> Bool {
+  any cover in covers {
+    cover.layer > control.layer and crosses(tap, pixel, cover.bounds)
+  }
+}
+
+// Whether a pixel is in an area, and no other in it is nearer to a tap.
+pub spec fn is_nearest(pixel: Point, pieces: [Rect], tap: Point) -> Bool {
+  (any piece in pieces { piece.has(pixel) }) and every piece in pieces {
+    every other: Point {
+      if piece.has(other) { squared_distance(tap, pixel) <= squared_distance(tap, other) }
+    }
+  }
+}
+
+// Whether a control may have a tap that missed, by way of a pixel of its area.
+pub spec fn may_forgive(
+  controls: [Control],
+  covers: [Cover],
+  index: Int,
+  pieces: [Rect],
+  tap: Point,
+  tolerance: Int,
+  pixel: Point,
+) -> Bool {
+  opaque
+
+  0 <= index < controls.size
+    and is_nearest(pixel, pieces, tap)
+    and squared_distance(tap, pixel) <= tolerance * tolerance
+    and is_in_clip(controls[index], tap)
+    and not is_cut_off(controls[index], covers, tap, pixel)
+    and (not controls[index].is_risky or beats_safe_controls(controls, covers, index, tap))
 }

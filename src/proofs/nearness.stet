@@ -2,7 +2,7 @@
 
 part of nearness
 
-proof fn squares_rise(low: Int, high: Int) {
+pub proof fn squares_rise(low: Int, high: Int) {
   claim if 0 <= low <= high { square(low) <= square(high) }
   claim if 0 <= low < high { square(low) < square(high) }
 }
