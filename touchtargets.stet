@@ -299,6 +299,7 @@ pub fn HitMap.control_at(self, point: Point, tolerance: Tolerance = 0) -> Size? 
     }
   }
 
+  // Any other tap goes to the nearest control that may have it, if there is one.
   claim @areas.any(area => area.has(point)) or @is_winner(result, point, tolerance, @areas.size)
 
   hit = @areas.find_where(area => area.has(point))
@@ -315,6 +316,7 @@ fn HitMap.forgive(self, tap: Point, tolerance: Tolerance) -> Size? {
   to_safe = forgiveness.distance_to_safe(@layout, tap)
   var winner: Size? = none, least = i128(0)
   for index, area in @areas {
+    // The winner is the best so far, and least is its squared distance.
     invariant @is_winner(winner, tap, tolerance, index)
     invariant every pixel: Point {
       if winner is some(rival) and @may_forgive(rival, tap, tolerance, pixel) {

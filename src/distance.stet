@@ -34,6 +34,8 @@ pub fn to_rect(point: Point, rect: Rect) -> i128? {
   } by {
     nearest = nearest_pixel(rect, point)
     nearness.squares_rise((point.x - nearest.x).abs(), (point.x - other.x).abs())
+
+    // It's the nearest on each axis by itself.
     nearness.squares_rise((point.y - nearest.y).abs(), (point.y - other.y).abs())
   }
 
@@ -114,7 +116,4 @@ proof fn offset_rises(low: Point, high: Point, start: Point, end: Point) {
   require if end.x < start.x { high.y <= low.y } else { low.y <= high.y }
 
   claim rules.offset(low, start, end) <= rules.offset(high, start, end)
-
-  prove (end.x - start.x) * (high.y - low.y) >= 0
-  prove (end.y - start.y) * (high.x - low.x) <= 0
 }

@@ -58,7 +58,7 @@ pub fn distance_to_safe(layout: Layout, tap: Point) -> i128? {
 
   var least: i128? = none
   for index, control in layout.controls {
-    invariant is_distance_to_safe(least, layout, tap, index)
+    invariant is_distance_to_safe(least, layout, tap, index)  // Of the controls so far.
 
     if not control.is_risky and distance.to_region(tap, layout.seen[index]) is some(squared) {
       least = min(squared, least else squared)
