@@ -30,10 +30,11 @@ demo/main.stet is a whole program to start from, with layers and a cover. `stet 
 | `map.areas[i].target` | The rectangle that control `i` grew to, or none if its bounds are hidden or empty. |
 | `map.areas[i].pieces` | Its whole hit area, as rectangles: the target, the rest of what shows of a partly hidden control, and what's left of its backing. |
 | `map.has_backing[i]` | Whether control `i` was given a backing. |
-| `map.control_at(point)` | The index of the control that a tap belongs to, or none. |
+| `map.layout` | The controls and covers that the map was made from, and what shows of each control. Maps with different layouts aren't equal. |
+| `map.control_at(point, tolerance)` | The index of the control that a tap belongs to, or none. `tolerance` is how far it may miss, and is 0 by default. |
 | `map.too_small()` | The visible controls whose target is narrower or shorter than the minimum, in order, with the size that each reached. One with a backing is left out if its whole area holds a square of the minimum size. |
 
-Numbers are whole pixels, so pass device pixels if your layout has fractions. A `Rect` has its left and top edges but not its right and bottom ones. The minimum size is from 1 to 65,535, and coordinates are within ±2^59. A number out of range, a negative width or height, or a backing on a risky control panics where it's passed in.
+Numbers are whole pixels, so pass device pixels if your layout has fractions. A `Rect` has its left and top edges but not its right and bottom ones. The minimum size is from 1 to 65,535, a tolerance is from 0 to 65,535, and coordinates are within ±2^59. A number out of range, a negative width or height, or a backing on a risky control panics where it's passed in.
 
 ## Buttons on a row or a card
 A button never grows over another control's visible part. To offer it room, pass the row as a *backing*, which is a rectangle of tappable background.
@@ -62,6 +63,31 @@ test "a star on a mail row" {
 
 A backing has its control's layer and clip. A control *sits on* it if it's in front, and its bounds overlap the backing within that clip. Only the owner and the safe controls that sit on a backing may grow where it shows, so a star takes no taps from the next row, and a Delete in the middle of a row doesn't grow at all.
 
+## Forgiving a tap that just misses
+A thumb misses by more than a stylus does, so each tap can have its own *tolerance*, with no new map.
+
+```stet
+import ui/touchtargets { Control, HitMap, Point, Rect }
+
+test "a thumb just misses an icon" {
+  map = HitMap([Control { bounds: Rect(100, 100, 20, 20) }], minimum_size: 44)
+  expect map.areas[0].target == Rect(88, 88, 44, 44)
+
+  // The area's last column is 131, so this tap misses by 8.
+  tap = Point { x: 139, y: 110 }
+  expect map.control_at(tap) is none
+  expect map.control_at(tap, tolerance: 7) is none
+  expect map.control_at(tap, tolerance: 8) == 0
+}
+```
+
+A tap in an area always goes to its control. Any other goes to the nearest area within the tolerance, in a straight line to its nearest pixel. A tie goes to the higher layer, and then to the later control.
+
+**A tolerance doesn't lift the other rules.** A control is passed over, for the next nearest within the tolerance, if:
+- The tap is outside its clip.
+- A cover on a higher layer is over the tap, or on the line from it to the area. So a tap on a sheet never goes to the scrim behind it.
+- It's risky, and the tap is as near to what shows of a safe control or a backing as to its own visible part.
+
 ## How areas grow
 1. Each safe control grows at the same speed on all sides until it's the minimum size, so rivals meet in the middle of a gap. When one side is blocked, the other carries on.
 2. One that's still too small moves to the best free rectangle around it, if there's a better one.
@@ -73,13 +99,16 @@ A backing has its control's layer and clip. A control *sits on* it if it's in fr
 These hold for every screen. A *view* of a control is a rectangle of its visible part that no larger one contains, so a control with nothing in front of it has just one. A backing isn't part of the visible part. One rectangle is *better* than another if it holds more of a minimum-sized square.
 
 **Who gets a tap**
-- No point is in two controls' areas, or in two pieces of one, and `control_at` returns the control whose area has the point, if any does.
+- No point is in two controls' areas, or in two pieces of one, and `control_at` returns the control whose area has the point, if any does, whatever the tolerance.
+- No tap goes to a control whose area is farther away than the tolerance, so without one a miss goes to nobody.
+- A miss goes to the nearest control within the tolerance that isn't passed over, with ties broken as above. It goes to nobody only if there's none.
+- With any tolerance, no control gets a tap that's outside its clip, or under a cover on a higher layer.
 - A point on a control's visible part belongs to that control.
 - A tap on a backing that shows goes to its owner, or to a safe control that sits on it. The owner gets all of it that's in no other control's target.
 - No area has a point outside its clip, or under a cover on a higher layer. Apart from its own backing, all that it gains is in one rectangle that it owns and that overlaps its visible part, so it can't jump across a cover.
 
 **Risky controls**
-- A tap goes to a risky control only if it's nearer, in a straight line, to that control's visible part than to any safe control's, and than to any backing that shows. So it gets nothing on a safe one's half of a gap.
+- With any tolerance, a tap goes to a risky control only if it's nearer, in a straight line, to that control's visible part than to any safe control's, and than to any backing that shows. So it gets nothing on a safe one's half of a gap.
 - Their growth costs a safe control nothing. Even if they gave it all back, no safe control would have room for a better target around any of its views.
 
 **How far areas grow**
@@ -90,17 +119,18 @@ These hold for every screen. A *view* of a control is a rectangle of its visible
 
 Making a map always ends, and making one, `control_at` and `too_small` never panic.
 
-**Where the proofs stop.** The claims are in touchtargets.stet, and src/rules.stet defines their words. They trust Stet's standard library, and that memory doesn't run out. "Free" takes the neighbors' targets as they ended up, so moving several controls at once might do better. The proofs say how large a target is, and not where it lies, so they don't say that a gap is halved when both rivals have all that they can use.
+**Where the proofs stop.** The claims are in touchtargets.stet and proved.stet, and src/rules.stet defines their words. They trust Stet's standard library, and that memory doesn't run out. "Free" takes the neighbors' targets as they ended up, so moving several controls at once might do better. The proofs say how large a target is, and not where it lies, so they don't say that a gap is halved when both rivals have all that they can use.
 
 ## What's only tested
 - That a target is centered on its control where there's room, and that rivals meet in the middle of a gap. That's tested exactly on random rows and columns of unequal controls, and by examples in two dimensions.
 - That safe controls get exactly the areas that they would if the risky ones were clipped to their bounds. What's proved is that their targets are fixed before any risky one grows.
-- How ties are broken, as NOTES.md lists, and that the order of the lists decides only what's in front.
+- How ties in growth are broken, as NOTES.md lists, and that the order of the lists decides only what's in front.
+- That the claims' formula for a line crossing a cover agrees with a walk along the line.
 
 The ranges of the numbers that you pass in, and that a risky control has no backing, are checked at run time.
 
 ## Speed
-With a minimum of 44, a map took about 3 ms for 200 crowded controls, 20 ms for 1,000 and 1 s for 10,000. Controls that are scrolled out of their clip cost little. A tap scans the areas, which took about 2 µs for 1,000.
+With a minimum of 44, a map took about 3 ms for 200 crowded controls, 20 ms for 1,000 and 1 s for 10,000. Controls that are scrolled out of their clip cost little. A tap scans the areas, which took 2 to 4 µs for 1,000. A miss with a tolerance took 10 to 15 µs, and 0.2 ms for 10,000.
 
 The time grows with the square of the number of visible controls, and these add to it:
 - **A larger minimum.** 1,000 controls took 40 ms at 132, and 15 s at 65,535.
