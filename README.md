@@ -101,7 +101,7 @@ These hold for every screen. A *view* of a control is a rectangle of its visible
 **Who gets a tap**
 - No point is in two controls' areas, or in two pieces of one, and `control_at` returns the control whose area has the point, if any does, whatever the tolerance.
 - No tap goes to a control whose area is farther away than the tolerance, so without one a miss goes to nobody.
-- A miss goes to the nearest control within the tolerance that isn't passed over, with ties broken as above. It goes to nobody only if there's none.
+- A miss goes to the nearest area within the tolerance, leaving out the controls that are passed over for a clip, a cover or being risky. A tie goes to the higher layer, and then to the later control. A miss goes to nobody only if no control is left.
 - With any tolerance, no control gets a tap that's outside its clip, or under a cover on a higher layer.
 - A point on a control's visible part belongs to that control.
 - A tap on a backing that shows goes to its owner, or to a safe control that sits on it. The owner gets all of it that's in no other control's target.
@@ -109,20 +109,24 @@ These hold for every screen. A *view* of a control is a rectangle of its visible
 
 **Risky controls**
 - With any tolerance, a tap goes to a risky control only if it's nearer, in a straight line, to that control's visible part than to any safe control's, and than to any backing that shows. So it gets nothing on a safe one's half of a gap.
-- Their growth costs a safe control nothing. Even if they gave it all back, no safe control would have room for a better target around any of its views.
+- Their growth costs a safe control no room. Even if they gave it all back, no safe control would have room for a better target around any of its views.
 
 **How far areas grow**
 - A target contains a whole view, and is wider or taller than that only to reach the minimum. No visible rectangle of the control is better.
 - A control is too small only if no full-size rectangle around any of its views is free, on whichever side the room is, and then no free one is better than its target. A rectangle is free if it's inside the clip, and off covers, other controls' visible parts and targets, and backings that it may not grow over. For a risky control, it also has to be all nearer to that view than to any safe control or backing.
-- No rectangle around one of a control's views is better than its target, if it keeps to the control's own half of every gap and is otherwise free. That holds wherever its rivals ended up. The gaps are those between its views and the views of others of its own kind, safe or risky. Toward a rival that's off a corner, its half goes as far both ways as half of the larger gap.
-- `too_small` lists just the controls whose target is below the minimum, in order and once each, with their sizes. The exception is one with a backing, which is left out just if its area holds a square of the minimum size.
+- Rivals should share a gap evenly, and part of that is proved. A target is no worse than any rectangle around one of its control's views that keeps to its own half of *every gap at once*, and would be free if its rivals hadn't grown. Its rivals are the other controls of its kind, safe or risky.
+- `too_small` lists just the controls whose target is below the minimum, in order and once each, with their sizes. One with a backing is left out just if its area holds a square of the minimum size. One with no target is never listed.
 
 Making a map always ends, and making one, `control_at` and `too_small` never panic.
 
-**Where the proofs stop.** The claims are in touchtargets.stet and proved.stet, and src/rules.stet defines their words. They trust Stet's standard library, and that memory doesn't run out. "Free" takes the neighbors' targets as they ended up, so moving several controls at once might do better. The proofs say how large a target is, and not where it lies, so they don't say that a gap is halved when both rivals have all that they can use.
+**Where the proofs stop.** The claims are in touchtargets.stet and proved.stet, and src/rules.stet defines their words. They trust Stet's standard library, and that memory doesn't run out. "Free" takes the neighbors' targets as they ended up, so moving several controls at once might do better.
+
+The proofs say how large a target is, and not where it lies. So they don't say that it's centered, or that any one gap is halved, even for a control that's left too small. Half of every gap at once can be very little:
+- A rival that's off a corner limits the rectangle both across and down, to half of the larger gap.
+- Gaps are measured from all of a control's views together. If it has several, as when a rival overlaps its corner, there may be no such rectangle, and then it's promised no share of any gap.
 
 ## What's only tested
-- That a target is centered on its control where there's room, and that rivals meet in the middle of a gap. That's tested exactly on random rows and columns of unequal controls, and by examples in two dimensions.
+- That a target is centered on its control where there's room, and that rivals meet in the middle of a gap. That's tested exactly on random rows and columns of unequal controls, and by examples in two dimensions, where neither always holds. REVIEWS.md has screens on which they fail.
 - That safe controls get exactly the areas that they would if the risky ones were clipped to their bounds. What's proved is that their targets are fixed before any risky one grows.
 - How ties in growth are broken, as NOTES.md lists, and that the order of the lists decides only what's in front.
 - That the claims' formula for a line crossing a cover agrees with a walk along the line.
