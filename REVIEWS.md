@@ -35,5 +35,5 @@ All of it went through a separate program that added the package with `stet add`
 - The README's three examples, the ticket's six cases, maps as keys, an empty screen, extreme coordinates and layers, and numbers out of range. All were right.
 - 5,000 small random screens with layers, clips, covers, backings, risky controls and duplicates, against an independent pixel model. It agreed on the areas' rules, the reports and 400,000 taps, with tolerances from 0 to 65,535.
 - 100,000 screens of 2 to 6 icons. Reversing the list changed no target, and clipping the risky ones to their bounds changed no safe one. 771 targets were off center as in bug 2.
-- 500,000 crowded screens, half of them with a badge, searched for uneven gaps. Bug 1 came up 229 times without the badge, and 3,235 times with it.
+- 500,000 crowded screens, half of them with a badge, searched for uneven gaps. Measuring gaps between bounds, it flagged 229 pairs like those of bug 1 without the badge, and 3,235 with it.
 - Time, with 1,000 and 3,000 pins, stacked cards or rows, at minimums of 44 and 132. Each took under 6 s, but for one layout. A backdrop whose bounds lie under 3,000 dots in two diagonal lines took 30 s, and 0.5 s with 1,000. The README already says to pass a backdrop as a backing.
