@@ -1,17 +1,14 @@
 # Notes
 
 ## Open questions about the spec
-- **May a tolerance carry a tap past a clip, or give a risky control a tap that's as near to a safe one?** The ticket gives a miss to the nearest area, but doesn't name rules 3 and 5, so we kept them. A control that would break one is passed over.
-- **May it carry a tap through a cover?** Rule 4 speaks of growth, and we took the safer reading, that forgiving a tap counts. Otherwise a tap just inside a sheet would hit the scrim behind it.
-- **Who gets a tap when the nearest control is passed over?** We chose the next nearest within the tolerance, rather than nobody, so that a near miss on Save still saves.
-- **Must two maps with the same areas still be equal?** We assumed not, since layers, clips and covers now decide taps too. Maps are equal if they were made from equal controls, covers and minimums.
+None.
 
 ## Rules that must always hold
 1. No tap belongs to two controls.
 2. A tap on a part of a control that I can see goes to that control.
-3. No control takes a tap outside its clip.
+3. No control takes a tap outside its clip, whatever the tolerance.
 4. No control grows under a layer that covers it, or out on the far side. Nor is it forgiven a tap there.
-5. A risky control never takes contested space from a safe one: its growth costs a safe one no area, and it gets no tap that's as near to a safe one as to itself. A backing that shows counts as part of its safe owner, even where another control has grown over it.
+5. A risky control never takes contested space from a safe one: its growth costs a safe one no area, and with any tolerance it gets no tap that's as near to a safe one as to itself. A backing that shows counts as part of its safe owner, even where another control has grown over it.
 6. Rivals share a gap evenly, and a control that's blocked on one side uses the room on the other.
 7. Every control whose target is still too small is reported, and no other. The exception is one with a backing whose whole area holds a square of the minimum size.
 8. A tap on a backing that shows goes to its owner, or to a safe control that sits on it. It never goes to nobody, to a neighbor or to a risky control.
@@ -32,7 +29,7 @@
 - A risky control can't have a backing, even an empty one.
 - The odd pixel of a gap goes to the control on the right, or below. A control that needs an odd number of pixels takes the extra one on its left, or above.
 - Nearness is measured in a straight line, to what can be seen of each control. A risky control that's partly hidden measures from the visible rectangle that it grows from.
-- A risky control that has to trade width for height to avoid near misses takes the rectangle that holds most of a minimum-sized square, and then the best centered one.
+- A risky control that has to trade width for height to avoid near misses takes a rectangle that holds most of a minimum-sized square. Of several that do, it may not be the best centered.
 - Controls that meet corner to corner grow sideways first.
 - A control grows only as far as it needs to, so a large one leaves its half of a gap to a small safe neighbor.
 - A higher layer has no priority over free space. Only visible parts, backings and covers block.
@@ -42,4 +39,5 @@
 - Of controls that are equally near to a tap that misses, the one on the higher layer gets it, and then the later one in the list.
 - A tap is on the far side of a cover if the straight line to the area's nearest pixel, from center to center, passes through the cover. Touching a corner doesn't count. If several pixels are nearest, one clear line is enough.
 - A control with no clip can be forgiven a tap that's just beyond ±2^59.
+- Maps are equal if they were made from equal controls, covers and minimums. Having the same areas isn't enough.
 - A record may gain fields, so a program that takes one apart should end its pattern with `..`.

@@ -63,6 +63,10 @@ test "a star on a mail row" {
 
 A backing has its control's layer and clip. A control *sits on* it if it's in front, and its bounds overlap the backing within that clip. Only the owner and the safe controls that sit on a backing may grow where it shows, so a star takes no taps from the next row, and a Delete in the middle of a row doesn't grow at all.
 
+## What to clip
+- **A control grows in full from a sliver.** A Delete with one row of pixels showing can get a whole invisible target, so clip it to what shows of its row.
+- **A backing isn't a cover.** A sticky header's button can grow past the header's backing, over a row that has scrolled under it, so clip it to its header. Nor does a backing stop a forgiven tap from crossing it.
+
 ## Forgiving a tap that just misses
 A thumb misses by more than a stylus does, so each tap can have its own *tolerance*, with no new map.
 
