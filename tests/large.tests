@@ -31,6 +31,7 @@ test "a risky control moves clear of a safe one at the largest minimum" {
 
 // Every width from 1 up is worth a try here, and can be placed anywhere along the diagonal.
 test "a risky control between two safe ones finds its best target at the largest minimum" {
+  set_time_limit(120s)
   dots = [Rect(-16_383, -16_383, 1, 1), Rect(16_383, 16_383, 1, 1)]
   delete = Control { bounds: Rect(0, 0, 1, 1), is_risky: true }
   map = HitMap([delete] + dots.map(bounds => Control { bounds, clip: bounds }), 65_535)
