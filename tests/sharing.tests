@@ -1,7 +1,7 @@
 // Checks that gaps are shared evenly, among controls of unequal sizes.
 
 import random
-import touchtargets { Control, Cover, HitMap, Rect }
+import touchtargets { Control, Cover, HitMap, Point, Rect, TooSmall }
 import ./screens { barred_pixels, comfort, map_of, padded, paint, random_screen }
 
 fn targets(controls: [Control], minimum: Int) -> List<Rect> {
@@ -137,4 +137,22 @@ test "two controls that move out of narrow slots halve the room between them" {
   map = HitMap(icons, 44, jaws.map(bounds => Cover { bounds, layer: 1 }))
   expect map.areas[0].target == Rect(-2, -12, 42, 44)
   expect map.areas[1].target == Rect(40, -12, 42, 44)
+}
+
+test "an icon with a badge gets its half back from a rival that has room elsewhere" {
+  icons = [Rect(16, 42, 24, 24), Rect(54, 54, 16, 30), Rect(34, 36, 12, 12)]
+  map = HitMap(icons.map(bounds => Control { bounds, clip: Rect(0, 0, 390, 844) }), 44)
+  expect map.too_small() == []
+  expect map.control_at(Point { x: 40, y: 60 }) == 0
+}
+
+test "so does one that has to borrow from its gap to a third icon" {
+  icons = [Rect(34, 58, 12, 30), Rect(40, 22, 16, 12), Rect(8, 22, 20, 30)]
+  is_risky = each(false, true)
+  map = HitMap(icons.map(bounds => Control { bounds, clip: Rect(0, 0, 90, 90), is_risky }), 44)
+  expect map.areas[0].target == Rect(34, 46, 44, 44)
+  expect map.areas[1].target == Rect(34, 2, 44, 44)
+  expect map.control_at(Point { x: 42, y: 45 }) == 1
+  expect map.control_at(Point { x: 42, y: 46 }) == 0
+  expect map.too_small() == [TooSmall { control: 2, width: 34, height: 44 }]
 }
