@@ -3,8 +3,8 @@
 import random
 import touchtargets { Control, HitMap, Point, Rect }
 import ./screens {
-  Screen, barred_pixels, comfort, is_in_target, map_of, padded, paint, pixels, random_screen,
-  safe_pixels, small_targets, squared_distance,
+  Screen, barred_pixels, comfort, crowded_screens, is_in_target, map_of, padded, paint, pixels,
+  random_screen, safe_pixels, small_targets, squared_distance,
 }
 
 // The rectangles that contain this one, and are no larger than a finger needs.
@@ -96,17 +96,20 @@ fn is_rival(screen: Screen, index: Int, other: Int) -> Bool {
   other != index and screen.controls[other].is_risky == screen.controls[index].is_risky
 }
 
-// The open pixels that no rival did grow into.
+// The open pixels that no rival did grow into, not counting one that's moving away.
 fn free_pixels(
   screen: Screen,
   picture: Map<Point, Int>,
   map: HitMap,
   index: Int,
   view: Rect,
+  moving: Int? = none,
 ) -> Set<Point> {
   var free = open_pixels(screen, picture, map, index, view)
   for other in 0..screen.controls.size {
-    if is_rival(screen, index, other) { free.retain(point => not is_in_target(map, other, point)) }
+    if is_rival(screen, index, other) and other != moving {
+      free.retain(point => not is_in_target(map, other, point))
+    }
   }
 
   free
@@ -231,4 +234,72 @@ test "nor would one of several risky controls that near misses push about" (seed
   }
 
   expect_own_halves(Screen { controls, covers: [], minimum: 8 + rng.below(3) })
+}
+
+fn face_of(control: Control) -> Rect { control.bounds.intersection(control.clip) }
+
+// The pixels of a control's target that aren't past the middle of its gap to a rival.
+fn own_half_of(target: Rect, own: Rect, rival: Rect, rival_target: Rect) -> List<Point> {
+  pixels(target).filter(point => {
+    // For each side, the space to the rival if it's that way, whether the targets meet there, and
+    // the narrowest gap whose half would reach the pixel.
+    sides = [
+      (own.left - rival.right, rival_target.right <= target.left, 2 * (own.left - point.x) - 1),
+      (rival.left - own.right, target.right <= rival_target.left, 2 * (point.x + 1 - own.right)),
+      (own.top - rival.bottom, rival_target.bottom <= target.top, 2 * (own.top - point.y) - 1),
+      (rival.top - own.bottom, target.bottom <= rival_target.top, 2 * (point.y + 1 - own.bottom)),
+    ]
+
+    sides.all(((space, meet, needed)) => {
+      space < 0 or needed <= space or (not meet and sides.any(side => needed <= side.0))
+    })
+  })
+}
+
+// Tries every pair of rectangles for a small control and each rival, with the rest standing still.
+fn expect_nothing_withheld(screen: Screen) {
+  picture = paint(screen)
+  map = map_of(screen)
+  minimum = screen.minimum
+  for index in small_targets(map).map(entry => entry.control) {
+    target = map.areas[index].target else panic("a small control has a target")
+    for rival, area in map.areas {
+      held = area.target else continue
+      if not is_rival(screen, index, rival) { continue }
+      kept =
+        own_half_of(held, face_of(screen.controls[rival]), face_of(screen.controls[index]), target)
+      if kept == pixels(held) { continue }
+
+      better = choices(screen, picture, map, index, rival, comfort(target, minimum) + 1)
+        .filter(rect => not kept.any(point => rect.has(point)))
+      if better.is_empty() { continue }
+
+      as_good = choices(screen, picture, map, rival, index, comfort(held, minimum))
+      expect better.all(rect => as_good.all(moved => moved.overlaps(rect)))
+    }
+  }
+}
+
+// The targets of at least some comfort that a control could have, if one rival moved away.
+fn choices(
+  screen: Screen,
+  picture: Map<Point, Int>,
+  map: HitMap,
+  index: Int,
+  moving: Int,
+  least: Int,
+) -> List<Rect> {
+  views(picture, index).flat_map(view => {
+    free = free_pixels(screen, picture, map, index, view, moving)
+    rects_around(view, screen.minimum)
+      .filter(rect => comfort(rect, screen.minimum) >= least and lies_in(rect, free))
+  })
+}
+
+test "no rival holds space past the middle that it could give to a small control" (seed: u32) {
+  expect_nothing_withheld(random_screen(seed))
+}
+
+test "nor does one of several icons in a crowd" (seed: u32) {
+  for screen in crowded_screens(seed, 15) { expect_nothing_withheld(screen) }
 }

@@ -39,6 +39,20 @@ pub fn random_screen(seed: u32) -> Screen {
   Screen { controls, covers, minimum }
 }
 
+// Screens on which a few icons compete for a small clip. They're all safe, or all risky, or mixed.
+pub fn crowded_screens(seed: u32, count: Int) -> List<Screen> {
+  var rng = random.new(seed)
+  List.filled_by(count, at => {
+    controls = List.filled_by(3 + rng.below(3), _ => Control {
+      bounds: Rect(rng.below(14), rng.below(14), 2 + rng.below(4), 2 + rng.below(4)),
+      clip: Rect(0, 0, 20, 20),
+      is_risky: rng.below(2) < at % 3,
+    })
+
+    Screen { controls, covers: [], minimum: 8 }
+  })
+}
+
 pub fn map_of(screen: Screen) -> HitMap { HitMap(screen.controls, screen.minimum, screen.covers) }
 
 // The targets that are below the minimum, including those that a backing keeps out of the report.
