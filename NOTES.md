@@ -14,13 +14,14 @@ None.
 8. A tap on a backing that shows goes to its owner, or to a safe control that sits on it. It never goes to nobody, to a neighbor or to a risky control.
 9. A tap that goes to a control without a tolerance goes to the same one with any tolerance.
 10. No tap goes to a control whose hit area is farther away than the tolerance.
+11. No control is left too small because a rival is past the middle of their gap, if that rival could give the space back and still have as good a target, with no third control moving. Rivals are controls of one kind, safe or risky.
 
 ## Other rules that a user would notice
 - Space is contested even when the safe control doesn't need it, so that a near miss on Save doesn't delete. A 20-pixel Delete that's 2 pixels under a wide Save gets only 24 pixels of width, and is reported.
 - A button never grows over another control's visible part, even that of a card that it's drawn on. A backing is how a caller offers it room.
 - Of two overlapping controls on one layer, the later one in the list is visible, even if it's the risky one.
-- Two controls that are apart both across and down split whichever gap their targets meet in first, even if the other would suit them better.
-- No control shifts to make room for a neighbor, since that would send near misses to the farther one. So the middle one of three 20-pixel icons that are 20 pixels apart gets 40 of the 44 that it needs, and is reported.
+- Two controls that are apart both across and down split whichever gap their targets meet in first. For rule 11, a target is past the middle if it's more than halfway across a gap that they meet in, or has grown toward the other, on either axis, by more than half of the larger gap. That rule measures gaps between bounds, within their clips.
+- No control gives up its own half of a gap to make room for a neighbor, since that would send near misses to the farther one. So the middle one of three 20-pixel icons that are 20 pixels apart gets 40 of the 44 that it needs, and is reported.
 - A long link doesn't grow along just part of its length. Its target is one rectangle that contains it, so a small obstacle beside it blocks that whole side.
 - A visible safe control holds back a risky one even from the other side of a cover, or of a clip's edge. Nearness ignores what lies between them.
 - A backing has its control's layer, clip and place in the list, and hides and is hidden as bounds are. It isn't part of the visible part, so gaps aren't measured from it.

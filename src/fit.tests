@@ -1,5 +1,6 @@
 fn best_around(anchor: Rect, walls: [Rect]) -> Rect? {
   own = Plot {
+    face: anchor,
     anchors: [anchor],
     reach: Rect(-50, -50, 120, 120),
     walls,

@@ -13,6 +13,8 @@ pub data Point { x: Int, y: Int }
 pub data Rect { left: Coordinate, top: Coordinate, right: Coordinate, bottom: Coordinate }
   where left <= right and top <= bottom
 
+internal type Side = left | right | top | bottom
+
 pub const everywhere = Rect { left: -farthest, top: -farthest, right: farthest, bottom: farthest }
 pub const nowhere = Rect { left: 0, top: 0, right: 0, bottom: 0 }
 
@@ -25,6 +27,11 @@ pub fn Rect.new(x: Coordinate, y: Coordinate, width: Length, height: Length) -> 
 pub fn Rect.width(self) -> Length { @right - @left }
 
 pub fn Rect.height(self) -> Length { @bottom - @top }
+
+// The width or the height, whichever a side adds to.
+internal fn Rect.length(self, side: Side) -> Length {
+  if side is :left | :right { @width() } else { @height() }
+}
 
 pub fn Rect.is_empty(self) -> Bool { @left == @right or @top == @bottom }
 

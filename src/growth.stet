@@ -4,13 +4,13 @@
 part proofs/growth
 
 import ./fit
-import ./geometry { Length, Point, Rect }
+import ./geometry { Point, Rect, Side }
+import ./giving { Party }
 import ./nearness
 import ./plot { MinimumSize, Plot }
 import ./region
 import ./rules
 
-type Side = left | right | top | bottom
 type Edge = (Size, Side)  // A control, and one side of its target.
 
 // Each list has an item for each control.
@@ -307,6 +307,8 @@ fn Board.grow_group(edit self, is_risky: Bool) {
     @inflate(growers)
     @settle(growers)
   }
+
+  while @adjust(growers) { @settle(growers) }
 }
 
 // Returns the safe or the risky controls that can be seen, in reading order.
@@ -390,18 +392,13 @@ fn Board.advance(edit self, index: Size, side: Side) -> Bool {
   claim @keeps_the_rest(old self, [index])
 
   target = @targets[index]
-  if length(target, side) >= @minimum { return false }
+  if target.length(side) >= @minimum { return false }
 
   grown = nudged(target, side, @plots[index].reach)
   if grown == target or not @is_free(index, grown) { return false }
   proof rules.comfort_rises(target, grown, @minimum)
   @targets[index] = grown
   true
-}
-
-// The width or the height, whichever a side adds to.
-fn length(target: Rect, side: Side) -> Length {
-  if side is :left | :right { target.width() } else { target.height() }
 }
 
 fn nudged(target: Rect, side: Side, reach: Rect) -> Rect {
@@ -583,6 +580,55 @@ fn Board.ceded(self, index: Size, starts: [Rect]) -> List<Rect> {
   }
 
   ceded + region.without([geometry.everywhere], own_side)
+}
+
+// Makes one round of the moves that leave no control worse off, and returns whether there were any.
+fn Board.adjust(edit self, growers: [Size]) -> Bool {
+  var has_changed = false
+  for index in growers {
+    if @reclaim(index) { has_changed = true }
+  }
+
+  has_changed
+}
+
+// Gives a small control a better target, with space from a rival that's past the middle of their
+// gap and can do as well elsewhere. Returns false if there's no such rival.
+fn Board.reclaim(edit self, index: Size) -> Bool {
+  if fit.comfort(@targets[index], @minimum) == @minimum * @minimum { return false }
+
+  var trespassers = @rivals[index].filter(
+    rival => are_equals(@plots, index, rival) and @kept(rival, index) != @targets[rival]
+  )
+  trespassers.sort_by(rival => fit.reading_order(@targets[rival]))
+  for rival in trespassers {
+    if @reclaim_from(index, rival) { return true }
+  }
+
+  false
+}
+
+fn Board.reclaim_from(edit self, index: Size, rival: Size) -> Bool {
+  var own = @party(index, rival)
+  own.taken.push(@kept(rival, index))
+  (better, moved) = giving.make_room(own, @party(rival, index), @minimum) else return false
+  @targets[index] = better
+  @targets[rival] = moved
+  true
+}
+
+// The part of a control's target that a rival can't ask for.
+fn Board.kept(self, index: Size, rival: Size) -> Rect {
+  require index < @plots.size, rival < @plots.size
+
+  giving.kept(@targets[index], @plots[index].face, @plots[rival].face, @targets[rival])
+}
+
+fn Board.party(self, index: Size, moving: Size) -> Party {
+  require index < @plots.size
+
+  taken = @rivals[index].filter(rival => rival != moving).map(rival => @targets[rival])
+  Party { plot: @plots[index], target: @targets[index], taken }
 }
 
 // Gives a control a target that no other is in the way of.

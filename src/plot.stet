@@ -11,6 +11,7 @@ import ./scene { Control, Cover }
 pub type MinimumSize = Int where 1 <= it <= 65_535
 
 pub data Plot {
+  face: Rect,           // The control's bounds, within its clip.
   anchors: List<Rect>,  // The maximal visible rectangles. The target has to contain one.
   reach: Rect,          // The target stays inside this.
   walls: List<Rect>,    // The target stays out of these.
@@ -134,23 +135,25 @@ pub fn survey(
   claim result.is_survey_of(controls, covers, index, minimum)
   claim result.anchors.is_empty() == visible[index].is_empty()
 
+  control = controls[index]
+  face = control.clipped_bounds()
   if visible[index].is_empty() {
     prove every rect: Rect { not rules.shows_all_of(controls, covers, index, rect) } by {
       prove not rules.shows(controls, covers, index, rect.corner())
     }
 
     return Plot {
+      face,
       anchors: [],
       reach: geometry.nowhere,
       walls: [],
       shunned: [],
-      is_risky: controls[index].is_risky,
+      is_risky: control.is_risky,
     }
   }
 
   prove rules.shows(controls, covers, index, visible[index][0].corner())
-  control = controls[index]
-  reach = control.clipped_bounds().widened(minimum, control.clip)
+  reach = face.widened(minimum, control.clip)
   anchors = anchors_of(controls, covers, index)
   prove every anchor in anchors { reach.contains(anchor) } by {
     prove rules.shows(controls, covers, index, anchor.corner())
@@ -159,7 +162,7 @@ pub fn survey(
 
   walls = walls_of(controls, covers, visible, seen, index, reach)
   shunned = shunned_by(controls, covers, seen, index, anchors, reach)
-  Plot { anchors, reach, walls, shunned, is_risky: control.is_risky }
+  Plot { face, anchors, reach, walls, shunned, is_risky: control.is_risky }
 }
 
 // Returns the covers, the other controls and the backings that are in a control's way.

@@ -272,10 +272,9 @@ fn expect_nothing_withheld(screen: Screen) {
 
       better = choices(screen, picture, map, index, rival, comfort(target, minimum) + 1)
         .filter(rect => not kept.any(point => rect.has(point)))
-      if better.is_empty() { continue }
-
-      as_good = choices(screen, picture, map, rival, index, comfort(held, minimum))
-      expect better.all(rect => as_good.all(moved => moved.overlaps(rect)))
+      expect better.is_empty()
+        or choices(screen, picture, map, rival, index, comfort(held, minimum))
+          .all(moved => better.all(rect => rect.overlaps(moved)))
     }
   }
 }
