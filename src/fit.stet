@@ -59,15 +59,18 @@ fn rank(target: Rect, anchor: Rect, minimum: MinimumSize) -> (Int, Int, (Int, In
   (-comfort(target, minimum), lopsidedness(target, anchor), reading_order(target))
 }
 
-// Returns the most comfortable target that avoids what others have taken. Of several, it returns
-// the one that's best centered on the control.
-pub fn best_target(own: Plot, taken: [Rect], minimum: MinimumSize) -> Rect? {
+// Returns the most comfortable target that avoids what others have taken, or none if it has less
+// than the least comfort. Of several, it returns the one that's best centered on the control.
+pub fn best_target(own: Plot, taken: [Rect], least: Int, minimum: MinimumSize) -> Rect? {
   proved require own.has_room_for_anchors()
 
-  claim if result is some(best) { is_possible(best, own, taken, minimum) }
+  claim if result is some(best) {
+    is_possible(best, own, taken, minimum) and rules.comfort(best, minimum) >= least
+  }
+
   claim every anchor in own.anchors {
     every rect: Rect {
-      if is_free(rect, anchor, own, taken) {
+      if is_free(rect, anchor, own, taken) and rules.comfort(rect, minimum) >= least {
         result is some(best) and rules.comfort(rect, minimum) <= rules.comfort(best, minimum)
       }
     }
@@ -78,14 +81,17 @@ pub fn best_target(own: Plot, taken: [Rect], minimum: MinimumSize) -> Rect? {
     invariant every candidate in candidates { is_possible(candidate.target, own, taken, minimum) }
     invariant every done in own.anchors[..at] {
       every rect: Rect {
-        if is_free(rect, done, own, taken) { is_matched(rect, candidates, minimum) }
+        if is_free(rect, done, own, taken) and rules.comfort(rect, minimum) >= least {
+          is_matched(rect, candidates, minimum)
+        }
       }
     }
 
-    candidates.append(candidates_around(anchor, own, taken, minimum))
+    candidates.append(candidates_around(anchor, own, taken, least, minimum))
   }
 
-  candidates.min_by(candidate => rank(candidate.target, candidate.anchor, minimum))?.target
+  best = try candidates.min_by(candidate => rank(candidate.target, candidate.anchor, minimum))
+  if comfort(best.target, minimum) >= least { best.target } else { none }
 }
 
 spec fn is_matched(rect: Rect, candidates: [Candidate], minimum: Int) -> Bool {
@@ -98,24 +104,19 @@ fn candidates_around(
   anchor: Rect,
   own: Plot,
   taken: [Rect],
+  least: Int,
   minimum: MinimumSize,
 ) -> List<Candidate> {
   proved require own.anchors.has(anchor), own.has_room_for_anchors()
 
   claim every candidate in result { is_possible(candidate.target, own, taken, minimum) }
   claim every rect: Rect {
-    if is_free(rect, anchor, own, taken) { is_matched(rect, result, minimum) }
+    if is_free(rect, anchor, own, taken) and rules.comfort(rect, minimum) >= least {
+      is_matched(rect, result, minimum)
+    }
   }
 
-  obstacles = taken + own.walls
-  rooms = rooms_around(anchor, own.reach, obstacles)
-  prove every rect: Rect {
-    if is_free(rect, anchor, own, taken) { region.holds(rooms, rect) }
-  } by {
-    prove rect.has(rect.corner()) and rect.has(rect.far_corner())
-    region.overlap_has_point(rect, obstacles)
-  }
-
+  rooms = free_rooms(anchor, own, taken, least, minimum)
   var candidates = List<Candidate>()
   for at, room in rooms {
     invariant every rect: Rect {
@@ -128,6 +129,39 @@ fn candidates_around(
   }
 
   candidates
+}
+
+// Returns the rooms around an anchor that are large enough for a target of the least comfort.
+pub fn free_rooms(
+  anchor: Rect,
+  own: Plot,
+  taken: [Rect],
+  least: Int,
+  minimum: MinimumSize,
+) -> List<Rect> {
+  proved require own.anchors.has(anchor), own.has_room_for_anchors()
+
+  claim every room in result { room.contains(anchor) }
+  claim every point: Point {
+    if region.has(result, point) { own.is_open(point) and not region.has(taken, point) }
+  }
+
+  claim every rect: Rect {
+    if is_free(rect, anchor, own, taken) and rules.comfort(rect, minimum) >= least {
+      region.holds(result, rect)
+    }
+  }
+
+  obstacles = taken + own.walls
+  rooms = rooms_around(anchor, own.reach, obstacles)
+  prove every rect: Rect {
+    if is_free(rect, anchor, own, taken) { region.holds(rooms, rect) }
+  } by {
+    prove rect.has(rect.corner()) and rect.has(rect.far_corner())
+    region.overlap_has_point(rect, obstacles)
+  }
+
+  rooms.filter(room => comfort(room, minimum) >= least)
 }
 
 // Returns the maximal free rectangles that contain the anchor.
@@ -147,7 +181,11 @@ fn rooms_around(anchor: Rect, reach: Rect, obstacles: [Rect]) -> List<Rect> {
     if region.has(result, point) { reach.has(point) and not region.has(obstacles, point) }
   }
 
-  var rooms: List<Rect> = [reach]
+  // This leaves few obstacles for the loop below, where each one costs much more.
+  var bounded = reach
+  for obstacle in obstacles { bounded = stopped_by(obstacle, bounded, anchor) }
+
+  var rooms: List<Rect> = [bounded]
   for obstacle in obstacles {
     if not rooms.any(room => room.overlaps(obstacle)) { continue }
     rooms = region.maximal_without(rooms, obstacle)
@@ -155,6 +193,21 @@ fn rooms_around(anchor: Rect, reach: Rect, obstacles: [Rect]) -> List<Rect> {
   }
 
   rooms
+}
+
+// Ends a room at an obstacle that's straight across, up or down from the anchor.
+fn stopped_by(obstacle: Rect, room: Rect, anchor: Rect) -> Rect {
+  if not room.overlaps(obstacle) { return room }
+
+  if obstacle.top < anchor.bottom and anchor.top < obstacle.bottom {
+    if obstacle.right <= anchor.left { return Rect { ..room, left: obstacle.right } }
+    if anchor.right <= obstacle.left { return Rect { ..room, right: obstacle.left } }
+  } else if obstacle.left < anchor.right and anchor.left < obstacle.right {
+    if obstacle.bottom <= anchor.top { return Rect { ..room, top: obstacle.bottom } }
+    if anchor.bottom <= obstacle.top { return Rect { ..room, bottom: obstacle.top } }
+  }
+
+  room
 }
 
 // Returns the best target in one room. That's the best centered one, unless it would take a near

@@ -8,7 +8,7 @@ fn best_around(anchor: Rect, walls: [Rect]) -> Rect? {
     is_risky: false,
   }
 
-  best_target(own, [], 44)
+  best_target(own, [], least: 0, minimum: 44)
 }
 
 test "a target that moves takes an odd pixel on its left, and above" {

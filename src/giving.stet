@@ -42,10 +42,8 @@ pub fn kept(target: Rect, own: Rect, rival: Rect, rival_target: Rect) -> Rect {
 // Two rectangles that don't overlap have a line between them. So it's enough to try the rival as
 // far back as it can go in each of the four directions.
 pub fn make_room(own: Party, rival: Party, minimum: MinimumSize) -> (Rect, Rect)? {
-  if own.better_beside(geometry.nowhere, minimum) is none { return none }
-
   for side in Side.all {
-    better = own.better_beside(rival.drawn_back(side, minimum), minimum) else continue
+    better = own.best_beside(rival.drawn_back(side, minimum), minimum, gain: 1) else continue
     moved = rival.best_beside(better, minimum) else panic("it fits where it drew back to")
     return (better, moved)
   }
@@ -53,22 +51,19 @@ pub fn make_room(own: Party, rival: Party, minimum: MinimumSize) -> (Rect, Rect)
   none
 }
 
-fn Party.best_beside(self, obstacle: Rect, minimum: MinimumSize) -> Rect? {
-  fit.best_target(@plot, [obstacle] + @taken, minimum)
-}
-
-fn Party.better_beside(self, obstacle: Rect, minimum: MinimumSize) -> Rect? {
-  best = try @best_beside(obstacle, minimum)
-  if fit.comfort(best, minimum) > fit.comfort(@target, minimum) { best } else { none }
+// Returns its best target that avoids an obstacle, or none if that doesn't gain it so much comfort.
+fn Party.best_beside(self, obstacle: Rect, minimum: MinimumSize, gain: Size = 0) -> Rect? {
+  fit.best_target(@plot, [obstacle] + @taken, fit.comfort(@target, minimum) + gain, minimum)
 }
 
 // Of the targets that are as good as its present one, returns one with a side farthest in.
 fn Party.drawn_back(self, side: Side, minimum: MinimumSize) -> Rect {
-  var farthest = @target, too_far = inset(@plot.reach, side) + @plot.reach.length(side)
+  // In a crowd, most sides can't move by even a pixel.
+  var farthest = @best_beside(outside(inset(@target, side) + 1, side), minimum) else return @target
+  var too_far = inset(@plot.reach, side) + @plot.reach.length(side)
   while too_far - inset(farthest, side) > 1 {
     line = inset(farthest, side) + (too_far - inset(farthest, side)) / 2
-    if @best_beside(outside(line, side), minimum) is some(best)
-        and fit.comfort(best, minimum) >= fit.comfort(@target, minimum) {
+    if @best_beside(outside(line, side), minimum) is some(best) {
       farthest = best
     } else {
       too_far = line

@@ -461,15 +461,7 @@ fn Board.improve(edit self, index: Size) -> Bool {
   if comfort == @minimum * @minimum { return false }
 
   taken = @rivals[index].map(rival => @targets[rival])
-
-  // The present target is free, so the search always finds one.
-  prove any anchor in @plots[index].anchors {
-    fit.is_free(@targets[index], anchor, @plots[index], taken)
-  }
-
-  best = fit.best_target(@plots[index], taken, @minimum) else panic("its present target fits")
-  if fit.comfort(best, @minimum) <= comfort { return false }
-  @targets[index] = best
+  @targets[index] = fit.best_target(@plots[index], taken, comfort + 1, @minimum) else return false
   true
 }
 
@@ -541,11 +533,7 @@ fn Board.better_share(self, index: Size, starts: [Rect], is_risky: Bool) -> Rect
   comfort = fit.comfort(@targets[index], @minimum)
   if comfort == @minimum * @minimum { return none }
 
-  proof start_is_free(self, starts, is_risky, index)
-  taken = @ceded(index, starts)
-  prove fit.is_free(starts[index], starts[index], @plots[index], taken)
-  best = fit.best_target(@plots[index], taken, @minimum) else panic("its start fits")
-  if fit.comfort(best, @minimum) > comfort { best } else { none }
+  fit.best_target(@plots[index], @ceded(index, starts), comfort + 1, @minimum)
 }
 
 // Returns what a control has to leave to others, given where they all started.
@@ -595,17 +583,25 @@ fn Board.adjust(edit self, growers: [Size]) -> Bool {
 // Gives a small control a better target, with space from a rival that's past the middle of their
 // gap and can do as well elsewhere. Returns false if there's no such rival.
 fn Board.reclaim(edit self, index: Size) -> Bool {
-  if fit.comfort(@targets[index], @minimum) == @minimum * @minimum { return false }
-
-  var trespassers = @rivals[index].filter(
-    rival => are_equals(@plots, index, rival) and @kept(rival, index) != @targets[rival]
-  )
-  trespassers.sort_by(rival => fit.reading_order(@targets[rival]))
-  for rival in trespassers {
+  for rival in @trespassers(index) {
     if @reclaim_from(index, rival) { return true }
   }
 
   false
+}
+
+// Returns the rivals that are where a control would do better if all of them gave its halves back,
+// in reading order. There are seldom any, so this saves a search for each.
+fn Board.trespassers(self, index: Size) -> List<Size> {
+  comfort = fit.comfort(@targets[index], @minimum)
+  if comfort == @minimum * @minimum { return [] }
+
+  own = @plots[index]
+  kept = @rivals[index].map(rival => @kept(rival, index))
+  rooms = own.anchors.flat_map(anchor => fit.free_rooms(anchor, own, kept, comfort + 1, @minimum))
+  @rivals[index]
+    .filter(rival => rooms.any(room => room.overlaps(@targets[rival])))
+    .sorted_by(rival => fit.reading_order(@targets[rival]))
 }
 
 fn Board.reclaim_from(edit self, index: Size, rival: Size) -> Bool {
@@ -620,6 +616,8 @@ fn Board.reclaim_from(edit self, index: Size, rival: Size) -> Bool {
 // The part of a control's target that a rival can't ask for.
 fn Board.kept(self, index: Size, rival: Size) -> Rect {
   require index < @plots.size, rival < @plots.size
+
+  if not are_equals(@plots, rival, index) { return @targets[index] }
 
   giving.kept(@targets[index], @plots[index].face, @plots[rival].face, @targets[rival])
 }
