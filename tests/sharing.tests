@@ -156,3 +156,21 @@ test "so does one that has to borrow from its gap to a third icon" {
   expect map.control_at(Point { x: 42, y: 46 }) == 0
   expect map.too_small() == [TooSmall { control: 2, width: 34, height: 44 }]
 }
+
+test "two icons halve the room between four cards, which never grow" {
+  icons = [Rect(0, 0, 20, 20), Rect(60, 0, 20, 20)]
+  cards = [(-52, -52), (-52, 23), (82, -52), (82, 23)].map(((x, y)) => Rect(x, y, 50, 50))
+  map = HitMap((icons + cards).map(bounds => Control { bounds }), 44)
+  expect map.areas[0].target == Rect(-2, -12, 42, 44)
+  expect map.areas[1].target == Rect(40, -12, 42, 44)
+  expect map.too_small().map(entry => entry.control) == [0, 1]
+}
+
+test "two icons beside cards meet in the middle of their gap, and both fit" {
+  icons: List<Rect> = [Rect(12, 46, 12, 12), Rect(6, 8, 20, 20)]
+  cards = [Rect(-6, -58, 50, 50), Rect(26, 32, 50, 50)]
+  map = HitMap((icons + cards).map(bounds => Control { bounds }), 44)
+  expect map.too_small() == []
+  expect map.control_at(Point { x: 15, y: 36 }) == 1
+  expect map.control_at(Point { x: 15, y: 37 }) == 0
+}
