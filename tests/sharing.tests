@@ -174,3 +174,47 @@ test "two icons beside cards meet in the middle of their gap, and both fit" {
   expect map.control_at(Point { x: 15, y: 36 }) == 1
   expect map.control_at(Point { x: 15, y: 37 }) == 0
 }
+
+// Squares that are just off some corners of the icons, and so wedge them in slots. None overlap.
+fn random_jaws(edit rng: random.Rng, icons: [Rect], side: Int) -> List<Rect> {
+  var jaws = List<Rect>()
+  for icon in icons {
+    for _ in 0..3 {
+      x = if rng.below(2) == 0 {
+        icon.left - side - rng.below(6)
+      } else {
+        icon.right + rng.below(6)
+      }
+
+      y = if rng.below(2) == 0 {
+        icon.top - side - rng.below(6)
+      } else {
+        icon.bottom + rng.below(6)
+      }
+
+      jaw = Rect(x, y, side, side)
+      if not jaws.any(other => other.overlaps(jaw)) { jaws.push(jaw) }
+    }
+  }
+
+  jaws
+}
+
+test "a control that never grows affects its neighbors just as a cover does" (seed: u32) {
+  var rng = random.new(seed)
+  (side, is_pinned) = each((44, false), (30, true))
+  is_risky = each(false, true)
+  for _ in 0..10 {
+    icons = List.filled_by(3, _ => Rect(rng.below(80), rng.below(80), 20, 20))
+    jaws = random_jaws(edit rng, icons, side)
+    controls = icons.map(bounds => Control { bounds, is_risky })
+    var cards = jaws.map(bounds => Control { bounds, layer: 1, is_risky })
+    if is_pinned {
+      for edit card in cards { card.clip = card.bounds }
+    }
+
+    covers = jaws.map(bounds => Cover { bounds, layer: 1 })
+    expect HitMap(controls + cards, 44).areas[..icons.size].map(area => area.target)
+      == HitMap(controls, 44, covers).areas.map(area => area.target)
+  }
+}
