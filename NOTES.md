@@ -32,7 +32,7 @@ None.
 - Nearness is measured in a straight line, to what can be seen of each control. A risky control that's partly hidden measures from the visible rectangle that it grows from.
 - A risky control that has to trade width for height to avoid near misses takes a rectangle that holds most of a minimum-sized square. Of several that do, it may not be the best centered.
 - Controls that meet corner to corner grow sideways first.
-- A control grows only as far as it needs to, so a large one leaves its half of a gap to a small safe neighbor.
+- A control grows only as far as it needs to, so a large one leaves its half of a gap to a small safe neighbor. One that never grows, because it's large or has no room, affects how its rivals share space only as a cover would.
 - A higher layer has no priority over free space. Only visible parts, backings and covers block.
 - A partly hidden control grows from the visible rectangle that gives it the best target, and is measured by that target. The best is the one that holds most of a minimum-sized square.
 - When two controls that are still too small could move into the same free space, each is sure of its own half. What's over, such as an odd pixel, goes to the one nearer the top, and then the one nearer the left.

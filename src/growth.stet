@@ -89,11 +89,12 @@ pub spec fn is_settled(own: Plot, targets: [Rect], index: Int, minimum: Int) -> 
   }
 }
 
-// Whether two controls have the same right to the space between them.
+// Whether another control has the same right to the space between them. One that never grows has
+// no use for any.
 pub fn are_equals(plots: [Plot], index: Size, other: Size) -> Bool {
   require index < plots.size, other < plots.size
 
-  plots[other].is_risky == plots[index].is_risky and not plots[other].anchors.is_empty()
+  plots[other].is_risky == plots[index].is_risky and plots[other].can_grow
 }
 
 // Returns all that's no farther toward a rival than half of the gap. If it's off to one side that
@@ -156,9 +157,9 @@ pub spec fn leaves_alone(
     }
 }
 
-// Whether a control is one of the safe ones or the risky ones, and can be seen.
+// Whether a control is one of the safe ones or the risky ones, and can grow.
 spec fn is_grower(plots: [Plot], index: Int, is_risky: Bool) -> Bool {
-  shows(plots, index) and plots[index].is_risky == is_risky
+  shows(plots, index) and plots[index].is_risky == is_risky and plots[index].can_grow
 }
 
 // Each safe control, or else each risky one, started from an anchor, and the rest haven't moved.
@@ -311,7 +312,7 @@ fn Board.grow_group(edit self, is_risky: Bool) {
   while @adjust(growers) { @settle(growers) }
 }
 
-// Returns the safe or the risky controls that can be seen, in reading order.
+// Returns the safe or the risky controls that can grow, in reading order.
 fn Board.growers(self, is_risky: Bool) -> List<Size> {
   claim all_show(result, @plots) and every index in result { @plots[index].is_risky == is_risky }
   claim every index, own in @plots {
@@ -324,7 +325,7 @@ fn Board.growers(self, is_risky: Bool) -> List<Size> {
       grower < index and shows(@plots, grower) and @plots[grower].is_risky == is_risky
     }
 
-    if own.is_risky == is_risky and not own.anchors.is_empty() { growers.push(index) }
+    if own.is_risky == is_risky and own.can_grow { growers.push(index) }
   }
 
   growers.sort_by(index => fit.reading_order(@targets[index]))
@@ -392,23 +393,11 @@ fn Board.advance(edit self, index: Size, side: Side) -> Bool {
   claim @keeps_the_rest(old self, [index])
 
   target = @targets[index]
-  if target.length(side) >= @minimum { return false }
-
-  grown = nudged(target, side, @plots[index].reach)
-  if grown == target or not @is_free(index, grown) { return false }
+  grown = @plots[index].nudged(target, side, @minimum) else return false
+  if @is_taken(index, grown) { return false }
   proof rules.comfort_rises(target, grown, @minimum)
   @targets[index] = grown
   true
-}
-
-fn nudged(target: Rect, side: Side, reach: Rect) -> Rect {
-  wider = target.widened(1, reach)
-  match side {
-    :left => Rect { ..target, left: wider.left }
-    :right => Rect { ..target, right: wider.right }
-    :top => Rect { ..target, top: wider.top }
-    :bottom => Rect { ..target, bottom: wider.bottom }
-  }
 }
 
 // Inflating can wedge a target in a narrow slot, when there's more room beside it. So this moves
@@ -643,8 +632,9 @@ fn Board.place(edit self, index: Size, target: Rect) {
   @targets[index] = target
 }
 
-fn Board.is_free(self, index: Size, target: Rect) -> Bool {
+// Whether another control's target overlaps a rectangle in this one's reach.
+fn Board.is_taken(self, index: Size, rect: Rect) -> Bool {
   require index < @plots.size
 
-  @plots[index].allows(target) and not @rivals[index].any(rival => @targets[rival].overlaps(target))
+  @rivals[index].any(rival => @targets[rival].overlaps(rect))
 }

@@ -1,6 +1,6 @@
 // The room that each control may grow in, before any of it is shared out.
 
-import ./geometry { Point, Rect }
+import ./geometry { Point, Rect, Side }
 import ./nearness
 import ./region
 import ./rules
@@ -17,6 +17,7 @@ pub data Plot {
   walls: List<Rect>,    // The target stays out of these.
   shunned: List<Rect>,  // Each pixel of the target is nearer to that anchor than to any of these.
   is_risky: Bool,
+  can_grow: Bool,  // It's too small, and would have some room if no other control grew.
 } where every anchor in anchors { not anchor.is_empty() }
 
 pub fn Plot.allows(self, target: Rect) -> Bool {
@@ -26,6 +27,26 @@ pub fn Plot.allows(self, target: Rect) -> Bool {
       or @anchors.any(
         anchor => target.contains(anchor) and nearness.is_clear(target, anchor, @shunned)
       ))
+}
+
+// Moves one side of a target out by a pixel, or returns none if it can't or needn't move.
+pub fn Plot.nudged(self, target: Rect, side: Side, minimum: MinimumSize) -> Rect? {
+  if target.length(side) >= minimum { return none }
+
+  wider = target.widened(1, @reach)
+  grown = match side {
+    :left => Rect { ..target, left: wider.left }
+    :right => Rect { ..target, right: wider.right }
+    :top => Rect { ..target, top: wider.top }
+    :bottom => Rect { ..target, bottom: wider.bottom }
+  }
+
+  if grown != target and @allows(grown) { grown } else { none }
+}
+
+fn Plot.would_grow(self, minimum: MinimumSize) -> Bool {
+  @anchors.all(anchor => min(anchor.width(), anchor.height()) < minimum)
+    and @anchors.any(anchor => Side.all.any(side => @nudged(anchor, side, minimum) is not none))
 }
 
 pub spec fn Plot.is_open(self, point: Point) -> Bool {
@@ -149,6 +170,7 @@ pub fn survey(
       walls: [],
       shunned: [],
       is_risky: control.is_risky,
+      can_grow: false,
     }
   }
 
@@ -162,7 +184,18 @@ pub fn survey(
 
   walls = walls_of(controls, covers, visible, seen, index, reach)
   shunned = shunned_by(controls, covers, seen, index, anchors, reach)
-  Plot { face, anchors, reach, walls, shunned, is_risky: control.is_risky }
+  var own = Plot {
+    face,
+    anchors,
+    reach,
+    walls,
+    shunned,
+    is_risky: control.is_risky,
+    can_grow: true,
+  }
+
+  own.can_grow = own.would_grow(minimum)
+  own
 }
 
 // Returns the covers, the other controls and the backings that are in a control's way.
