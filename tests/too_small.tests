@@ -43,3 +43,42 @@ test "a card is measured by the room between its buttons, however they're stagge
   expect map.areas[0].target == Rect(20, 0, 50, 60)
   expect map.too_small().map(entry => entry.control) == [1, 2]
 }
+
+const phone = Rect(0, 0, 390, 844)
+
+fn all_backing(backing: Rect) -> Control { Control { bounds: Rect(0, 0, 0, 0), backing } }
+
+fn chip_with_cross(chip: Rect, cross: Rect) -> HitMap {
+  HitMap([Control { ..all_backing(chip), clip: phone }, Control { bounds: cross, clip: phone }], 44)
+}
+
+test "a chip is reported as 0 by 0 if its cross takes all of it" {
+  map = chip_with_cross(Rect(100, 100, 32, 24), Rect(112, 104, 16, 16))
+  expect map.areas[1].target == Rect(98, 90, 44, 44)
+  expect map.areas[0].target is none and map.areas[0].pieces == []
+  expect map.too_small() == [TooSmall { control: 0, width: 0, height: 0 }]
+}
+
+test "a longer chip is reported with what its cross leaves, unless a finger fits there" {
+  cross = Rect(176, 108, 16, 16)
+  expect chip_with_cross(Rect(100, 100, 100, 32), cross).too_small()
+    == [TooSmall { control: 0, width: 62, height: 32 }]
+  expect chip_with_cross(Rect(100, 100, 100, 44), cross).too_small() == []
+}
+
+test "a small control that's all backing is reported, unless it's hidden" {
+  dot = all_backing(Rect(0, 0, 10, 10))
+  expect HitMap([dot], 44).too_small() == [TooSmall { control: 0, width: 10, height: 10 }]
+  expect HitMap([dot], 44, [Cover { bounds: Rect(0, 0, 10, 10), layer: 1 }]).too_small() == []
+  expect HitMap([Control { ..dot, clip: Rect(0, 50, 390, 700) }], 44).too_small() == []
+}
+
+test "a row whose bounds are scrolled away isn't reported, though a strip of its backing shows" {
+  row = Control {
+    bounds: Rect(16, 22, 240, 20),
+    backing: Rect(0, 0, 390, 64),
+    clip: Rect(0, 50, 390, 700),
+  }
+
+  expect HitMap([row], 44).too_small() == []
+}
