@@ -2,8 +2,8 @@
 
 import touchtargets { Control, Cover, HitMap, Point, Rect, TooSmall }
 import ./screens {
-  Screen, barred_pixels, canvas, is_in_target, map_of, paint, paint_backings, pixels, random_screen,
-  safe_pixels, small_targets, squared_distance,
+  Screen, barred_pixels, canvas, comfort, is_in_target, map_of, paint, paint_backings, pixels,
+  random_screen, safe_pixels, small_targets, squared_distance,
 }
 
 test "no pixel is in two pieces, and a tap goes to the area that has it" (seed: u32) {
@@ -104,7 +104,46 @@ test "a small target is reported, unless a backing gives its control room for a 
     if screen.controls[entry.control].backing is none or not has_square { expected.push(entry) }
   }
 
-  expect map.too_small() == expected
+  expect map.too_small().filter(entry => not screen.controls[entry.control].bounds.is_empty())
+    == expected
+}
+
+// The width and the height of each rectangle that's made of these pixels, and can't be wider.
+fn sizes_in(points: Set<Point>) -> List<(Int, Int)> {
+  var sizes = List<(Int, Int)>()
+  for corner in points {
+    var width = canvas.width(), height = 0
+    while points.has(Point { ..corner, y: corner.y + height }) {
+      var run = 0
+      while points.has(Point { x: corner.x + run, y: corner.y + height }) { run += 1 }
+      width = min(width, run)
+      height += 1
+      sizes.push((width, height))
+    }
+  }
+
+  sizes
+}
+
+test "a control that's all backing is reported just if it shows, and holds no square" (seed: u32) {
+  var screen = random_screen(seed)
+  for index, edit control in screen.controls {
+    if index % 2 == 0 { control.bounds.right = control.bounds.left }
+  }
+
+  map = map_of(screen)
+  showing = paint_backings(screen).values()
+  var expected = List<TooSmall>()
+  for control, area in map.areas {
+    if not screen.controls[control].bounds.is_empty() or not showing.has(control) { continue }
+    (width, height) = sizes_in(Set.of(area.pieces.flat_map(pixels)))
+        .max_by(size => (comfort(Rect(0, 0, size.0, size.1), screen.minimum), size))
+      else (0, 0)
+    if min(width, height) < screen.minimum { expected.push(TooSmall { control, width, height }) }
+  }
+
+  expect map.too_small().filter(entry => screen.controls[entry.control].bounds.is_empty())
+    == expected
 }
 
 test "a control in full view is reported only if no free square fits around it" (seed: u32) {
@@ -114,7 +153,9 @@ test "a control in full view is reported only if no free square fits around it" 
   for entry in map.too_small() {
     control = screen.controls[entry.control]
     face = control.bounds.intersection(control.clip)
-    if control.is_risky or pixels(face).any(point => picture.get(point) != entry.control) {
+    if control.is_risky
+        or control.bounds.is_empty()
+        or pixels(face).any(point => picture.get(point) != entry.control) {
       continue
     }
 
