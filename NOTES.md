@@ -10,7 +10,7 @@ None.
 4. No control grows under a layer that covers it, or out on the far side. Nor is it forgiven a tap there.
 5. A risky control never takes contested space from a safe one: its growth costs a safe one no area, and with any tolerance it gets no tap that's as near to a safe one as to itself. A backing that shows counts as part of its safe owner, even where another control has grown over it.
 6. Rivals share a gap evenly, and a control that's blocked on one side uses the room on the other.
-7. Every control whose target is still too small is reported, and no other. The exception is one with a backing whose whole area holds a square of the minimum size.
+7. A control whose target is still too small is reported, unless it has a backing and its whole area holds a square of the minimum size. A control with empty bounds whose backing shows is reported exactly when its area holds no such square. No other is.
 8. A tap on a backing that shows goes to its owner, or to a safe control that sits on it. It never goes to nobody, to a neighbor or to a risky control.
 9. A tap that goes to a control without a tolerance goes to the same one with any tolerance.
 10. No tap goes to a control whose hit area is farther away than the tolerance.
@@ -26,7 +26,7 @@ None.
 - A visible safe control holds back a risky one even from the other side of a cover, or of a clip's edge. Nearness ignores what lies between them.
 - A backing has its control's layer, clip and place in the list, and hides and is hidden as bounds are. It isn't part of the visible part, so gaps aren't measured from it.
 - A control sits on a backing if it's in front of it and its bounds overlap it. A part that's clipped away doesn't count, but one that's only hidden does. Where a backing shows, only its owner and the safe controls that sit on it may grow.
-- What's left of a backing that shows goes to its owner, even one that has no target. One with no target isn't reported.
+- What's left of a backing that shows goes to its owner, even one that has no target. For the report, a backing still shows where another control has grown over it.
 - A risky control can't have a backing, even an empty one.
 - The odd pixel of a gap goes to the control on the right, or below. A control that needs an odd number of pixels takes the extra one on its left, or above.
 - Nearness is measured in a straight line, to what can be seen of each control. A risky control that's partly hidden measures from the visible rectangle that it grows from.

@@ -32,7 +32,7 @@ demo/main.stet is a whole program to start from, with layers and a cover. `stet 
 | `map.has_backing[i]` | Whether control `i` was given a backing. |
 | `map.layout` | The controls and covers that the map was made from, and what shows of each control. Maps with different layouts aren't equal. |
 | `map.control_at(point, tolerance)` | The index of the control that a tap belongs to, or none. `tolerance` is how far it may miss, and is 0 by default. |
-| `map.too_small()` | The visible controls whose target is narrower or shorter than the minimum, in order, with the size that each reached. One with a backing is left out if its whole area holds a square of the minimum size. |
+| `map.too_small()` | The visible controls whose target is narrower or shorter than the minimum, in order, with the size that each reached. One with a backing is left out if its whole area holds a square of the minimum size. One with empty bounds is listed if its backing shows and its area holds no such square. |
 
 Numbers are whole pixels, so pass device pixels if your layout has fractions. A `Rect` has its left and top edges but not its right and bottom ones. The minimum size is from 1 to 65,535, a tolerance is from 0 to 65,535, and coordinates are within ±2^59. A number out of range, a negative width or height, or a backing on a risky control panics where it's passed in.
 
@@ -58,7 +58,7 @@ test "a star on a mail row" {
 
 **Choose as the row's bounds just what must stay its own,** such as its label, and give the whole row as the backing.
 - Don't stretch the bounds under or up to a button, since it can't grow over them. The row grows from its bounds too, and gaps are measured from them.
-- If nothing has to stay its own, as with a scrim or a map, give it empty bounds. It gets whatever its buttons leave, but it has no target, and so is never reported.
+- If nothing has to stay its own, as with a scrim or a map, give it empty bounds. It gets whatever its buttons leave, and has no target. If no square of the minimum size is left, it's reported with the size of the rectangle that holds most of one, or as 0 by 0 if nothing is left.
 - List the row before its buttons, or put it on a lower layer. Otherwise its backing hides them.
 
 A backing has its control's layer and clip. A control *sits on* it if it's in front, and its bounds overlap the backing within that clip. Only the owner and the safe controls that sit on a backing may grow where it shows, so a star takes no taps from the next row, and a Delete in the middle of a row doesn't grow at all.

@@ -3,6 +3,7 @@
 pub module
 
 import ./src/distance
+import ./src/fit
 import ./src/forgiveness
 import ./src/geometry
 import ./src/growth
@@ -81,6 +82,14 @@ pub fn HitArea.has(self, point: Point) -> Bool {
   claim result == region.has(@pieces, point)
 
   @pieces.any(piece => piece.has(point))
+}
+
+// Returns the rectangle in an area that holds most of a minimum-sized square, and of several, the
+// widest and then the tallest. It's empty if the area is.
+fn HitArea.roomiest(self, minimum: MinimumSize) -> Rect {
+  region.maximal_in(@pieces)
+      .max_by(room => (fit.comfort(room, minimum), room.width(), room.height()))
+    else geometry.nowhere
 }
 
 // The hit areas of one screen. A control is known by its index in the list that the map was made
@@ -339,8 +348,17 @@ fn HitMap.forgive(self, tap: Point, tolerance: Tolerance) -> Size? {
   winner
 }
 
-// A control whose target is too narrow or too short, and the size that it did reach.
+// A control that's too narrow or too short, and the size that it did reach. That's the size of its
+// target, or if it's all backing, of the roomiest rectangle in its area.
 pub data TooSmall { control: Size, width: Length, height: Length }
+
+// Whether a control has empty bounds, and some of its backing shows.
+fn HitMap.is_all_backing(self, index: Size) -> Bool {
+  require index < @areas.size
+
+  @layout.controls[index].bounds.is_empty()
+    and @layout.seen[index].any(piece => not piece.is_empty())
+}
 
 // Lists the controls that didn't reach the minimum size, in order. A hidden control isn't listed,
 // since nobody aims at it. Nor is one with a backing, if its area holds a square of that size.
@@ -373,6 +391,9 @@ pub fn HitMap.too_small(self) -> List<TooSmall> {
     if area.target is some(target) and min(target.width(), target.height()) < @minimum_size {
       if @has_backing[control] and region.holds_square(area.pieces, @minimum_size) { continue }
       report.push(TooSmall { control, width: target.width(), height: target.height() })
+    } else if @is_all_backing(control) and not region.holds_square(area.pieces, @minimum_size) {
+      room = area.roomiest(@minimum_size)
+      report.push(TooSmall { control, width: room.width(), height: room.height() })
     }
   }
 

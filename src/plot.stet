@@ -309,23 +309,7 @@ fn anchors_of(controls: [Control], covers: [Cover], index: Size) -> List<Rect> {
 
   face = controls[index].clipped_bounds()
   holes = scene.in_front_of(controls, covers, index, face)
-  var anchors: List<Rect> = [face]
-  for at, hole in holes {
-    invariant every point: Point {
-      region.has(anchors, point) == (face.has(point) and not region.has(holes[..at], point))
-    }
-
-    invariant region.none_nested(anchors)
-    invariant every rect: Rect {
-      if not rect.is_empty() {
-        region.holds(anchors, rect)
-          == (face.contains(rect) and every done in holes[..at] { not rect.overlaps(done) })
-      }
-    }
-
-    anchors = region.maximal_without(anchors, hole)
-  }
-
+  anchors = region.maximal_without_all(face, holes)
   prove every rect: Rect {
     rules.shows_all_of(controls, covers, index, rect)
       == (not rect.is_empty() and region.holds(anchors, rect))

@@ -306,6 +306,32 @@ pub fn maximal_without(rooms: [Rect], hole: Rect) -> List<Rect> {
   distant + beside
 }
 
+// Returns the maximal rectangles of a rectangle with many holes cut out.
+pub fn maximal_without_all(whole: Rect, holes: [Rect]) -> List<Rect> {
+  proved require not whole.is_empty()
+
+  claim none_empty(result) and none_nested(result)
+  claim every point: Point {
+    has(result, point) == (whole.has(point) and not has(holes, point))
+  }
+
+  claim every rect: Rect {
+    if not rect.is_empty() {
+      holds(result, rect)
+        == (whole.contains(rect) and every hole in holes { not rect.overlaps(hole) })
+    }
+  }
+
+  var rooms: List<Rect> = [whole]
+  for hole in holes { rooms = maximal_without(rooms, hole) }
+  rooms
+}
+
+// Returns the maximal rectangles of a region, which may lie across several of its pieces.
+pub fn maximal_in(pieces: [Rect]) -> List<Rect> {
+  maximal_without_all(geometry.everywhere, without_all(geometry.everywhere, pieces))
+}
+
 // Whether a part touches a hole, and lies in one of the rooms that the hole cuts.
 spec fn is_cut_from(part: Rect, rooms: [Rect], hole: Rect) -> Bool {
   part.overlaps(hole.widened(1, geometry.everywhere))

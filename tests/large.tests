@@ -1,4 +1,4 @@
-import touchtargets { Control, HitMap, Rect }
+import touchtargets { Control, HitMap, Rect, TooSmall }
 
 fn grid(side: Int) -> List<Control> {
   List.filled_by(side * side, at => Control {
@@ -41,7 +41,7 @@ test "a risky control between two safe ones finds its best target at the largest
 test "a backing keeps every pixel between the targets of the many pins on it" {
   screen = Rect(-12, -12, 740, 740)
   map = HitMap([Control { bounds: Rect(0, 0, 0, 0), backing: screen }] + grid(30), 22)
-  expect map.too_small() == []
+  expect map.too_small() == [TooSmall { control: 0, width: 740, height: 13 }]
   pixel_count = map.areas[0].pieces.sum(piece => piece.width() * piece.height())
   expect pixel_count == 740 * 740 - 30 * 30 * 22 * 22
 }
