@@ -1,4 +1,6 @@
-import touchtargets { Control, HitMap, Rect, TooSmall }
+import random
+import touchtargets { Control, Cover, HitMap, Rect, TooSmall }
+import ./screens { transposed }
 
 fn grid(side: Int) -> List<Control> {
   List.filled_by(side * side, at => Control {
@@ -44,4 +46,33 @@ test "a backing keeps every pixel between the targets of the many pins on it" {
   expect map.too_small() == [TooSmall { control: 0, width: 740, height: 13 }]
   pixel_count = map.areas[0].pieces.sum(piece => piece.width() * piece.height())
   expect pixel_count == 740 * 740 - 30 * 30 * 22 * 22
+}
+
+// Bars of unequal lengths, which stand, hang or float, and may be in order of length.
+fn random_bars(edit rng: random.Rng, count: Int, chart: Rect) -> List<Rect> {
+  var lengths = List.filled_by(count, _ => 1 + rng.below(chart.height() - 1))
+  slope = rng.below(3) - 1
+  lengths.sort_by(length => slope * length)
+  footing = rng.below(3)
+  List.filled_by(count, at => {
+    spare = chart.height() - lengths[at]
+    Rect(4 * at, [0, spare, rng.below(spare)][footing], 3, lengths[at])
+  })
+}
+
+// Every neighbor reads through the pieces, so their number decides both time and memory.
+test "whatever lies on a chart, it's cut into only a few pieces for each" (seed: u32) {
+  var rng = random.new(seed)
+  chart = Rect(0, 0, 400, 400)
+  var bars = random_bars(edit rng, 100, chart)
+  if rng.below(2) == 0 { bars = bars.map(transposed) }
+  if rng.below(2) == 0 { bars.reverse() }
+  under = each(Control { bounds: chart }, Control { bounds: Rect(0, 0, 0, 0), backing: chart })
+  map = if each(false, true) {
+    HitMap([under], 8, bars.map(bounds => Cover { bounds, layer: 1 }))
+  } else {
+    HitMap([under] + bars.map(bounds => Control { bounds }), 8)
+  }
+
+  expect map.layout.seen[0].size < 10 * bars.size and map.areas[0].pieces.size < 10 * bars.size
 }

@@ -2,14 +2,10 @@
 
 import random
 import touchtargets { Control, Cover, HitMap, Point, Rect, TooSmall }
-import ./screens { barred_pixels, comfort, map_of, padded, paint, random_screen }
+import ./screens { barred_pixels, comfort, map_of, padded, paint, random_screen, transposed }
 
 fn targets(controls: [Control], minimum: Int) -> List<Rect> {
   HitMap(controls, minimum).areas.filter_map(area => area.target)
-}
-
-fn transposed(rect: Rect) -> Rect {
-  Rect { left: rect.top, top: rect.left, right: rect.bottom, bottom: rect.right }
 }
 
 test "three rivals of unequal sizes halve both gaps, and the outer ones borrow" {
