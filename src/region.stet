@@ -125,7 +125,7 @@ spec fn area(rect: Rect) -> Int {
   rect.width() * rect.height()
 }
 
-// Cuts out the middle hole, and returns the parts around it.
+// Cuts out the middle hole, or a larger one that contains it, and returns the parts around that.
 fn Patch.cut(self) -> List<Patch> {
   require not @holes.is_empty()
 
@@ -136,7 +136,12 @@ fn Patch.cut(self) -> List<Patch> {
   claim are_separate(result, []) and every part in result { @rect.contains(part.rect) }
   claim result.sum(part => area(part.rect)) < area(@rect)
 
-  frame_around(@rect, @holes[@holes.size / 2]).map(part => Patch(part, @holes))
+  var cut = @rect.intersection(@holes[@holes.size / 2])
+  for hole in @holes {
+    if hole.contains(cut) { cut = @rect.intersection(hole) }
+  }
+
+  frame_around(@rect, cut).map(part => Patch(part, @holes))
 }
 
 // Returns a rectangle with many holes cut out. Calling `without` for each would scan every piece

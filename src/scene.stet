@@ -122,18 +122,7 @@ pub fn visible_part(controls: [Control], covers: [Cover], index: Size) -> List<R
   face = controls[index].clipped_bounds()
   if face.is_empty() { return [] }
 
-  var pieces: List<Rect> = [face]
-  holes = in_front_of(controls, covers, index, face)
-  for at, hole in holes {
-    invariant region.none_empty(pieces) and region.are_apart(pieces)
-    invariant every point: Point {
-      region.has(pieces, point) == (face.has(point) and not region.has(holes[..at], point))
-    }
-
-    pieces = region.without(pieces, hole)
-  }
-
-  pieces
+  region.without_all(face, in_front_of(controls, covers, index, face))
 }
 
 // Returns what shows of a control's backing, outside the targets that may have grown over it.

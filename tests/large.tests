@@ -74,5 +74,6 @@ test "whatever lies on a chart, it's cut into only a few pieces for each" (seed:
     HitMap([under] + bars.map(bounds => Control { bounds }), 8)
   }
 
-  expect map.layout.seen[0].size < 10 * bars.size and map.areas[0].pieces.size < 10 * bars.size
+  // The bars are halved seven times, and each time may add two pieces for each.
+  expect max(map.layout.seen[0].size, map.areas[0].pieces.size) < 14 * bars.size
 }
