@@ -75,3 +75,12 @@ test "a control that's cut in two grows from the part that has room" {
   map = HitMap([control], 44, [Cover { bounds: Rect(12, -100, 2, 200), layer: 1 }])
   expect map.areas[0].pieces == [Rect(0, 0, 12, 20), Rect(14, -12, 44, 44)]
 }
+
+test "a link's target is centered, if its neighbor ends up out of the way" {
+  links = [Rect(80, 110, 30, 12), Rect(120, 132, 16, 12)]
+  is_risky = each(false, true)
+  map = HitMap(links.map(bounds => Control { bounds, clip: Rect(0, 0, 170, 170), is_risky }), 44)
+  expect map.areas[0].target == Rect(73, 94, 44, 44)
+  expect map.areas[1].target == Rect(117, 116, 44, 44)
+  expect map.control_at(Point { x: 95, y: 127 }) == 0
+}
