@@ -302,3 +302,32 @@ test "no rival holds space past the middle that it could give to a small control
 test "nor does one of several icons in a crowd" (seed: u32) {
   for screen in crowded_screens(seed, 15) { expect_nothing_withheld(screen) }
 }
+
+fn expect_centered_if_free(screen: Screen) {
+  picture = paint(screen)
+  map = map_of(screen)
+  for index, control in screen.controls {
+    face = face_of(control)
+    if views(picture, index) != [face] { continue }
+
+    // The odd pixel goes on the left, and above.
+    var centered = copy face
+    while min(centered.width(), centered.height()) < screen.minimum {
+      if centered.width() < screen.minimum { centered.left -= 1 }
+      if centered.width() < screen.minimum { centered.right += 1 }
+      if centered.height() < screen.minimum { centered.top -= 1 }
+      if centered.height() < screen.minimum { centered.bottom += 1 }
+    }
+
+    expect map.areas[index].target == centered
+      or not lies_in(centered, free_pixels(screen, picture, map, index, face))
+  }
+}
+
+test "a control in full view has its centered rectangle, if that's free" (seed: u32) {
+  expect_centered_if_free(random_screen(seed))
+}
+
+test "so does one of several icons in a crowd" (seed: u32) {
+  for screen in crowded_screens(seed, 15) { expect_centered_if_free(screen) }
+}
