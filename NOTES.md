@@ -15,6 +15,7 @@ None.
 9. A tap that goes to a control without a tolerance goes to the same one with any tolerance.
 10. No tap goes to a control whose hit area is farther away than the tolerance.
 11. No control is left too small because a rival is past the middle of their gap, if that rival could give the space back and still have as good a target, with no third control moving. Rivals are controls of one kind, safe or risky.
+12. A control with nothing in front of it has its centered full-size rectangle whenever that's free, given the other targets as they end up. If it's clipped, that's centered on what's left.
 
 ## Other rules that a user would notice
 - Space is contested even when the safe control doesn't need it, so that a near miss on Save doesn't delete. A 20-pixel Delete that's 2 pixels under a wide Save gets only 24 pixels of width, and is reported.

@@ -334,7 +334,8 @@ fn width_to_match(best: Rect, target: Rect, minimum: MinimumSize) -> Int {
   comfort(best, minimum) / min(target.height(), minimum)
 }
 
-fn centered(anchor: Rect, room: Rect, minimum: MinimumSize) -> Rect {
+// Returns the target in a room that's as near to full size, and as well centered, as it can be.
+pub fn centered(anchor: Rect, room: Rect, minimum: MinimumSize) -> Rect {
   require room.contains(anchor)
 
   claim room.contains(result) and rules.is_grown_from(result, anchor, minimum)

@@ -563,10 +563,21 @@ fn Board.ceded(self, index: Size, starts: [Rect]) -> List<Rect> {
 fn Board.adjust(edit self, growers: [Size]) -> Bool {
   var has_changed = false
   for index in growers {
-    if @reclaim(index) { has_changed = true }
+    if @center(index) or @reclaim(index) { has_changed = true }
   }
 
   has_changed
+}
+
+// What pushed a target off center may have moved away since. This gives a control in full view its
+// centered target, or returns false if it has that already or there's no room.
+fn Board.center(edit self, index: Size) -> Bool {
+  own = @plots[index]
+  centered = fit.centered(own.face, geometry.everywhere, @minimum)
+  if centered == @targets[index] or not own.anchors.has(own.face) { return false }
+  if @is_taken(index, centered) or not own.allows(centered) { return false }
+  @targets[index] = centered
+  true
 }
 
 // Gives a small control a better target, with space from a rival that's past the middle of their
