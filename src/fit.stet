@@ -152,8 +152,12 @@ pub fn free_rooms(
     }
   }
 
-  obstacles = taken + own.walls
-  rooms = rooms_around(anchor, own.reach, obstacles)
+  // Most searches end here, and the rest are left with few obstacles that matter.
+  limit = hemmed_in(hemmed_in(own.reach, anchor, taken), anchor, own.walls)
+  if comfort(limit, minimum) < least { return [] }
+
+  obstacles = taken + own.walls.filter(wall => wall.overlaps(limit))
+  rooms = rooms_around(anchor, limit, obstacles)
   prove every rect: Rect {
     if is_free(rect, anchor, own, taken) { region.holds(rooms, rect) }
   } by {
@@ -181,11 +185,7 @@ fn rooms_around(anchor: Rect, reach: Rect, obstacles: [Rect]) -> List<Rect> {
     if region.has(result, point) { reach.has(point) and not region.has(obstacles, point) }
   }
 
-  // This leaves few obstacles for the loop below, where each one costs much more.
-  var bounded = reach
-  for obstacle in obstacles { bounded = stopped_by(obstacle, bounded, anchor) }
-
-  var rooms: List<Rect> = [bounded]
+  var rooms: List<Rect> = [reach]
   for obstacle in obstacles {
     if not rooms.any(room => room.overlaps(obstacle)) { continue }
     rooms = region.maximal_without(rooms, obstacle)
@@ -195,19 +195,22 @@ fn rooms_around(anchor: Rect, reach: Rect, obstacles: [Rect]) -> List<Rect> {
   rooms
 }
 
-// Ends a room at an obstacle that's straight across, up or down from the anchor.
-fn stopped_by(obstacle: Rect, room: Rect, anchor: Rect) -> Rect {
-  if not room.overlaps(obstacle) { return room }
+// Ends a room at each obstacle that's straight across, up or down from the anchor.
+fn hemmed_in(room: Rect, anchor: Rect, obstacles: [Rect]) -> Rect {
+  var left = room.left, top = room.top, right = room.right, bottom = room.bottom
+  for obstacle in obstacles {
+    if obstacle.is_empty() { continue }
 
-  if obstacle.top < anchor.bottom and anchor.top < obstacle.bottom {
-    if obstacle.right <= anchor.left { return Rect { ..room, left: obstacle.right } }
-    if anchor.right <= obstacle.left { return Rect { ..room, right: obstacle.left } }
-  } else if obstacle.left < anchor.right and anchor.left < obstacle.right {
-    if obstacle.bottom <= anchor.top { return Rect { ..room, top: obstacle.bottom } }
-    if anchor.bottom <= obstacle.top { return Rect { ..room, bottom: obstacle.top } }
+    if obstacle.top < anchor.bottom and anchor.top < obstacle.bottom {
+      if obstacle.right <= anchor.left { left = max(left, obstacle.right) }
+      if anchor.right <= obstacle.left { right = min(right, obstacle.left) }
+    } else if obstacle.left < anchor.right and anchor.left < obstacle.right {
+      if obstacle.bottom <= anchor.top { top = max(top, obstacle.bottom) }
+      if anchor.bottom <= obstacle.top { bottom = min(bottom, obstacle.top) }
+    }
   }
 
-  room
+  Rect { left, top, right, bottom }
 }
 
 // Returns the best target in one room. That's the best centered one, unless it would take a near

@@ -43,12 +43,22 @@ pub fn kept(target: Rect, own: Rect, rival: Rect, rival_target: Rect) -> Rect {
 // far back as it can go in each of the four directions.
 pub fn make_room(own: Party, rival: Party, minimum: MinimumSize) -> (Rect, Rect)? {
   for side in Side.all {
+    if not lies_beyond(own.plot, rival.plot, side) { continue }
     better = own.best_beside(rival.drawn_back(side, minimum), minimum, gain: 1) else continue
     moved = rival.best_beside(better, minimum) else panic("it fits where it drew back to")
     return (better, moved)
   }
 
   none
+}
+
+// Whether some anchor of a control is wholly on one side of some anchor of its rival.
+fn lies_beyond(own: Plot, rival: Plot, side: Side) -> Bool {
+  rival.anchors.any(other => own.anchors.any(anchor => is_beyond(anchor, other, side)))
+}
+
+fn is_beyond(rect: Rect, other: Rect, side: Side) -> Bool {
+  outside(inset(other, side), side).contains(rect)
 }
 
 // Returns its best target that avoids an obstacle, or none if that doesn't gain it so much comfort.
