@@ -84,11 +84,38 @@ pub fn HitArea.has(self, point: Point) -> Bool {
   @pieces.any(piece => piece.has(point))
 }
 
-// Returns the rectangle in an area that holds most of a minimum-sized square, and of several, the
-// widest and then the tallest. It's empty if the area is.
+// Whether this is the size of the rectangle in an area that holds most of a minimum-sized square,
+// and of several, the widest and then the tallest. For an empty area, that's 0 by 0.
+spec fn HitArea.is_roomiest(self, width: Int, height: Int, minimum: Int) -> Bool {
+  opaque
+
+  comfort = min(width, minimum) * min(height, minimum)
+  ((width, height) == (0, 0) or any room: Rect {
+    region.has_all(@pieces, room)
+      and (room.right - room.left, room.bottom - room.top) == (width, height)
+  })
+    and every rect: Rect {
+      if region.has_all(@pieces, rect) {
+        (rules.comfort(rect, minimum), rect.right - rect.left, rect.bottom - rect.top)
+          <= (comfort, width, height)
+      }
+    }
+}
+
 fn HitArea.roomiest(self, minimum: MinimumSize) -> Rect {
-  region.maximal_in(@pieces)
-      .max_by(room => (fit.comfort(room, minimum), room.width(), room.height()))
+  claim @is_roomiest(result.width(), result.height(), minimum)
+
+  rooms = region.maximal_in(@pieces)
+  prove every room in rooms { region.has_all(@pieces, room) }
+  prove every room in rooms {
+    every rect: Rect {
+      if room.contains(rect) { rules.comfort(rect, minimum) <= rules.comfort(room, minimum) }
+    }
+  } by {
+    rules.comfort_rises(rect, room, minimum)
+  }
+
+  rooms.max_by(room => (fit.comfort(room, minimum), room.width(), room.height()))
     else geometry.nowhere
 }
 
@@ -111,6 +138,10 @@ pub type HitMap {
   }
   // Nor do the pieces of one area.
   claim every area in @areas { region.are_apart(area.pieces) }
+  // A control with empty bounds has no target.
+  claim every index, area in @areas {
+    if @layout.controls[index].bounds.is_empty() { area.target is none }
+  }
 
 internal spec fn HitMap.targets(self) -> [Rect?] { @areas.map(area => area.target) }
 
@@ -187,6 +218,21 @@ pub fn HitMap.new(controls: [Control], minimum_size: MinimumSize, covers: [Cover
   claim every index, area in result.areas {
     if area.target is some(target) {
       rules.got_half_of_every_gap(controls, covers, result.targets(), index, target, minimum_size)
+    }
+  }
+
+  // No control is left too small by a rival that's past the middle of their gap, and could give
+  // the space back at no cost.
+  claim every index, area in result.areas {
+    if area.target is some(target) {
+      rules.has_nothing_to_get_back(controls, covers, result.targets(), index, target, minimum_size)
+    }
+  }
+
+  // A control in full view has its centered rectangle, if that's free.
+  claim every index, area in result.areas {
+    if area.target is some(target) {
+      rules.is_centered_if_free(controls, covers, result.targets(), index, target, minimum_size)
     }
   }
 
@@ -356,6 +402,12 @@ pub data TooSmall { control: Size, width: Length, height: Length }
 fn HitMap.is_all_backing(self, index: Size) -> Bool {
   require index < @areas.size
 
+  claim result == rules.is_all_backing(@layout.controls, @layout.covers, index) by {
+    prove every piece in @layout.seen[index] {
+      piece.is_empty() or region.has(@layout.seen[index], Point { x: piece.left, y: piece.top })
+    }
+  }
+
   @layout.controls[index].bounds.is_empty()
     and @layout.seen[index].any(piece => not piece.is_empty())
 }
@@ -372,13 +424,26 @@ pub fn HitMap.too_small(self) -> List<TooSmall> {
     }
   }
 
+  // One that's all backing is listed if no finger fits in its area.
+  claim every index, area in @areas {
+    if rules.is_all_backing(@layout.controls, @layout.covers, index)
+        and not area.holds_square(@minimum_size) {
+      result.any(entry => entry.control == index)
+    }
+  }
+
   claim every entry in result {
-    entry.control < @areas.size
-      and @areas[entry.control].target is some(target)
-      and entry.width == target.right - target.left
-      and entry.height == target.bottom - target.top
-      and (entry.width < @minimum_size or entry.height < @minimum_size)
-      and not (@has_backing[entry.control] and @areas[entry.control].holds_square(@minimum_size))
+    @areas.get(entry.control) is some(area)
+      and if area.target is some(target) {
+        entry.width == target.right - target.left
+          and entry.height == target.bottom - target.top
+          and (entry.width < @minimum_size or entry.height < @minimum_size)
+          and not (@has_backing[entry.control] and area.holds_square(@minimum_size))
+      } else {
+        rules.is_all_backing(@layout.controls, @layout.covers, entry.control)
+          and not area.holds_square(@minimum_size)
+          and area.is_roomiest(entry.width, entry.height, @minimum_size)
+      }
   }
 
   // They're in the order of the controls, so none is listed twice.

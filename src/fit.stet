@@ -131,8 +131,25 @@ fn candidates_around(
   candidates
 }
 
+// Returns the free rooms around each of a control's anchors.
+pub fn all_free_rooms(own: Plot, taken: [Rect], least: Int, minimum: MinimumSize) -> List<Rect> {
+  proved require own.has_room_for_anchors()
+
+  claim every anchor in own.anchors {
+    every rect: Rect {
+      if is_free(rect, anchor, own, taken) and rules.comfort(rect, minimum) >= least {
+        region.holds(result, rect)
+      }
+    }
+  }
+
+  var rooms = List<Rect>()
+  for anchor in own.anchors { rooms.append(free_rooms(anchor, own, taken, least, minimum)) }
+  rooms
+}
+
 // Returns the rooms around an anchor that are large enough for a target of the least comfort.
-pub fn free_rooms(
+fn free_rooms(
   anchor: Rect,
   own: Plot,
   taken: [Rect],
@@ -154,6 +171,18 @@ pub fn free_rooms(
 
   // Most searches end here, and the rest are left with few obstacles that matter.
   limit = hemmed_in(hemmed_in(own.reach, anchor, taken), anchor, own.walls)
+  prove every rect: Rect {
+    if is_free(rect, anchor, own, taken) {
+      limit.contains(rect) and rules.comfort(rect, minimum) <= rules.comfort(limit, minimum)
+    }
+  } by {
+    prove rect.has(rect.corner()) and rect.has(rect.far_corner())
+    region.overlap_has_point(rect, taken)
+    region.overlap_has_point(rect, own.walls)
+    prove limit.contains(rect)
+    rules.comfort_rises(rect, limit, minimum)
+  }
+
   if comfort(limit, minimum) < least { return [] }
 
   obstacles = taken + own.walls.filter(wall => wall.overlaps(limit))
@@ -161,8 +190,15 @@ pub fn free_rooms(
   prove every rect: Rect {
     if is_free(rect, anchor, own, taken) { region.holds(rooms, rect) }
   } by {
-    prove rect.has(rect.corner()) and rect.has(rect.far_corner())
     region.overlap_has_point(rect, obstacles)
+  }
+
+  prove every room in rooms {
+    every rect: Rect {
+      if room.contains(rect) { rules.comfort(rect, minimum) <= rules.comfort(room, minimum) }
+    }
+  } by {
+    rules.comfort_rises(rect, room, minimum)
   }
 
   rooms.filter(room => comfort(room, minimum) >= least)
@@ -197,6 +233,17 @@ fn rooms_around(anchor: Rect, reach: Rect, obstacles: [Rect]) -> List<Rect> {
 
 // Ends a room at each obstacle that's straight across, up or down from the anchor.
 fn hemmed_in(room: Rect, anchor: Rect, obstacles: [Rect]) -> Rect {
+  proved require room.contains(anchor), not anchor.is_empty()
+
+  claim room.contains(result) and result.contains(anchor)
+  claim every rect: Rect {
+    if room.contains(rect)
+        and rect.contains(anchor)
+        and not obstacles.any(obstacle => rect.overlaps(obstacle)) {
+      result.contains(rect)
+    }
+  }
+
   var left = room.left, top = room.top, right = room.right, bottom = room.bottom
   for obstacle in obstacles {
     if obstacle.is_empty() { continue }

@@ -1,9 +1,10 @@
 // Finds how a control can give back space that's past the middle of a gap, at no cost to itself.
 
 import ./fit
-import ./geometry { Coordinate, Rect, Side }
-import ./nearness
+import ./geometry { Coordinate, Point, Rect, Side }
 import ./plot { MinimumSize, Plot }
+import ./region
+import ./rules
 
 // One of two rivals, while every other control stands still.
 pub data Party {
@@ -12,29 +13,49 @@ pub data Party {
   taken: List<Rect>,  // What it has to stay out of, wherever the other one moves.
 }
 
+// Whether it could have a rectangle as its target, if the other one were out of the way.
+pub spec fn Party.could_have(self, rect: Rect) -> Bool {
+  not @plot.anchors.is_empty()
+    and @plot.fits(rect)
+    and every other in @taken { not rect.overlaps(other) }
+}
+
+// The same, and it would gain at least so much comfort.
+pub spec fn Party.would_gain(self, rect: Rect, gain: Int, minimum: Int) -> Bool {
+  opaque
+
+  @could_have(rect) and rules.comfort(rect, minimum) >= rules.comfort(@target, minimum) + gain
+}
+
+pub spec fn Party.may_move_to(self, rect: Rect, gain: Int, minimum: Int) -> Bool {
+  @would_gain(rect, gain, minimum)
+    and any anchor in @plot.anchors { rules.is_grown_from(rect, anchor, minimum) }
+}
+
 // Returns the part of a control's target that isn't past the middle of its gap to a rival. One
 // that's off a corner lies in two directions. In each, the gap that counts is the one on that axis
 // if their targets meet there, and otherwise the larger one. The odd pixel goes right, or down.
 pub fn kept(target: Rect, own: Rect, rival: Rect, rival_target: Rect) -> Rect {
-  larger = nearness.gap(own, rival)
+  claim every point: Point {
+    result.has(point)
+      == (target.has(point) and not rules.is_past_middle(point, own, target, rival, rival_target))
+  }
+
+  (across, down) = gaps(own, rival)
+  (between_across, between_down) = gaps(target, rival_target)
+  wide = if between_across >= 0 { across } else { max(across, down) }
+  tall = if between_down >= 0 { down } else { max(across, down) }
   var half = geometry.everywhere
-  if rival.right <= own.left {
-    gap = if rival_target.right <= target.left { own.left - rival.right } else { larger }
-    half.left = max(half.left, own.left - (gap + 1) / 2)
-  } else if own.right <= rival.left {
-    gap = if target.right <= rival_target.left { rival.left - own.right } else { larger }
-    half.right = min(half.right, own.right + gap / 2)
-  }
-
-  if rival.bottom <= own.top {
-    gap = if rival_target.bottom <= target.top { own.top - rival.bottom } else { larger }
-    half.top = max(half.top, own.top - (gap + 1) / 2)
-  } else if own.bottom <= rival.top {
-    gap = if target.bottom <= rival_target.top { rival.top - own.bottom } else { larger }
-    half.bottom = min(half.bottom, own.bottom + gap / 2)
-  }
-
+  if rival.right <= own.left { half.left = max(half.left, own.left - (wide + 1) / 2) }
+  if own.right <= rival.left { half.right = min(half.right, own.right + wide / 2) }
+  if rival.bottom <= own.top { half.top = max(half.top, own.top - (tall + 1) / 2) }
+  if own.bottom <= rival.top { half.bottom = min(half.bottom, own.bottom + tall / 2) }
   target.intersection(half)
+}
+
+// The columns and the rows between two rectangles. Each is negative if they have some in common.
+fn gaps(a: Rect, b: Rect) -> (Int, Int) {
+  (max(a.left - b.right, b.left - a.right), max(a.top - b.bottom, b.top - a.bottom))
 }
 
 // Returns a better target for a control, and one for its rival that's no worse, if both can fit.
@@ -42,7 +63,36 @@ pub fn kept(target: Rect, own: Rect, rival: Rect, rival_target: Rect) -> Rect {
 // Two rectangles that don't overlap have a line between them. So it's enough to try the rival as
 // far back as it can go in each of the four directions.
 pub fn make_room(own: Party, rival: Party, minimum: MinimumSize) -> (Rect, Rect)? {
-  for side in Side.all {
+  proved require own.plot.has_room_for_anchors(), rival.plot.has_room_for_anchors()
+  proved require rival.could_have(rival.target)
+
+  claim if result is some((better, moved)) {
+    own.may_move_to(better, 1, minimum)
+      and rival.may_move_to(moved, 0, minimum)
+      and not better.overlaps(moved)
+  }
+
+  claim every better: Rect {
+    every moved: Rect {
+      if result is none
+          and own.would_gain(better, 1, minimum)
+          and rival.would_gain(moved, 0, minimum) {
+        better.overlaps(moved)
+      }
+    }
+  }
+
+  for at, side in Side.all {
+    invariant every done in Side.all[..at] {
+      every better: Rect {
+        every moved: Rect {
+          if own.would_gain(better, 1, minimum) and rival.would_gain(moved, 0, minimum) {
+            not is_beyond(better, moved, done)
+          }
+        }
+      }
+    }
+
     if not lies_beyond(own.plot, rival.plot, side) { continue }
     better = own.best_beside(rival.drawn_back(side, minimum), minimum, gain: 1) else continue
     moved = rival.best_beside(better, minimum) else panic("it fits where it drew back to")
@@ -63,15 +113,49 @@ fn is_beyond(rect: Rect, other: Rect, side: Side) -> Bool {
 
 // Returns its best target that avoids an obstacle, or none if that doesn't gain it so much comfort.
 fn Party.best_beside(self, obstacle: Rect, minimum: MinimumSize, gain: Size = 0) -> Rect? {
+  proved require @plot.has_room_for_anchors()
+
+  claim if result is some(best) {
+    @may_move_to(best, gain, minimum) and not best.overlaps(obstacle)
+  } by {
+    region.overlap_has_point(result else never, [obstacle] + @taken)
+  }
+
+  claim every rect: Rect {
+    if @would_gain(rect, gain, minimum) and not rect.overlaps(obstacle) { result is not none }
+  } by {
+    prove any anchor in @plot.anchors { fit.is_free(rect, anchor, @plot, [obstacle] + @taken) }
+  }
+
   fit.best_target(@plot, [obstacle] + @taken, fit.comfort(@target, minimum) + gain, minimum)
 }
 
 // Of the targets that are as good as its present one, returns one with a side farthest in.
 fn Party.drawn_back(self, side: Side, minimum: MinimumSize) -> Rect {
+  proved require @plot.has_room_for_anchors(), @could_have(@target)
+
+  claim @would_gain(result, 0, minimum)
+  claim every rect: Rect {
+    if @would_gain(rect, 0, minimum) { inset(rect, side) <= inset(result, side) }
+  }
+
+  prove every rect: Rect {
+    if @would_gain(rect, 0, minimum) { not rect.is_empty() and @plot.reach.contains(rect) }
+  } by {
+    prove @plot.is_open(rect.corner()) and @plot.is_open(rect.far_corner())
+  }
+
+  prove @would_gain(@target, 0, minimum)
+
   // In a crowd, most sides can't move by even a pixel.
   var farthest = @best_beside(outside(inset(@target, side) + 1, side), minimum) else return @target
   var too_far = inset(@plot.reach, side) + @plot.reach.length(side)
   while too_far - inset(farthest, side) > 1 {
+    decreases too_far - inset(farthest, side)
+    invariant @would_gain(farthest, 0, minimum) and every rect: Rect {
+      if @would_gain(rect, 0, minimum) { inset(rect, side) < too_far }
+    }
+
     line = inset(farthest, side) + (too_far - inset(farthest, side)) / 2
     if @best_beside(outside(line, side), minimum) is some(best) {
       farthest = best

@@ -2,6 +2,7 @@
 
 import ./fit
 import ./geometry { Point, Rect }
+import ./giving
 import ./growth
 import ./nearness
 import ./plot { MinimumSize, Plot }
@@ -152,8 +153,24 @@ proof fn is_free_within_reach(
     and rules.is_in_the_open(controls, covers, index, rect.far_corner())
 }
 
-// A target that's settled in its plot is the best that the rules leave room for. It was settled
-// against `standing`, and each pixel that another control had there has to be out of bounds.
+// Whether each pixel that the others had, when a control came to rest, is out of bounds for it.
+spec fn are_out_of_bounds(
+  standing: [Rect],
+  targets: [Rect?],
+  controls: [Control],
+  covers: [Cover],
+  index: Int,
+) -> Bool {
+  every at, other in standing {
+    every point: Point {
+      if at != index and other.has(point) {
+        rules.shows(controls, covers, at, point) or rules.is_held(controls, targets, index, point)
+      }
+    }
+  }
+}
+
+// A target that's settled in its plot is the best that the rules leave room for.
 proof fn has_no_more_room(
   own: Plot,
   standing: [Rect],
@@ -166,13 +183,7 @@ proof fn has_no_more_room(
   require 0 <= index < controls.size, standing.size == controls.size, targets.size == controls.size
   require own.is_survey_of(controls, covers, index, minimum)
   require growth.is_settled(own, standing, index, minimum)
-  require every at, other in standing {
-    every point: Point {
-      if at != index and other.has(point) {
-        rules.shows(controls, covers, at, point) or rules.is_held(controls, targets, index, point)
-      }
-    }
-  }
+  require are_out_of_bounds(standing, targets, controls, covers, index)
 
   claim rules.had_no_more_room(controls, covers, targets, index, standing[index], minimum)
 
@@ -185,6 +196,148 @@ proof fn has_no_more_room(
   } by {
     is_free_within_reach(own, view, rect, controls, covers, index, minimum)
     prove growth.is_vacant(rect.intersection(own.reach), standing, index)
+  }
+}
+
+proof fn is_centered_on_screen(
+  own: Plot,
+  standing: [Rect],
+  targets: [Rect?],
+  controls: [Control],
+  covers: [Cover],
+  index: Int,
+  minimum: MinimumSize,
+) {
+  require 0 <= index < controls.size, standing.size == controls.size, targets.size == controls.size
+  require own.is_survey_of(controls, covers, index, minimum)
+  require growth.is_centered(own, standing, index, minimum)
+  require are_out_of_bounds(standing, targets, controls, covers, index)
+
+  claim rules.is_centered_if_free(controls, covers, targets, index, standing[index], minimum)
+
+  prove own.face == rules.face(controls[index])
+  prove every rect: Rect {
+    if rules.is_centered_on(rect, own.face, minimum)
+        and rules.could_have(controls, covers, targets, index, own.face, rect) {
+      standing[index] == rect
+    }
+  } by {
+    is_free_within_reach(own, own.face, rect, controls, covers, index, minimum)
+    prove rules.is_in_the_open(controls, covers, index, rect.corner())
+      and rules.is_in_the_open(controls, covers, index, rect.far_corner())
+    prove rect.intersection(own.reach) == rect
+    prove rect == fit.centered(own.face, geometry.everywhere, minimum)
+    prove every anchor in own.anchors { anchor == own.face } by {
+      prove rules.is_view(controls, covers, index, anchor)
+      prove rules.shows(controls, covers, index, anchor.corner())
+        and rules.shows(controls, covers, index, anchor.far_corner())
+    }
+
+    prove growth.is_vacant(rect, standing, index)
+  }
+}
+
+// What a control could move to on the screen, it could move to in its plot.
+proof fn moves_are_available(
+  plots: [Plot],
+  standing: [Rect],
+  targets: [Rect?],
+  controls: [Control],
+  covers: [Cover],
+  index: Int,
+  moving: Int,
+  minimum: MinimumSize,
+) {
+  require 0 <= index < plots.size, 0 <= moving < plots.size, plots.size == controls.size
+  require growth.is_division(plots, standing),
+    plots[index].is_survey_of(controls, covers, index, minimum)
+  require are_out_of_bounds(standing, targets, controls, covers, index)
+
+  spec own = plots[index]
+
+  claim every view: Rect {
+    every rect: Rect {
+      if rules.could_move_to(controls, covers, targets, index, view, rect, standing[moving]) {
+        growth.is_available(rect.intersection(own.reach), own, standing, index, moving)
+          and rules.comfort(rect, minimum) <= rules.comfort(rect.intersection(own.reach), minimum)
+      }
+    }
+  } by {
+    is_free_within_reach(own, view, rect, controls, covers, index, minimum)
+    prove every at, other in standing {
+      if rect.overlaps(other) { at == index or at == moving }
+    } by {
+      point = rect.intersection(other).corner()
+      prove rect.has(point) and other.has(point)
+    }
+  }
+}
+
+// A control that's owed nothing among the plots has nothing to get back on the screen.
+proof fn gets_all_back(
+  plots: [Plot],
+  standing: [Rect],
+  targets: [Rect?],
+  controls: [Control],
+  covers: [Cover],
+  index: Int,
+  minimum: MinimumSize,
+) {
+  require 0 <= index < controls.size, plots.size == controls.size, targets.size == controls.size
+  require growth.is_division(plots, standing), growth.is_at_rest(plots, standing, index, minimum)
+  require not plots[index].anchors.is_empty()
+  require every at, own in plots {
+    own.is_survey_of(controls, covers, at, minimum)
+      and if own.is_risky == plots[index].is_risky and targets[at] is some(target) {
+        target == standing[at]
+          and (own.can_grow or own.anchors.has(target))
+          and are_out_of_bounds(standing, targets, controls, covers, at)
+      }
+  }
+
+  claim rules.has_nothing_to_get_back(controls, covers, targets, index, standing[index], minimum)
+
+  prove every rival in 0..controls.size {
+    every rect: Rect {
+      every moved: Rect {
+        if rules.could_get_back(controls, covers, targets, index, rect, rival, moved, minimum) {
+          rules.comfort(rect, minimum) <= rules.comfort(standing[index], minimum)
+        }
+      }
+    }
+  } by {
+    own = plots[index]
+    other = plots[rival]
+    held = standing[rival]
+    near = rect.intersection(own.reach)
+    moves_are_available(plots, standing, targets, controls, covers, index, rival, minimum)
+    prove growth.is_available(near, own, standing, index, rival)
+    if near.overlaps(held) {
+      moves_are_available(plots, standing, targets, controls, covers, rival, index, minimum)
+      prove other.can_grow by {
+        point = rect.intersection(held).corner()
+        prove held.has(point) and rules.is_in_the_open(controls, covers, index, point)
+        prove not rules.shows(controls, covers, rival, point)
+      }
+
+      kept = giving.kept(held, other.face, own.face, standing[index])
+      prove own.face == rules.face(controls[index]) and other.face == rules.face(controls[rival])
+      prove not rect.overlaps(kept) by {
+        prove not (rect.has(rect.intersection(kept).corner())
+          and kept.has(rect.intersection(kept).corner()))
+      }
+
+      prove not rect.overlaps(moved) by {
+        prove not (rect.has(rect.intersection(moved).corner())
+          and moved.has(rect.intersection(moved).corner()))
+      }
+
+      prove growth.is_available(moved.intersection(other.reach), other, standing, rival, index)
+      prove growth.withholds_nothing(plots, standing, index, rival, minimum)
+    } else {
+      prove growth.is_vacant(near, standing, index)
+      prove any anchor in own.anchors { fit.is_free(near, anchor, own, []) }
+    }
   }
 }
 
@@ -271,6 +424,8 @@ pub spec fn is_good_target(
     and rules.is_well_sized(controls, covers, index, target, minimum)
     and rules.had_no_more_room(controls, covers, shown, index, target, minimum)
     and rules.got_half_of_every_gap(controls, covers, shown, index, target, minimum)
+    and rules.has_nothing_to_get_back(controls, covers, shown, index, target, minimum)
+    and rules.is_centered_if_free(controls, covers, shown, index, target, minimum)
 }
 
 // The three lists of targets are from the start, from before the risky controls grew, and from the
@@ -303,11 +458,14 @@ pub proof fn target_is_good(
   own = plots[index]
   shows_in_target(own, last[index], controls, covers, index)
   sized_by_views(own, last[index], controls, covers, index, minimum)
-  if own.is_risky {
-    has_no_more_room(own, last, shown, controls, covers, index, minimum)
-    gets_own_share(plots, before, last[index], shown, controls, covers, index, minimum)
-  } else {
-    has_no_more_room(own, before, shown, controls, covers, index, minimum)
-    gets_own_share(plots, first, last[index], shown, controls, covers, index, minimum)
+  starts = if own.is_risky { before } else { first }
+  standing = if own.is_risky { last } else { before }
+  prove every at, other in plots {
+    if other.is_risky == own.is_risky { are_out_of_bounds(standing, shown, controls, covers, at) }
   }
+
+  has_no_more_room(own, standing, shown, controls, covers, index, minimum)
+  is_centered_on_screen(own, standing, shown, controls, covers, index, minimum)
+  gets_all_back(plots, standing, shown, controls, covers, index, minimum)
+  gets_own_share(plots, starts, last[index], shown, controls, covers, index, minimum)
 }

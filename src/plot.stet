@@ -18,7 +18,13 @@ pub data Plot {
   shunned: List<Rect>,  // Each pixel of the target is nearer to that anchor than to any of these.
   is_risky: Bool,
   can_grow: Bool,  // It's too small, and would have some room if no other control grew.
-} where every anchor in anchors { not anchor.is_empty() }
+}
+  where (not can_grow or not anchors.is_empty())
+    and every anchor in anchors { not anchor.is_empty() }
+
+pub fn Plot.is_in_full_view(self) -> Bool {
+  not @anchors.is_empty() and @anchors.all(anchor => anchor == @face)
+}
 
 pub fn Plot.allows(self, target: Rect) -> Bool {
   @reach.contains(target)
@@ -44,9 +50,55 @@ pub fn Plot.nudged(self, target: Rect, side: Side, minimum: MinimumSize) -> Rect
   if grown != target and @allows(grown) { grown } else { none }
 }
 
+// Whether no target that fits would be better than the best anchor.
+pub spec fn Plot.is_stuck(self, minimum: Int) -> Bool {
+  opaque
+
+  @anchors.is_empty() or every rect: Rect {
+    if @fits(rect) {
+      any anchor in @anchors {
+        rules.comfort(rect, minimum) <= rules.comfort(anchor, minimum)
+      }
+    }
+  }
+}
+
 fn Plot.would_grow(self, minimum: MinimumSize) -> Bool {
+  claim if result { not @anchors.is_empty() } else { @is_stuck(minimum) }
+
+  prove every anchor in @anchors {
+    every rect: Rect {
+      if @fits(rect)
+          and rect.contains(anchor)
+          and nearness.keeps_clear(rect, anchor, @shunned)
+          and rules.comfort(anchor, minimum) < rules.comfort(rect, minimum) {
+        Side.all.any(side => @nudged(anchor, side, minimum) is not none)
+      }
+    }
+  } by {
+    first_pixel_is_allowed(self, anchor, rect, minimum)
+  }
+
   @anchors.all(anchor => min(anchor.width(), anchor.height()) < minimum)
     and @anchors.any(anchor => Side.all.any(side => @nudged(anchor, side, minimum) is not none))
+}
+
+// If there's room for a better target, there's room for the first pixel on the way to it.
+proof fn first_pixel_is_allowed(own: Plot, anchor: Rect, rect: Rect, minimum: MinimumSize) {
+  require own.anchors.has(anchor), own.fits(rect), rect.contains(anchor)
+  require nearness.keeps_clear(rect, anchor, own.shunned)
+  require rules.comfort(anchor, minimum) < rules.comfort(rect, minimum)
+
+  claim Side.all.any(side => own.nudged(anchor, side, minimum) is not none)
+
+  prove own.is_open(rect.corner()) and own.is_open(rect.far_corner())
+
+  region.overlap_has_point(rect, own.walls)
+  prove every grown: Rect {
+    if rect.contains(grown) and grown.contains(anchor) { own.allows(grown) }
+  }
+
+  prove anchor.width() < min(rect.width(), minimum) or anchor.height() < min(rect.height(), minimum)
 }
 
 pub spec fn Plot.is_open(self, point: Point) -> Bool {
@@ -135,6 +187,8 @@ pub spec fn Plot.is_survey_of(
     and @is_right_for(controls, covers, index)
     and are_views(@anchors, controls, covers, index)
     and @reaches_far_enough(controls[index], minimum)
+    and @face == controls[index].clipped_bounds()
+    and (@can_grow or @is_stuck(minimum))
     and @is_risky == controls[index].is_risky
     and (@is_risky or @shunned.is_empty())
 }

@@ -138,6 +138,8 @@ fn Patch.cut(self) -> List<Patch> {
 
   var cut = @rect.intersection(@holes[@holes.size / 2])
   for hole in @holes {
+    invariant not cut.is_empty() and any whole in @holes { cut == @rect.intersection(whole) }
+
     if hole.contains(cut) { cut = @rect.intersection(hole) }
   }
 
@@ -332,9 +334,30 @@ pub fn maximal_without_all(whole: Rect, holes: [Rect]) -> List<Rect> {
   rooms
 }
 
+// Whether a rectangle has some pixels, and a region has them all.
+pub spec fn has_all(pieces: [Rect], rect: Rect) -> Bool {
+  opaque
+
+  not rect.is_empty() and every point: Point {
+    if rect.has(point) { has(pieces, point) }
+  }
+}
+
 // Returns the maximal rectangles of a region, which may lie across several of its pieces.
 pub fn maximal_in(pieces: [Rect]) -> List<Rect> {
-  maximal_without_all(geometry.everywhere, without_all(geometry.everywhere, pieces))
+  claim none_empty(result)
+  claim every rect: Rect {
+    has_all(pieces, rect) == (not rect.is_empty() and holds(result, rect))
+  }
+
+  gaps = without_all(geometry.everywhere, pieces)
+  prove every rect: Rect {
+    has_all(pieces, rect) == (not rect.is_empty() and every gap in gaps { not rect.overlaps(gap) })
+  } by {
+    overlap_has_point(rect, gaps)
+  }
+
+  maximal_without_all(geometry.everywhere, gaps)
 }
 
 // Whether a part touches a hole, and lies in one of the rooms that the hole cuts.

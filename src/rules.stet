@@ -46,6 +46,15 @@ pub spec fn backing_shows(controls: [Control], covers: [Cover], index: Int, poin
     and not is_behind_another(controls, index, point)
 }
 
+// Whether a control has empty bounds, and some of its backing shows.
+pub spec fn is_all_backing(controls: [Control], covers: [Cover], index: Int) -> Bool {
+  opaque
+
+  bounds = controls.get(index)?.bounds else return false
+  (bounds.left == bounds.right or bounds.top == bounds.bottom)
+    and any point: Point { backing_shows(controls, covers, index, point) }
+}
+
 // Whether a point is on a control's visible part, or on what shows of its backing.
 pub spec fn is_seen(controls: [Control], covers: [Cover], index: Int, point: Point) -> Bool {
   shows(controls, covers, index, point) or backing_shows(controls, covers, index, point)
@@ -415,6 +424,148 @@ pub spec fn got_half_of_every_gap(
     every share: Rect {
       if is_own_share(controls, covers, targets, index, view, share) {
         comfort(share, minimum) <= comfort(target, minimum)
+      }
+    }
+  }
+}
+
+// All that would be drawn of a control if nothing were in front of it.
+pub spec fn face(control: Control) -> Rect {
+  left = max(control.bounds.left, control.clip.left)
+  top = max(control.bounds.top, control.clip.top)
+  right = max(left, min(control.bounds.right, control.clip.right))
+  bottom = max(top, min(control.bounds.bottom, control.clip.bottom))
+  Rect { left, top, right, bottom }
+}
+
+// Whether a rectangle is a view grown evenly to full size, with any odd pixel left and above.
+pub spec fn is_centered_on(rect: Rect, view: Rect, minimum: Int) -> Bool {
+  is_full_size(rect, minimum)
+    and is_grown_from(rect, view, minimum)
+    and 0 <= (view.left - rect.left) - (rect.right - view.right) <= 1
+    and 0 <= (view.top - rect.top) - (rect.bottom - view.bottom) <= 1
+}
+
+pub spec fn is_centered_if_free(
+  controls: [Control],
+  covers: [Cover],
+  targets: [Rect?],
+  index: Int,
+  target: Rect,
+  minimum: Int,
+) -> Bool {
+  opaque
+
+  0 <= index < controls.size and every rect: Rect {
+    if is_centered_on(rect, face(controls[index]), minimum)
+        and could_have(controls, covers, targets, index, face(controls[index]), rect) {
+      target == rect
+    }
+  }
+}
+
+// Whether a point of a control's target is past the middle of its gap to a rival. That's the gap on
+// an axis where their targets are apart, and otherwise the larger one. An odd pixel belongs to the
+// control on the right, or below.
+pub spec fn is_past_middle(
+  point: Point,
+  own: Rect,
+  target: Rect,
+  rival: Rect,
+  rival_target: Rect,
+) -> Bool {
+  across = max(rival.left - own.right, own.left - rival.right)
+  down = max(rival.top - own.bottom, own.top - rival.bottom)
+  larger = max(across, down)
+  wide = if rival_target.right <= target.left or target.right <= rival_target.left {
+    across
+  } else {
+    larger
+  }
+
+  tall = if rival_target.bottom <= target.top or target.bottom <= rival_target.top {
+    down
+  } else {
+    larger
+  }
+
+  (rival.right <= own.left and 2 * (own.left - point.x) > wide + 1)
+    or (own.right <= rival.left and 2 * (point.x + 1 - own.right) > wide)
+    or (rival.bottom <= own.top and 2 * (own.top - point.y) > tall + 1)
+    or (own.bottom <= rival.top and 2 * (point.y + 1 - own.bottom) > tall)
+}
+
+// Whether a control could have a rectangle as its target, if another left the one that it has.
+pub spec fn could_move_to(
+  controls: [Control],
+  covers: [Cover],
+  targets: [Rect?],
+  index: Int,
+  view: Rect,
+  rect: Rect,
+  vacated: Rect,
+) -> Bool {
+  opaque
+
+  is_view(controls, covers, index, view) and encloses(rect, view) and every point: Point {
+    if rect.has(point) {
+      is_in_the_open(controls, covers, index, point)
+        and not must_avoid(controls, covers, index, view, point)
+        and (vacated.has(point) or not is_held(controls, targets, index, point))
+    }
+  }
+}
+
+// Whether a control could have a rectangle by taking only what a rival holds past the middle of
+// their gap, while that rival moved to one that's as good, and no other control moved.
+pub spec fn could_get_back(
+  controls: [Control],
+  covers: [Cover],
+  targets: [Rect?],
+  index: Int,
+  rect: Rect,
+  rival: Int,
+  moved: Rect,
+  minimum: Int,
+) -> Bool {
+  0 <= index < controls.size
+    and 0 <= rival < controls.size
+    and rival != index
+    and controls[rival].is_risky == controls[index].is_risky
+    and targets.get(index) is some(some(target))
+    and targets.get(rival) is some(some(held))
+    and (any view: Rect {
+      could_move_to(controls, covers, targets, index, view, rect, held)
+    })
+    and (any view: Rect {
+      could_move_to(controls, covers, targets, rival, view, moved, target)
+    })
+    and comfort(moved, minimum) >= comfort(held, minimum)
+    and every point: Point {
+      if rect.has(point) {
+        not moved.has(point)
+          and (not held.has(point)
+            or is_past_middle(point, face(controls[rival]), held, face(controls[index]), target))
+      }
+    }
+}
+
+pub spec fn has_nothing_to_get_back(
+  controls: [Control],
+  covers: [Cover],
+  targets: [Rect?],
+  index: Int,
+  target: Rect,
+  minimum: Int,
+) -> Bool {
+  opaque
+
+  every rival in 0..controls.size {
+    every rect: Rect {
+      every moved: Rect {
+        if could_get_back(controls, covers, targets, index, rect, rival, moved, minimum) {
+          comfort(rect, minimum) <= comfort(target, minimum)
+        }
       }
     }
   }

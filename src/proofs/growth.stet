@@ -1,8 +1,9 @@
-// Why taking back halves of gaps comes to an end. A control starts on its own side, and two that
-// keep to their own sides are never in each other's way.
+// Lemmas about a board.
 
 part of growth
 
+// Taking back halves of gaps comes to an end, since a control starts on its own side, and two that
+// keep to their own sides are never in each other's way.
 spec fn Board.keeps_to_own_sides(self, may_trespass: [Bool], starts: [Rect]) -> Bool {
   may_trespass.size == @plots.size and every index, target in @targets {
     may_trespass[index] or is_own_side(target, @plots, starts, index)
@@ -57,4 +58,62 @@ proof fn only_trespassers_overlap(
   }
 
   starts_are_apart(board, starts, is_risky, index, rival)
+}
+
+proof fn only_rivals_overlap(board: Board, index: Size) {
+  require index < board.plots.size
+
+  claim every rect: Rect {
+    every other, target in board.targets {
+      if board.plots[index].fits(rect) and rect.overlaps(target) and other != index {
+        board.rivals[index].has(other)
+      }
+    }
+  } by {
+    point = rect.intersection(target).corner()
+    prove board.plots[index].is_open(point) and board.plots[other].is_open(point)
+  }
+}
+
+proof fn free_is_allowed(board: Board, index: Size, rect: Rect) {
+  require index < board.plots.size, board.plots[index].anchors.any(anchor => rect.contains(anchor))
+
+  spec own = board.plots[index]
+
+  claim own.allows(rect) == own.fits(rect) by {
+    region.overlap_has_point(rect, own.walls)
+    prove not own.fits(rect) or (own.is_open(rect.corner()) and own.is_open(rect.far_corner()))
+  }
+
+  claim every other, target in board.targets {
+    if is_vacant(rect, board.targets, index) and target.overlaps(rect) { other == index }
+  } by {
+    point = rect.intersection(target).corner()
+    prove rect.has(point) and target.has(point)
+  }
+}
+
+// A control that never grows has all that it could ask for.
+proof fn stuck_is_at_rest(board: Board, starts: [Rect], index: Size) {
+  require shows(board.plots, index), starts.size == board.plots.size
+  require board.plots[index].is_stuck(board.minimum),
+    board.plots[index].anchors.has(board.targets[index])
+
+  claim is_at_rest(board.plots, board.targets, index, board.minimum)
+  claim has_share(board.targets[index], board.plots, starts, index, board.minimum)
+
+  own = board.plots[index]
+  prove every rect: Rect {
+    if own.fits(rect) {
+      rules.comfort(rect, board.minimum) <= rules.comfort(board.targets[index], board.minimum)
+    }
+  }
+
+  prove is_centered(own, board.targets, index, board.minimum) by {
+    rules.comfort_rises(
+      own.face,
+      fit.centered(own.face, geometry.everywhere, board.minimum),
+      board.minimum,
+    )
+  }
 }
