@@ -34,7 +34,7 @@ pub spec fn Party.may_move_to(self, rect: Rect, gain: Int, minimum: Int) -> Bool
 
 // Returns the part of a control's target that isn't past the middle of its gap to a rival. One
 // that's off a corner lies in two directions. In each, the gap that counts is the one on that axis
-// if their targets meet there, and otherwise the larger one. The odd pixel goes right, or down.
+// if their targets are apart on it, and otherwise the larger one. An odd pixel goes right, or down.
 pub fn kept(target: Rect, own: Rect, rival: Rect, rival_target: Rect) -> Rect {
   claim every point: Point {
     result.has(point)
