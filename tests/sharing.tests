@@ -214,3 +214,26 @@ test "a control that never grows affects its neighbors just as a cover does" (se
       == HitMap(controls, 44, covers).areas.map(area => area.target)
   }
 }
+
+// The second icon is 8 pixels across from the first and 22 down, and their targets meet halfway
+// down.
+test "a rival off a corner doesn't step aside once it's on its own half" {
+  squeezed = Control { bounds: Rect(43, 48, 22, 14), clip: Rect(0, 45, 200, 200) }
+  map = HitMap([squeezed, Control { bounds: Rect(73, 84, 15, 18) }], 44)
+  expect map.areas[0].target == Rect(32, 45, 44, 28)
+  expect map.areas[1].target == Rect(58, 73, 44, 44)
+}
+
+test "a rival gives a half back at any scale, and in the far corners of the plane" {
+  (scale, origin) = each((1400, 0), (1, -(1 << 59)), (1, (1 << 59) - 90))
+  [a, b, c, clip] = [(34, 58, 12, 30), (40, 22, 16, 12), (8, 22, 20, 30), (0, 0, 90, 90)].map(
+    ((x, y, width, height)) => Rect(
+      origin + x * scale,
+      origin + y * scale,
+      width * scale,
+      height * scale,
+    )
+  ) else panic("there are four")
+  map = HitMap([a, b, c].map(bounds => Control { bounds, clip }), 44 * scale)
+  expect map.too_small() == [TooSmall { control: 2, width: 34 * scale, height: 44 * scale }]
+}
