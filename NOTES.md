@@ -1,7 +1,7 @@
 # Notes
 
 ## Open questions about the spec
-None.
+- **Which gap is "their gap" in rule 11, for two controls that are apart both across and down?** We count the larger gap, and any that their targets meet in. Always counting the smaller one would get more controls to full size, but a centered icon would then step aside for a neighbor that's 2 pixels across and 30 down.
 
 ## Rules that must always hold
 1. No tap belongs to two controls.

@@ -95,9 +95,11 @@ A tap in an area always goes to its control. Any other goes to the nearest area 
 ## How areas grow
 1. Each safe control grows at the same speed on all sides until it's the minimum size, so rivals meet in the middle of a gap. When one side is blocked, the other carries on.
 2. One that's still too small moves to the best free rectangle around it, if there's a better one.
-3. One that would do better on its own half of every gap takes its half back, and the rivals that were there grow again. Otherwise it never pushes a neighbor aside.
-4. Risky controls then do the same in what's left, but take only pixels that are nearer to them than to any safe control or backing. So one that's close beside a larger safe control can't spread far along it, and may be reported.
-5. What's left of each backing goes to its owner.
+3. One that would do better on its own half of every gap takes its half back, and the rivals that were there grow again. A control that never grows, such as a large card, keeps no half.
+4. One that's still too small gets back what it can use of its half of any one gap, if the rival there can have as good a target elsewhere. No rival has to give up its own half.
+5. A control in full view moves to its centered rectangle, if that's free. Steps 2, 4 and 5 repeat until nothing moves.
+6. Risky controls then do the same in what's left, but take only pixels that are nearer to them than to any safe control or backing. So one that's close beside a larger safe control can't spread far along it, and may be reported.
+7. What's left of each backing goes to its owner.
 
 ## What's proved
 These hold for every screen. A *view* of a control is a rectangle of its visible part that no larger one contains, so a control with nothing in front of it has just one. A backing isn't part of the visible part. One rectangle is *better* than another if it holds more of a minimum-sized square.
@@ -119,18 +121,25 @@ These hold for every screen. A *view* of a control is a rectangle of its visible
 - A target contains a whole view, and is wider or taller than that only to reach the minimum. No visible rectangle of the control is better.
 - A control is too small only if no full-size rectangle around any of its views is free, on whichever side the room is, and then no free one is better than its target. A rectangle is free if it's inside the clip, and off covers, other controls' visible parts and targets, and backings that it may not grow over. For a risky control, it also has to be all nearer to that view than to any safe control or backing.
 - Rivals should share a gap evenly, and part of that is proved. A target is no worse than any rectangle around one of its control's views that keeps to its own half of *every gap at once*, and would be free if its rivals hadn't grown. Its rivals are the other controls of its kind, safe or risky.
-- `too_small` lists just the controls whose target is below the minimum, in order and once each, with their sizes. One with a backing is left out just if its area holds a square of the minimum size. One with no target is never listed.
+- No control could get a better target by taking what one rival holds past the middle of their gap, while that rival moves to a target that's as good and no other control moves. NOTES.md says where the middle is.
+- A control with nothing in front of it has its centered full-size rectangle, if that's free.
+
+**The report**
+- `too_small` lists controls in order, and once each.
+- One with a target is listed, with that target's size, just if it's below the minimum. But one with a backing is left out if its area holds a square of the minimum size.
+- One with no target is listed just if its bounds are empty, some of its backing shows, and its area holds no such square. Its size is that of the best rectangle in its area, and of equals the widest and then the tallest, or 0 by 0 if it has no area.
 
 Making a map always ends, and making one, `control_at` and `too_small` never panic.
 
 **Where the proofs stop.** The claims are in touchtargets.stet and proved.stet, and src/rules.stet defines their words. They trust Stet's standard library, and that memory doesn't run out. "Free" takes the neighbors' targets as they ended up, so moving several controls at once might do better.
 
-The proofs say how large a target is, and not where it lies. So they don't say that it's centered, or that any one gap is halved, even for a control that's left too small. Half of every gap at once can be very little:
+They don't say where a target lies if its centered rectangle isn't free. Nor do they say that a gap is halved if the rival has no room elsewhere. Then a control is only promised half of every gap at once, which can be very little:
 - A rival that's off a corner limits the rectangle both across and down, to half of the larger gap.
-- Gaps are measured from all of a control's views together. If it has several, as when a rival overlaps its corner, there may be no such rectangle, and then it's promised no share of any gap.
+- Gaps are measured from all of a control's views together. If it has several, as when a rival overlaps its corner, there may be no such rectangle, and then that promises nothing.
 
 ## What's only tested
-- That a target is centered on its control where there's room, and that rivals meet in the middle of a gap. That's tested exactly on random rows and columns of unequal controls, and by examples in two dimensions, where neither always holds. REVIEWS.md has screens on which they fail.
+- That rivals meet in the middle of a gap, and that none gives up its own half for a neighbor. That's tested exactly on random rows and columns of unequal controls, and by examples in two dimensions, where they don't always meet in the middle.
+- That a control which never grows affects its rivals' targets just as a cover would.
 - That safe controls get exactly the areas that they would if the risky ones were clipped to their bounds. What's proved is that their targets are fixed before any risky one grows.
 - How ties in growth are broken, as NOTES.md lists, and that the order of the lists decides only what's in front.
 - That the claims' formula for a line crossing a cover agrees with a walk along the line.
@@ -138,10 +147,13 @@ The proofs say how large a target is, and not where it lies. So they don't say t
 The ranges of the numbers that you pass in, and that a risky control has no backing, are checked at run time.
 
 ## Speed
-With a minimum of 44, a map took about 3 ms for 200 crowded controls, 20 ms for 1,000 and 1 s for 10,000. Controls that are scrolled out of their clip cost little. A tap scans the areas, which took 2 to 4 µs for 1,000. A miss with a tolerance took 10 to 15 µs, and 0.2 ms for 10,000.
+With a minimum of 44, a map took about 3 ms for 200 crowded controls, 25 ms for 1,000 and 1 s for 10,000. Controls that are scrolled out of their clip cost little. A tap scans the areas, which took 2 to 4 µs for 1,000. A miss with a tolerance took 10 to 15 µs, and 0.2 ms for 10,000.
 
 The time grows with the square of the number of visible controls, and these add to it:
-- **A larger minimum.** 1,000 controls took 40 ms at 132, and 15 s at 65,535.
+- **A larger minimum.** 1,000 controls took 70 ms at 132, and 7 s on a screen scaled up to 65,535.
 - **Risky controls.** With half of them risky, a map took up to two and a half times as long at 44, and three and a half at 132. At 65,535, one that's hemmed in by safe controls can take a second on its own.
 - **A backing.** One under 1,000 scattered pins took from one to two and a half times as long as the pins alone, and a little over three if they were all risky. test/speed.stet checks a typical case. It also adds several pieces for each pin, which a tap may have to scan.
-- **A control that others cut into many pieces,** all of them too small. A backdrop with 1,000 uneven controls on its bounds made it 300 ms, so pass one as a backing. If many controls are cut up, the time grows with the cube: 125 thin rows under 125 thin columns took 0.3 s, and 500 under 500 took 20 s.
+- **Staggered rows that are too tight,** where many controls ask a rival for space that it can't spare. 400 controls took up to 10 ms.
+- **A control that others cut into many pieces.** A chart under 3,000 bars took up to 0.5 s and 40 MB, where the bars alone took 0.1 s, and test/chart.stet checks its time. If many controls are cut up, the time grows with the cube: 125 thin rows under 125 thin columns took 0.6 s, or 2.5 s if they were packed tightly, and 500 under 500 took 45 s.
+
+`too_small` searches the area of a control that has a backing and no full-size target. Under 1,000 pins that took 3 ms, and under 10,000 up to 0.7 s.
