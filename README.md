@@ -147,7 +147,7 @@ They don't say where a target lies if its centered rectangle isn't free. Nor do 
 The ranges of the numbers that you pass in, and that a risky control has no backing, are checked at run time.
 
 ## Speed
-With a minimum of 44, a map took about 3 ms for 200 crowded controls, 25 ms for 1,000 and 1 s for 10,000. Controls that are scrolled out of their clip cost little. A tap scans the areas, which took 2 to 4 µs for 1,000. A miss with a tolerance took 10 to 15 µs, and 0.2 ms for 10,000.
+With a minimum of 44, a map took about 3 ms for 200 crowded controls, 20 ms for 1,000 and 1 s for 10,000. Controls that are scrolled out of their clip cost little. A tap scans the areas, which took 2 to 4 µs for 1,000. A miss with a tolerance took 10 to 15 µs, and 0.2 ms for 10,000.
 
 The time grows with the square of the number of visible controls, and these add to it:
 - **A larger minimum.** 1,000 controls took 70 ms at 132, and 7 s on a screen scaled up to 65,535.

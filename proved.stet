@@ -69,6 +69,7 @@ pub proof fn no_tolerance_lifts_a_rule(
   }
 
   if map.control_at(tap, tolerance) is some(index) and not map.areas[index].has(tap) {
+    // The tap missed the area, so it was forgiven.
     prove any pixel: Point {
       rules.may_forgive(controls, covers, index, map.areas[index].pieces, tap, tolerance, pixel)
     }

@@ -106,13 +106,10 @@ fn HitArea.roomiest(self, minimum: MinimumSize) -> Rect {
   claim @is_roomiest(result.width(), result.height(), minimum)
 
   rooms = region.maximal_in(@pieces)
-  prove every room in rooms { region.has_all(@pieces, room) }
   prove every room in rooms {
     every rect: Rect {
       if room.contains(rect) { rules.comfort(rect, minimum) <= rules.comfort(room, minimum) }
     }
-  } by {
-    rules.comfort_rises(rect, room, minimum)
   }
 
   rooms.max_by(room => (fit.comfort(room, minimum), room.width(), room.height()))

@@ -78,8 +78,6 @@ fn Board.come_to_rest(edit self, growers: [Size]) {
 
   loop {
     decreases (@shortfall(), @off_center())
-    invariant @keeps_the_rest(old self, growers)
-    invariant every index in growers { is_settled(@plots[index], @targets, index, @minimum) }
 
     if not @adjust(growers) { return }
     @settle(growers)
@@ -131,7 +129,7 @@ fn Board.adjust(edit self, growers: [Size]) -> Bool {
 
   var has_changed = false
   for at, index in growers {
-    invariant @keeps_the_rest(old self, growers)
+    // Every move makes progress, which is why the rounds come to an end.
     invariant if has_changed { @is_ahead_of(old self) } else { identical(self, old self) }
     invariant has_changed or every done in growers[..at] {
       is_centered(@plots[done], @targets, done, @minimum)

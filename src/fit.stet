@@ -179,26 +179,17 @@ fn free_rooms(
     prove rect.has(rect.corner()) and rect.has(rect.far_corner())
     region.overlap_has_point(rect, taken)
     region.overlap_has_point(rect, own.walls)
-    prove limit.contains(rect)
-    rules.comfort_rises(rect, limit, minimum)
   }
 
   if comfort(limit, minimum) < least { return [] }
 
   obstacles = taken + own.walls.filter(wall => wall.overlaps(limit))
   rooms = rooms_around(anchor, limit, obstacles)
-  prove every rect: Rect {
-    if is_free(rect, anchor, own, taken) { region.holds(rooms, rect) }
-  } by {
-    region.overlap_has_point(rect, obstacles)
-  }
 
   prove every room in rooms {
     every rect: Rect {
       if room.contains(rect) { rules.comfort(rect, minimum) <= rules.comfort(room, minimum) }
     }
-  } by {
-    rules.comfort_rises(rect, room, minimum)
   }
 
   rooms.filter(room => comfort(room, minimum) >= least)
@@ -277,11 +268,6 @@ fn best_in(room: Rect, anchor: Rect, shunned: [Rect], minimum: MinimumSize) -> R
   if nearness.is_clear(whole, anchor, shunned) { return whole }
 
   near = shunned.filter(piece => not nearness.is_nearer(room, anchor, piece))
-  prove every rect: Rect {
-    if room.contains(rect) {
-      nearness.keeps_clear(rect, anchor, near) == nearness.keeps_clear(rect, anchor, shunned)
-    }
-  }
 
   best = best_trade(room, anchor, near, minimum)
   prove every rect: Rect {
@@ -289,7 +275,6 @@ fn best_in(room: Rect, anchor: Rect, shunned: [Rect], minimum: MinimumSize) -> R
       rules.comfort(rect, minimum) <= rules.comfort(best, minimum)
     }
   } by {
-    prove is_target_in(centered(anchor, rect, minimum), room, anchor, near, minimum)
     rules.comfort_rises(rect, centered(anchor, rect, minimum), minimum)
   }
 

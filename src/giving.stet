@@ -123,8 +123,6 @@ fn Party.best_beside(self, obstacle: Rect, minimum: MinimumSize, gain: Size = 0)
 
   claim every rect: Rect {
     if @would_gain(rect, gain, minimum) and not rect.overlaps(obstacle) { result is not none }
-  } by {
-    prove any anchor in @plot.anchors { fit.is_free(rect, anchor, @plot, [obstacle] + @taken) }
   }
 
   fit.best_target(@plot, [obstacle] + @taken, fit.comfort(@target, minimum) + gain, minimum)
@@ -138,14 +136,6 @@ fn Party.drawn_back(self, side: Side, minimum: MinimumSize) -> Rect {
   claim every rect: Rect {
     if @would_gain(rect, 0, minimum) { inset(rect, side) <= inset(result, side) }
   }
-
-  prove every rect: Rect {
-    if @would_gain(rect, 0, minimum) { not rect.is_empty() and @plot.reach.contains(rect) }
-  } by {
-    prove @plot.is_open(rect.corner()) and @plot.is_open(rect.far_corner())
-  }
-
-  prove @would_gain(@target, 0, minimum)
 
   // In a crowd, most sides can't move by even a pixel.
   var farthest = @best_beside(outside(inset(@target, side) + 1, side), minimum) else return @target

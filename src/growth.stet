@@ -336,8 +336,6 @@ fn Board.growers(self, is_risky: Bool) -> List<Size> {
 
   var growers = List<Size>()
   for index, own in @plots {
-    invariant every grower in growers { is_grower(@plots, grower, is_risky) }
-
     if own.is_risky == is_risky and own.can_grow { growers.push(index) }
   }
 

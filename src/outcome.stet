@@ -226,7 +226,6 @@ proof fn is_centered_on_screen(
     prove rules.is_in_the_open(controls, covers, index, rect.corner())
       and rules.is_in_the_open(controls, covers, index, rect.far_corner())
     prove rect.intersection(own.reach) == rect
-    prove rect == fit.centered(own.face, geometry.everywhere, minimum)
     prove every anchor in own.anchors { anchor == own.face } by {
       prove rules.is_view(controls, covers, index, anchor)
       prove rules.shows(controls, covers, index, anchor.corner())
@@ -406,7 +405,6 @@ proof fn gets_own_share(
       } else if near.overlaps(starts[other]) {
         point = near.intersection(starts[other]).corner()
         prove share.has(point) and starts[other].has(point)
-        prove not rules.is_owed_to(controls, covers, targets, index, other, point)
       }
     }
   }

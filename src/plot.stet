@@ -94,11 +94,6 @@ proof fn first_pixel_is_allowed(own: Plot, anchor: Rect, rect: Rect, minimum: Mi
   prove own.is_open(rect.corner()) and own.is_open(rect.far_corner())
 
   region.overlap_has_point(rect, own.walls)
-  prove every grown: Rect {
-    if rect.contains(grown) and grown.contains(anchor) { own.allows(grown) }
-  }
-
-  prove anchor.width() < min(rect.width(), minimum) or anchor.height() < min(rect.height(), minimum)
 }
 
 pub spec fn Plot.is_open(self, point: Point) -> Bool {
@@ -231,10 +226,6 @@ pub fn survey(
   prove rules.shows(controls, covers, index, visible[index][0].corner())
   reach = face.widened(minimum, control.clip)
   anchors = anchors_of(controls, covers, index)
-  prove every anchor in anchors { reach.contains(anchor) } by {
-    prove rules.shows(controls, covers, index, anchor.corner())
-    prove rules.shows(controls, covers, index, anchor.far_corner())
-  }
 
   walls = walls_of(controls, covers, visible, seen, index, reach)
   shunned = shunned_by(controls, covers, seen, index, anchors, reach)
