@@ -133,7 +133,7 @@ Making a map always ends, and making one, `control_at` and `too_small` never pan
 
 **Where the proofs stop.** The claims are in touchtargets.stet and proved.stet, and src/rules.stet defines their words. They trust Stet's standard library, and that memory doesn't run out. "Free" takes the neighbors' targets as they ended up, so moving several controls at once might do better.
 
-They don't say where a target lies if its centered rectangle isn't free. Nor do they say that a gap is halved if the rival has no room elsewhere. Then a control is only promised half of every gap at once, which can be very little:
+The proofs don't say where a target lies if its centered rectangle isn't free. Nor do they say that a gap is halved if the rival has no room elsewhere. Then a control is only promised half of every gap at once, which can be very little:
 - A rival that's off a corner limits the rectangle both across and down, to half of the larger gap.
 - Gaps are measured from all of a control's views together. If it has several, as when a rival overlaps its corner, there may be no such rectangle, and then that promises nothing.
 
