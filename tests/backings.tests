@@ -3,18 +3,11 @@
 import sim
 import tasks
 import touchtargets { Control, Cover, HitMap, Point, Rect, TooSmall }
-
-const phone = Rect(0, 0, 390, 844)
+import ./helpers { delete, on_phone, phone, tap, targets }
 
 fn button(bounds: Rect) -> Control { Control { bounds, clip: phone } }
 
-fn delete(bounds: Rect) -> Control { Control { bounds, clip: phone, is_risky: true } }
-
 fn backed(bounds: Rect, backing: Rect) -> Control { Control { bounds, clip: phone, backing } }
-
-fn targets(map: HitMap) -> List<Rect?> { map.areas.map(area => area.target) }
-
-fn tap(map: HitMap, x: Int, y: Int) -> Int? { map.control_at(Point { x, y }) }
 
 const row_a = backed(Rect(16, 22, 240, 20), Rect(0, 0, 390, 64))
 const star = button(Rect(310, 22, 20, 20))
@@ -94,20 +87,20 @@ test "a backing needn't touch its bounds" {
 }
 
 test "a risky control doesn't grow over the row that it sits on" {
-  map = HitMap([row_a, star, row_b, delete(Rect(354, 22, 20, 20))], 44)
+  map = HitMap([row_a, star, row_b, on_phone(delete(354, 22))], 44)
   expect map.areas[3].target == Rect(354, 22, 20, 20)
   expect map.too_small() == [TooSmall { control: 3, width: 20, height: 20 }]
   expect tap(map, 353, 30) == 0
 }
 
 test "a risky control takes no near miss from a backing" {
-  map = HitMap([row_a, delete(Rect(100, 66, 20, 20))], 44)
+  map = HitMap([row_a, on_phone(delete(100, 66))], 44)
   expect map.areas[1].target == Rect(98, 66, 24, 44)
   expect map.too_small() == [TooSmall { control: 1, width: 24, height: 44 }]
 }
 
 test "nor does it take one from a part of a backing that another control has grown over" {
-  map = HitMap([row_a, button(Rect(310, 22, 20, 20)), delete(Rect(310, 66, 20, 20))], 64)
+  map = HitMap([row_a, button(Rect(310, 22, 20, 20)), on_phone(delete(310, 66))], 64)
   expect map.areas[1].target == Rect(288, 0, 64, 64)
   expect map.areas[2].target == Rect(308, 66, 24, 64)
 }

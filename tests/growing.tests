@@ -1,53 +1,52 @@
 import touchtargets { Control, Cover, HitMap, Point, Rect }
-
-fn icon(x: Int, y: Int) -> Control { Control { bounds: Rect(x, y, 20, 20) } }
-
-fn targets(controls: [Control], covers: [Cover] = []) -> List<Rect> {
-  HitMap(controls, 44, covers).areas.filter_map(area => area.target)
-}
+import ./helpers { icon, targets }
 
 expect HitMap([], 44).control_at(Point { x: 0, y: 0 }) is none
 
 test "a control on its own grows evenly, and no more than it needs" {
-  expect targets([icon(0, 0)]) == [Rect(-12, -12, 44, 44)]
-  expect targets([Control { bounds: Rect(0, 0, 200, 16) }]) == [Rect(0, -14, 200, 44)]
-  expect targets([Control { bounds: Rect(0, 0, 44, 90) }]) == [Rect(0, 0, 44, 90)]
-  expect targets([Control { bounds: Rect(0, 0, 41, 41) }]) == [Rect(-2, -2, 44, 44)]
+  expect targets(HitMap([icon(0, 0)], 44)) == [Rect(-12, -12, 44, 44)]
+  expect targets(HitMap([Control { bounds: Rect(0, 0, 200, 16) }], 44)) == [Rect(0, -14, 200, 44)]
+  expect targets(HitMap([Control { bounds: Rect(0, 0, 44, 90) }], 44)) == [Rect(0, 0, 44, 90)]
+  expect targets(HitMap([Control { bounds: Rect(0, 0, 41, 41) }], 44)) == [Rect(-2, -2, 44, 44)]
 }
 
 test "rivals meet in the middle of a gap, and borrow the rest from their free sides" {
-  expect targets([icon(0, 0), icon(28, 0)]) == [Rect(-20, -12, 44, 44), Rect(24, -12, 44, 44)]
-  expect targets([icon(0, 0), icon(0, 28)]) == [Rect(-12, -20, 44, 44), Rect(-12, 24, 44, 44)]
+  expect targets(HitMap([icon(0, 0), icon(28, 0)], 44))
+    == [Rect(-20, -12, 44, 44), Rect(24, -12, 44, 44)]
+  expect targets(HitMap([icon(0, 0), icon(0, 28)], 44))
+    == [Rect(-12, -20, 44, 44), Rect(-12, 24, 44, 44)]
 }
 
 test "a gap of any width is halved, and its odd pixel goes right or down" {
   gap = each(0..=24)
-  row = targets([icon(0, 0), icon(20 + gap, 0)])
-  expect row[0].right == 20 + gap / 2 and row[1].left == row[0].right
-  column = targets([icon(0, 20 + gap), icon(0, 0)])
-  expect column[1].bottom == 20 + gap / 2 and column[0].top == column[1].bottom
+  row = targets(HitMap([icon(0, 0), icon(20 + gap, 0)], 44))
+  expect row[0]?.right == 20 + gap / 2 and row[1]?.left == row[0]?.right
+  column = targets(HitMap([icon(0, 20 + gap), icon(0, 0)], 44))
+  expect column[1]?.bottom == 20 + gap / 2 and column[0]?.top == column[1]?.bottom
 }
 
 test "a control may have the part of a gap that its neighbor doesn't need" {
   large = Control { bounds: Rect(34, -12, 44, 44) }
-  expect targets([icon(0, 0), large]) == [Rect(-12, -12, 44, 44), large.bounds]
+  expect targets(HitMap([icon(0, 0), large], 44)) == [Rect(-12, -12, 44, 44), large.bounds]
 }
 
 test "two controls that borrow from the same gap share it evenly" {
   clip = Rect(0, 0, 80, 44)
-  expect targets([Control { ..icon(0, 0), clip }, Control { ..icon(60, 0), clip }])
+  expect targets(HitMap([Control { ..icon(0, 0), clip }, Control { ..icon(60, 0), clip }], 44))
     == [Rect(0, 0, 40, 44), Rect(40, 0, 40, 44)]
 }
 
 test "a control in the corner of its clip grows inward" {
   dot = Control { bounds: Rect(0, 0, 1, 1), clip: Rect(0, 0, 320, 480) }
-  expect targets([dot]) == [Rect(0, 0, 44, 44)]
+  expect targets(HitMap([dot], 44)) == [Rect(0, 0, 44, 44)]
 }
 
 test "even a thin cover stops growth, if it's on a higher layer" {
   line = Rect(22, -100, 1, 200)
-  expect targets([icon(0, 0)], [Cover { bounds: line, layer: 1 }]) == [Rect(-22, -12, 44, 44)]
-  expect targets([icon(0, 0)], [Cover { bounds: line, layer: 0 }]) == [Rect(-12, -12, 44, 44)]
+  expect targets(HitMap([icon(0, 0)], 44, [Cover { bounds: line, layer: 1 }]))
+    == [Rect(-22, -12, 44, 44)]
+  expect targets(HitMap([icon(0, 0)], 44, [Cover { bounds: line, layer: 0 }]))
+    == [Rect(-12, -12, 44, 44)]
 }
 
 test "a control on a sheet grows over those that the sheet hides" {
@@ -67,7 +66,7 @@ test "the largest minimum and the farthest coordinates work" {
 
 test "a control beside a narrow slot grows into the open, and not into the slot" {
   jaws = [Rect(22, -52, 50, 50), Rect(22, 22, 50, 50)].map(bounds => Cover { bounds, layer: 1 })
-  expect targets([icon(0, 0)], jaws) == [Rect(-22, -12, 44, 44)]
+  expect targets(HitMap([icon(0, 0)], 44, jaws)) == [Rect(-22, -12, 44, 44)]
 }
 
 test "a control that's cut in two grows from the part that has room" {

@@ -1,5 +1,6 @@
 import random
 import touchtargets { Control, Cover, HitMap, Rect, TooSmall }
+import ./helpers { all_backing }
 import ./screens { transposed }
 
 fn grid(side: Int) -> List<Control> {
@@ -42,7 +43,7 @@ test "a risky control between two safe ones finds its best target at the largest
 
 test "a backing keeps every pixel between the targets of the many pins on it" {
   screen = Rect(-12, -12, 740, 740)
-  map = HitMap([Control { bounds: Rect(0, 0, 0, 0), backing: screen }] + grid(30), 22)
+  map = HitMap([all_backing(screen)] + grid(30), 22)
   expect map.too_small() == [TooSmall { control: 0, width: 740, height: 13 }]
   pixel_count = map.areas[0].pieces.sum(piece => piece.width() * piece.height())
   expect pixel_count == 740 * 740 - 30 * 30 * 22 * 22
@@ -67,7 +68,7 @@ test "whatever lies on a chart, it's cut into only a few pieces for each" (seed:
   var bars = random_bars(edit rng, 100, chart)
   if rng.below(2) == 0 { bars = bars.map(transposed) }
   if rng.below(2) == 0 { bars.reverse() }
-  under = each(Control { bounds: chart }, Control { bounds: Rect(0, 0, 0, 0), backing: chart })
+  under = each(Control { bounds: chart }, all_backing(chart))
   map = if each(false, true) {
     HitMap([under], 8, bars.map(bounds => Cover { bounds, layer: 1 }))
   } else {

@@ -1,6 +1,7 @@
 // Checks the package's rules on random screens, a pixel at a time.
 
 import touchtargets { Control, Cover, HitMap, Point, Rect, TooSmall }
+import ./helpers { targets }
 import ./screens {
   Screen, barred_pixels, canvas, comfort, is_in_target, map_of, paint, paint_backings, pixels,
   random_screen, safe_pixels, small_targets, squared_distance,
@@ -198,8 +199,7 @@ test "the order of the lists matters only for what's drawn in front" (seed: u32)
   for edit cover in screen.covers { cover.layer *= 100 }
 
   backward = HitMap(screen.controls.reversed(), screen.minimum, screen.covers.reversed())
-  expect backward.areas.reversed().map(area => area.target)
-    == map_of(screen).areas.map(area => area.target)
+  expect targets(backward).reversed() == targets(map_of(screen))
 }
 
 test "any coordinates and layers give areas that are apart" (

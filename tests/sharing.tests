@@ -2,23 +2,20 @@
 
 import random
 import touchtargets { Control, Cover, HitMap, Point, Rect, TooSmall }
+import ./helpers { targets }
 import ./screens { barred_pixels, comfort, map_of, padded, paint, random_screen, transposed }
-
-fn targets(controls: [Control], minimum: Int) -> List<Rect> {
-  HitMap(controls, minimum).areas.filter_map(area => area.target)
-}
 
 test "three rivals of unequal sizes halve both gaps, and the outer ones borrow" {
   row = [Rect(0, 0, 30, 12), Rect(40, -6, 8, 30), Rect(54, 2, 16, 16)]
   is_risky = each(false, true)
-  expect targets(row.map(bounds => Control { bounds, is_risky }), 44)
+  expect targets(HitMap(row.map(bounds => Control { bounds, is_risky }), 44))
     == [Rect(-9, -16, 44, 44), Rect(35, -13, 16, 44), Rect(51, -12, 44, 44)]
 }
 
 test "three rivals that meet at one point halve all their gaps" {
   cluster = [Rect(0, 0, 20, 10), Rect(28, -4, 12, 14), Rect(6, 20, 30, 16)]
   is_risky = each(false, true)
-  expect targets(cluster.map(bounds => Control { bounds, is_risky }), 44)
+  expect targets(HitMap(cluster.map(bounds => Control { bounds, is_risky }), 44))
     == [Rect(-20, -29, 44, 44), Rect(24, -29, 44, 44), Rect(-1, 15, 44, 44)]
 }
 
@@ -62,13 +59,14 @@ test "in any row or column, a control that's still narrow has at least half of e
   minimum = 20 + rng.below(45)
   clip = Rect(0, -200, row[row.size - 1].right + rng.below(30), 400)
   is_risky = each(false, true)
-  grown = if each(false, true) {
-    targets(row.map(bounds => Control { bounds, clip, is_risky }), minimum)
+  found = if each(false, true) {
+    targets(HitMap(row.map(bounds => Control { bounds, clip, is_risky }), minimum))
   } else {
     column = row.map(rect => Control { bounds: transposed(rect), clip: transposed(clip), is_risky })
-    targets(column, minimum).map(transposed)
+    targets(HitMap(column, minimum)).map(target => target.map(transposed))
   }
 
+  grown = found.map(target => target else panic("nothing in the row is hidden"))
   for at, target in grown {
     expect target.height() == max(row[at].height(), minimum)
     if target.width() >= minimum { continue }
@@ -210,8 +208,8 @@ test "a control that never grows affects its neighbors just as a cover does" (se
     }
 
     covers = jaws.map(bounds => Cover { bounds, layer: 1 })
-    expect HitMap(controls + cards, 44).areas[..icons.size].map(area => area.target)
-      == HitMap(controls, 44, covers).areas.map(area => area.target)
+    expect targets(HitMap(controls + cards, 44))[..icons.size]
+      == targets(HitMap(controls, 44, covers))
   }
 }
 

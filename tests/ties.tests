@@ -1,14 +1,10 @@
 // The rules that choose between equally good results. No claim covers these.
 
-import touchtargets { Control, Cover, HitMap, Rect }
-
-fn targets(icons: [Rect], walls: [Rect] = []) -> List<Rect> {
-  covers = walls.map(bounds => Cover { bounds, layer: 1 })
-  HitMap(icons.map(bounds => Control { bounds }), 44, covers).areas.filter_map(area => area.target)
-}
+import touchtargets { Cover, HitMap, Rect }
+import ./helpers { icon, targets }
 
 test "controls that meet corner to corner grow sideways first" {
-  expect targets([Rect(0, 0, 20, 20), Rect(28, 28, 20, 20)])
+  expect targets(HitMap([icon(0, 0), icon(28, 28)], 44))
     == [Rect(-12, -20, 44, 44), Rect(16, 24, 44, 44)]
 }
 
@@ -19,18 +15,18 @@ const jaws = [
   Rect(-52, 23, 50, 50),
   Rect(85, -52, 50, 50),
   Rect(85, 23, 50, 50),
-]
+].map(bounds => Cover { bounds, layer: 1 })
 
 test "of two controls that could move into the same space, the higher one gets it" {
-  icons = [Rect(0, 1, 20, 20), Rect(63, 0, 20, 20)]
-  expected = [Rect(-2, -11, 43, 44), Rect(41, -12, 44, 44)]
-  expect targets(icons, jaws) == expected
-  expect targets(icons.reversed(), jaws) == expected.reversed()
+  icons = [icon(0, 1), icon(63, 0)]
+  expected: List<Rect?> = [Rect(-2, -11, 43, 44), Rect(41, -12, 44, 44)]
+  expect targets(HitMap(icons, 44, jaws)) == expected
+  expect targets(HitMap(icons.reversed(), 44, jaws)) == expected.reversed()
 }
 
 test "if they're level, the one on the left gets it" {
-  icons = [Rect(0, 0, 20, 20), Rect(63, 0, 20, 20)]
-  expected = [Rect(-2, -12, 44, 44), Rect(42, -12, 43, 44)]
-  expect targets(icons, jaws) == expected
-  expect targets(icons.reversed(), jaws) == expected.reversed()
+  icons = [icon(0, 0), icon(63, 0)]
+  expected: List<Rect?> = [Rect(-2, -12, 44, 44), Rect(42, -12, 43, 44)]
+  expect targets(HitMap(icons, 44, jaws)) == expected
+  expect targets(HitMap(icons.reversed(), 44, jaws)) == expected.reversed()
 }

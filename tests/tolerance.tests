@@ -3,23 +3,17 @@
 import sim
 import tasks
 import touchtargets { Control, Cover, HitMap, Point, Rect }
+import ./helpers { all_backing, delete, icon, phone, tap }
 
-fn icon(x: Int, y: Int) -> Control { Control { bounds: Rect(x, y, 20, 20) } }
-
-fn delete(x: Int, y: Int) -> Control { Control { ..icon(x, y), is_risky: true } }
-
-fn tap(map: HitMap, x: Int, y: Int, tolerance: Int = 8) -> Int? {
-  map.control_at(Point { x, y }, tolerance)
-}
-
+const thumb = 8  // The tolerance of most taps here.
 const row = Control { bounds: Rect(16, 22, 240, 20), backing: Rect(0, 0, 390, 64) }
 const far = 1 << 59
 
 test "a lone icon gets the taps within the tolerance, even if it's risky" {
   map = HitMap([each(icon(100, 100), delete(100, 100))], 44)
   expect map.areas[0].pieces == [Rect(88, 88, 44, 44)]
-  expect tap(map, 139, 110) == 0 and tap(map, 80, 110) == 0
-  expect tap(map, 140, 110) is none and tap(map, 79, 110) is none
+  expect tap(map, 139, 110, thumb) == 0 and tap(map, 80, 110, thumb) == 0
+  expect tap(map, 140, 110, thumb) is none and tap(map, 79, 110, thumb) is none
 }
 
 test "off a corner, the distance is a straight line" {
@@ -31,25 +25,26 @@ test "off a corner, the distance is a straight line" {
 test "a miss goes to the nearer area, and a hit stays where it is" {
   map = HitMap([icon(100, 100), icon(155, 100)], 44)
   expect map.areas[1].pieces == [Rect(143, 88, 44, 44)]
-  expect tap(map, 136, 110) == 0 and tap(map, 138, 110) == 1
+  expect tap(map, 136, 110, thumb) == 0 and tap(map, 138, 110, thumb) == 1
   expect tap(map, 131, 110, tolerance: 100) == 0
 }
 
 test "a tie goes to the higher layer, and then to the later control" {
-  expect tap(HitMap([icon(100, 100), icon(155, 100)], 44), 137, 110) == 1
-  expect tap(HitMap([Control { ..icon(100, 100), layer: 1 }, icon(155, 100)], 44), 137, 110) == 0
+  expect tap(HitMap([icon(100, 100), icon(155, 100)], 44), 137, 110, thumb) == 1
+  expect tap(HitMap([Control { ..icon(100, 100), layer: 1 }, icon(155, 100)], 44), 137, 110, thumb)
+    == 0
 }
 
 test "what's left of a backing counts as its owner's area" {
   map = HitMap([row, icon(310, 42)], 44)
   expect map.areas[1].pieces == [Rect(298, 30, 44, 44)]
-  expect tap(map, 380, 71) == 0 and tap(map, 345, 66) == 0
-  expect tap(map, 320, 81) == 1 and tap(map, 344, 70) == 1
-  expect tap(map, 380, 72) is none
+  expect tap(map, 380, 71, thumb) == 0 and tap(map, 345, 66, thumb) == 0
+  expect tap(map, 320, 81, thumb) == 1 and tap(map, 344, 70, thumb) == 1
+  expect tap(map, 380, 72, thumb) is none
 }
 
 test "a control with no area gets no taps" {
-  expect tap(HitMap([Control { bounds: Rect(200, 200, 0, 0) }], 44), 200, 200) is none
+  expect tap(HitMap([Control { bounds: Rect(200, 200, 0, 0) }], 44), 200, 200, thumb) is none
 }
 
 test "with a tolerance of 0, or none, no miss is forgiven" {
@@ -69,7 +64,7 @@ test "the largest tolerance reaches just that far" {
 
 test "the end of the plane isn't a clip" {
   map = HitMap([delete(far - 20, far - 20), icon(-far, -far)], 44)
-  expect tap(map, far + 7, far - 1) == 0 and tap(map, far + 8, far - 1) is none
+  expect tap(map, far + 7, far - 1, thumb) == 0 and tap(map, far + 8, far - 1, thumb) is none
 }
 
 fn is_refused(x: Int, tolerance: Int) -> Bool {
@@ -86,49 +81,49 @@ test "a tolerance out of range is refused, whether the tap hits or misses" {
 
 test "a miss outside a control's clip goes to the next nearest, or to nobody" {
   map = HitMap([Control { ..icon(100, 100), clip: Rect(0, 0, 134, 200) }, icon(155, 100)], 44)
-  expect tap(map, 133, 110) == 0
-  expect tap(map, 134, 110) is none
-  expect tap(map, 135, 110) == 1
+  expect tap(map, 133, 110, thumb) == 0
+  expect tap(map, 134, 110, thumb) is none
+  expect tap(map, 135, 110, thumb) == 1
 }
 
 test "a tap just inside a sheet never goes to the scrim behind it" {
-  scrim = Control { bounds: Rect(0, 0, 0, 0), backing: Rect(0, 0, 390, 844) }
+  scrim = all_backing(phone)
   sheet = Cover { bounds: Rect(80, 80, 200, 200), layer: 1 }
   map = HitMap([scrim, Control { ..icon(100, 100), layer: 1 }], 44, [sheet])
-  expect tap(map, 79, 110) == 0 and tap(map, 80, 110) == 1
-  expect tap(map, 80, 200) is none
+  expect tap(map, 79, 110, thumb) == 0 and tap(map, 80, 110, thumb) == 1
+  expect tap(map, 80, 200, thumb) is none
 }
 
 test "a miss is forgiven past the end of a thin cover, but not across it" {
   map = HitMap([icon(100, 100)], 44, [Cover { bounds: Rect(134, 0, 1, 133), layer: 1 }])
-  expect tap(map, 133, 110) == 0 and tap(map, 135, 136) == 0
-  expect tap(map, 135, 110) is none and tap(map, 138, 133) is none
+  expect tap(map, 133, 110, thumb) == 0 and tap(map, 135, 136, thumb) == 0
+  expect tap(map, 135, 110, thumb) is none and tap(map, 138, 133, thumb) is none
 }
 
 test "of two pixels that are nearest, one with a clear line is enough" {
   split = Control { bounds: Rect(0, 0, 44, 44), backing: Rect(53, 0, 44, 44) }
   (wall, behind) = each((45, 47), (51, 49))
   map = HitMap([split], 44, [Cover { bounds: Rect(wall, 0, 1, 44), layer: 1 }])
-  expect tap(map, 48, 20) == 0
-  expect tap(map, behind, 20) is none
+  expect tap(map, 48, 20, thumb) == 0
+  expect tap(map, behind, 20, thumb) is none
 }
 
 test "a risky control doesn't win a tap midway to a safe one, even from a higher layer" {
   map = HitMap([icon(100, 100), Control { ..delete(155, 100), layer: each(0, 1) }], 44)
-  expect tap(map, 137, 110) == 0 and tap(map, 138, 110) == 1
+  expect tap(map, 137, 110, thumb) == 0 and tap(map, 138, 110, thumb) == 1
 }
 
 test "a near miss on a wide Save doesn't delete, though Delete's area is nearer" {
   map = HitMap([Control { bounds: Rect(0, 88, 132, 44) }, delete(155, 100)], 44)
   expect map.areas[1].pieces == [Rect(147, 88, 44, 44)]
   expect tap(map, 141, 110, tolerance: 10) == 0
-  expect tap(map, 143, 110) is none and tap(map, 144, 110) == 1
+  expect tap(map, 143, 110, thumb) is none and tap(map, 144, 110, thumb) == 1
 }
 
 test "nor does a near miss on a backing" {
   map = HitMap([row, delete(300, 66)], 44)
   expect map.areas[1].pieces == [Rect(298, 66, 24, 44)]
-  expect tap(map, 297, 66) == 0 and tap(map, 297, 67) == 1
+  expect tap(map, 297, 66, thumb) == 0 and tap(map, 297, 67, thumb) == 1
 }
 
 test "maps can still be compared, and used as keys" {

@@ -1,4 +1,5 @@
 import touchtargets { Control, Cover, HitMap, Point, Rect, TooSmall }
+import ./helpers { all_backing, on_phone }
 
 test "the middle of a tight row is reported, and its ends aren't" {
   row = [0, 28, 56].map(x => Control { bounds: Rect(x, 0, 20, 20) })
@@ -44,12 +45,8 @@ test "a card is measured by the room between its buttons, however they're stagge
   expect map.too_small().map(entry => entry.control) == [1, 2]
 }
 
-const phone = Rect(0, 0, 390, 844)
-
-fn all_backing(backing: Rect) -> Control { Control { bounds: Rect(0, 0, 0, 0), backing } }
-
 fn chip_with_cross(chip: Rect, cross: Rect) -> HitMap {
-  HitMap([Control { ..all_backing(chip), clip: phone }, Control { bounds: cross, clip: phone }], 44)
+  HitMap([all_backing(chip), Control { bounds: cross }].map(on_phone), 44)
 }
 
 test "a chip is reported as 0 by 0 if its cross takes all of it" {
