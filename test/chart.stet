@@ -2,6 +2,8 @@
 
 import random
 import touchtargets { Control, HitMap, Point, Rect }
+import ./support/shapes { transposed }
+import ./support/timing
 
 const chart = Rect(0, 0, 12_000, 1000)
 
@@ -9,27 +11,11 @@ fn bars(heights: [Int]) -> List<Rect> {
   List.filled_by(heights.size, at => Rect(4 * at, 1000 - heights[at], 3, heights[at]))
 }
 
-fn transposed(rect: Rect) -> Rect {
-  Rect { left: rect.top, top: rect.left, right: rect.bottom, bottom: rect.right }
-}
-
-fn map_of(rects: [Rect]) -> HitMap { HitMap(rects.map(bounds => Control { bounds }), 44) }
-
-// The best of several turns leaves out the time that other programs took.
-fn time_of(rects: [Rect]) -> Duration {
-  var best = 1h
-  for _ in 0..3 {
-    start = Clock.monotonic()
-    if map_of(rects).too_small().is_empty() { panic("thin bars are reported") }
-    best = min(best, Clock.monotonic() - start)
-  }
-
-  best
-}
+fn controls_at(rects: [Rect]) -> List<Control> { rects.map(bounds => Control { bounds }) }
 
 fn is_quick(name: Str, rects: [Rect]) -> Bool {
-  alone = time_of(rects[1..])
-  charted = time_of(rects)
+  controls = controls_at(rects)
+  (alone, charted) = timing.best_times(controls[1..], controls, turns: 3)
   Console.print("{name} took {alone}, and {charted} on a chart.")
   charted <= alone * 10
 }
@@ -45,7 +31,9 @@ fn main() -> u8 {
   var rng = random.new(1)
   rising = [chart] + bars(List.filled_by(3000, at => 10 + 900 * at / 3000))
   uneven = [chart] + bars(List.filled_by(3000, _ => 10 + rng.below(900)))
-  if not has_right_answers(map_of(rising)) { panic("the rising chart's answers are wrong") }
+  if not has_right_answers(HitMap(controls_at(rising), 44)) {
+    panic("the rising chart's answers are wrong")
+  }
 
   are_quick = is_quick("Rising bars", rising)
     and is_quick("Rising bars on their side", rising.map(transposed))

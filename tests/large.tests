@@ -1,7 +1,7 @@
 import random
 import touchtargets { Control, Cover, HitMap, Rect, TooSmall }
 import ./helpers { all_backing }
-import ./screens { transposed }
+import /test/support/shapes { transposed }
 
 fn grid(side: Int) -> List<Control> {
   List.filled_by(side * side, at => Control {

@@ -87,10 +87,6 @@ pub fn padded(rect: Rect, margin: Int) -> Rect {
   Rect(rect.left - margin, rect.top - margin, rect.width() + 2 * margin, rect.height() + 2 * margin)
 }
 
-pub fn transposed(rect: Rect) -> Rect {
-  Rect { left: rect.top, top: rect.left, right: rect.bottom, bottom: rect.right }
-}
-
 // How much of a minimum-sized square fits in a rectangle.
 pub fn comfort(rect: Rect, minimum: Int) -> Int {
   min(rect.width(), minimum) * min(rect.height(), minimum)

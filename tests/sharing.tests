@@ -3,7 +3,8 @@
 import random
 import touchtargets { Control, Cover, HitMap, Point, Rect, TooSmall }
 import ./helpers { targets }
-import ./screens { barred_pixels, comfort, map_of, padded, paint, random_screen, transposed }
+import ./screens { barred_pixels, comfort, map_of, padded, paint, random_screen }
+import /test/support/shapes { transposed }
 
 test "three rivals of unequal sizes halve both gaps, and the outer ones borrow" {
   row = [Rect(0, 0, 30, 12), Rect(40, -6, 8, 30), Rect(54, 2, 16, 16)]

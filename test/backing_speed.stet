@@ -1,15 +1,10 @@
 // Checks that a backing under 1,000 scattered pins takes at most three times as long as the pins.
 
 import random
-import touchtargets { Control, HitMap, Rect }
+import touchtargets { Control, Rect }
+import ./support/timing
 
 const screen = Rect(0, 0, 1420, 1420)
-
-fn time_of(controls: [Control]) -> Duration {
-  start = Clock.monotonic()
-  if HitMap(controls, 44).too_small().is_empty() { panic("crowded pins are reported") }
-  Clock.monotonic() - start
-}
 
 fn main() -> u8 {
   // The dot keeps the map's target small, so that the report has to search its area for a square.
@@ -23,15 +18,7 @@ fn main() -> u8 {
     }
 
     pins.push(dot)
-    on_map = [map] + pins
-
-    // The best of several turns leaves out the time that other programs took.
-    var alone = 1h, backed = 1h
-    for _ in 0..9 {
-      alone = min(alone, time_of(pins))
-      backed = min(backed, time_of(on_map))
-    }
-
+    (alone, backed) = timing.best_times(pins, [map] + pins, turns: 9)
     Console.print("With {risky_count} risky, the pins took {alone}, and {backed} on a backing.")
     if backed > alone * 3 { return 1 }
   }
