@@ -7,6 +7,8 @@ import ./screens {
   random_screen, safe_pixels, small_targets, squared_distance,
 }
 
+fn face_of(control: Control) -> Rect { control.bounds.intersection(control.clip) }
+
 // The rectangles that contain this one, and are no larger than a finger needs.
 fn rects_around(rect: Rect, minimum: Int) -> List<Rect> {
   width = max(rect.width(), minimum)
@@ -128,6 +130,30 @@ test "a target holds a whole visible rectangle, and grows no more than it needs"
   }
 }
 
+test "a safe control in full view is reported only if no free square fits around it" (seed: u32) {
+  screen = random_screen(seed)
+  picture = paint(screen)
+  map = map_of(screen)
+  for entry in map.too_small() {
+    control = screen.controls[entry.control]
+    face = face_of(control)
+    if control.is_risky
+        or control.bounds.is_empty()
+        or pixels(face).any(point => picture.get(point) != entry.control) {
+      continue
+    }
+
+    free = free_pixels(screen, picture, map, entry.control, face)
+    width = max(face.width(), screen.minimum)
+    height = max(face.height(), screen.minimum)
+    for x in face.right - width..=face.left {
+      for y in face.bottom - height..=face.top {
+        expect not lies_in(Rect(x, y, width, height), free)
+      }
+    }
+  }
+}
+
 fn expect_best_targets(screen: Screen) {
   picture = paint(screen)
   map = map_of(screen)
@@ -235,8 +261,6 @@ test "nor would one of several risky controls that near misses push about" (seed
 
   expect_own_halves(Screen { controls, covers: [], minimum: 8 + rng.below(3) })
 }
-
-fn face_of(control: Control) -> Rect { control.bounds.intersection(control.clip) }
 
 // The pixels of a control's target that aren't past the middle of its gap to a rival.
 fn own_half_of(target: Rect, own: Rect, rival: Rect, rival_target: Rect) -> List<Point> {

@@ -3,8 +3,8 @@
 import touchtargets { Control, Cover, HitMap, Point, Rect, TooSmall }
 import ./helpers { targets }
 import ./screens {
-  Screen, barred_pixels, canvas, comfort, is_in_target, map_of, paint, paint_backings, pixels,
-  random_screen, safe_pixels, small_targets, squared_distance,
+  Screen, barred_pixels, canvas, comfort, map_of, paint, paint_backings, pixels, random_screen,
+  safe_pixels, small_targets, squared_distance,
 }
 
 test "no pixel is in two pieces, and a tap goes to the area that has it" (seed: u32) {
@@ -145,52 +145,6 @@ test "a control that's all backing is reported just if it shows, and holds no sq
 
   expect map.too_small().filter(entry => screen.controls[entry.control].bounds.is_empty())
     == expected
-}
-
-test "a control in full view is reported only if no free square fits around it" (seed: u32) {
-  screen = random_screen(seed)
-  picture = paint(screen)
-  map = map_of(screen)
-  for entry in map.too_small() {
-    control = screen.controls[entry.control]
-    face = control.bounds.intersection(control.clip)
-    if control.is_risky
-        or control.bounds.is_empty()
-        or pixels(face).any(point => picture.get(point) != entry.control) {
-      continue
-    }
-
-    barred = barred_pixels(screen, entry.control)
-    width = max(face.width(), screen.minimum)
-    height = max(face.height(), screen.minimum)
-    for x in face.right - width..=face.left {
-      for y in face.bottom - height..=face.top {
-        expect pixels(Rect(x, y, width, height))
-          .any(at => barred.has(at) or is_denied(screen, picture, map, entry.control, at))
-      }
-    }
-  }
-}
-
-// Whether a safe control can't have a pixel. What a risky one grew into doesn't count, and nor
-// does what's left to a backing's owner.
-fn is_denied(
-  screen: Screen,
-  picture: Map<Point, Int>,
-  map: HitMap,
-  index: Int,
-  point: Point,
-) -> Bool {
-  control = screen.controls[index]
-  if not control.clip.has(point) { return true }
-  if screen.covers.any(cover => cover.layer > control.layer and cover.bounds.has(point)) {
-    return true
-  }
-
-  owner = map.control_at(point) else return false
-  owner != index
-    and (picture.has(point)
-      or (not screen.controls[owner].is_risky and is_in_target(map, owner, point)))
 }
 
 test "the order of the lists matters only for what's drawn in front" (seed: u32) {
