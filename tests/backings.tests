@@ -99,7 +99,7 @@ test "a risky control takes no near miss from a backing" {
   expect map.too_small() == [TooSmall { control: 1, width: 24, height: 44 }]
 }
 
-test "nor does it take one from a part of a backing that another control has grown over" {
+test "a risky control takes no near miss from a backing that another control has grown over" {
   map = HitMap([row_a, button(Rect(310, 22, 20, 20)), on_phone(delete(310, 66))], 64)
   expect map.areas[1].target == Rect(288, 0, 64, 64)
   expect map.areas[2].target == Rect(308, 66, 24, 64)
@@ -116,12 +116,12 @@ test "a card with a small target isn't reported, if a finger fits elsewhere on i
   expect map.too_small() == []
 }
 
-test "if none does, it's reported with its target's size" {
+test "a card with no room for a finger is reported with its target's size" {
   expect card_screen(Rect(0, 0, 140, 70)).too_small()
     == [TooSmall { control: 0, width: 100, height: 26 }]
 }
 
-test "the square may lie across a control's target and its backing" {
+test "a finger's square may lie across a control's target and its backing" {
   // The dot keeps the target 20 pixels tall, and the backing is under the other end of the label.
   label = Rect(0, 0, 100, 20)
   dot = Control { bounds: Rect(0, 20, 10, 10), clip: Rect(0, 20, 10, 10) }

@@ -168,11 +168,11 @@ fn expect_best_targets(screen: Screen) {
   }
 }
 
-test "a reported control has the best target that there was room for" (seed: u32) {
+test "a small target is the best that there was room for" (seed: u32) {
   expect_best_targets(random_screen(seed))
 }
 
-test "so does a risky one that near misses hem in" (seed: u32) {
+test "a risky control that near misses hem in has the best target that fits" (seed: u32) {
   var rng = random.new(seed), controls = List<Control>()
   for _ in 0..2 + rng.below(3) {
     bounds = Rect(rng.below(20), rng.below(20), 1 + rng.below(4), 1 + rng.below(4))
@@ -184,12 +184,12 @@ test "so does a risky one that near misses hem in" (seed: u32) {
   expect_best_targets(Screen { controls, covers: [], minimum: 8 + rng.below(5) })
 }
 
-test "a reported control can't gain a single row or column" (seed: u32) {
+test "a small target can't gain a single row or column" (seed: u32) {
   screen = random_screen(seed)
   picture = paint(screen)
   map = map_of(screen)
   for entry in small_targets(map) {
-    target = map.areas[entry.control].target else panic("a reported control shows")
+    target = map.areas[entry.control].target else panic("a small control has a target")
     var larger = List<Rect>()
     if entry.width < screen.minimum {
       larger.extend([
@@ -248,11 +248,11 @@ fn expect_own_halves(screen: Screen) {
   }
 }
 
-test "a reported control would do no better on its own half of every gap" (seed: u32) {
+test "a small target is as good as any on its control's own half of every gap" (seed: u32) {
   expect_own_halves(random_screen(seed))
 }
 
-test "nor would one of several risky controls that near misses push about" (seed: u32) {
+test "risky rivals that near misses push about would do no better on their own halves" (seed: u32) {
   var rng = random.new(seed), controls = List<Control>()
   for at in 0..6 {
     bounds = Rect(rng.below(20), rng.below(20), 1 + rng.below(6), 1 + rng.below(6))
@@ -323,7 +323,9 @@ test "no rival holds space past the middle that it could give to a small control
   expect_nothing_withheld(random_screen(seed))
 }
 
-test "nor does one of several icons in a crowd" (seed: u32) {
+test "no icon in a crowd holds space past the middle that it could give to a small one" (
+  seed: u32,
+) {
   for screen in crowded_screens(seed, 15) { expect_nothing_withheld(screen) }
 }
 
@@ -352,6 +354,6 @@ test "a control in full view has its centered rectangle, if that's free" (seed: 
   expect_centered_if_free(random_screen(seed))
 }
 
-test "so does one of several icons in a crowd" (seed: u32) {
+test "an icon in a crowd has its centered rectangle, if that's free" (seed: u32) {
   for screen in crowded_screens(seed, 15) { expect_centered_if_free(screen) }
 }

@@ -141,7 +141,7 @@ test "an icon with a badge gets its half back from a rival that has room elsewhe
   expect map.control_at(Point { x: 40, y: 60 }) == 0
 }
 
-test "so does one that has to borrow from its gap to a third icon" {
+test "an icon gets its half back, though that means borrowing from a gap to a third icon" {
   icons = [Rect(34, 58, 12, 30), Rect(40, 22, 16, 12), Rect(8, 22, 20, 30)]
   is_risky = each(false, true)
   map = HitMap(icons.map(bounds => Control { bounds, clip: Rect(0, 0, 90, 90), is_risky }), 44)

@@ -24,7 +24,7 @@ test "of two controls that could move into the same space, the higher one gets i
   expect targets(HitMap(icons.reversed(), 44, jaws)) == expected.reversed()
 }
 
-test "if they're level, the one on the left gets it" {
+test "of two level controls that could move into the same space, the left one gets it" {
   icons = [icon(0, 0), icon(63, 0)]
   expected: List<Rect?> = [Rect(-2, -12, 44, 44), Rect(42, -12, 43, 44)]
   expect targets(HitMap(icons, 44, jaws)) == expected

@@ -120,7 +120,7 @@ test "a near miss on a wide Save doesn't delete, though Delete's area is nearer"
   expect tap(map, 143, 110, thumb) is none and tap(map, 144, 110, thumb) == 1
 }
 
-test "nor does a near miss on a backing" {
+test "a near miss on a backing doesn't delete, though Delete's area is nearer" {
   map = HitMap([row, delete(300, 66)], 44)
   expect map.areas[1].pieces == [Rect(298, 66, 24, 44)]
   expect tap(map, 297, 66, thumb) == 0 and tap(map, 297, 67, thumb) == 1

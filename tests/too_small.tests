@@ -56,7 +56,7 @@ test "a chip is reported as 0 by 0 if its cross takes all of it" {
   expect map.too_small() == [TooSmall { control: 0, width: 0, height: 0 }]
 }
 
-test "a longer chip is reported with what its cross leaves, unless a finger fits there" {
+test "a long chip is reported with what its cross leaves, unless a finger fits there" {
   cross = Rect(176, 108, 16, 16)
   expect chip_with_cross(Rect(100, 100, 100, 32), cross).too_small()
     == [TooSmall { control: 0, width: 62, height: 32 }]
