@@ -142,3 +142,13 @@ test "a risky control can't have a backing" {
   expect not is_refused(is_risky: true, backing: none)
   expect not is_refused(is_risky: false, backing: phone)
 }
+
+test "a sticky header's button grows over the row under it, unless it's clipped to the header" {
+  bar = Rect(0, 0, 390, 32)
+  row = backed(Rect(16, 38, 240, 20), Rect(0, 16, 390, 64))
+  header = Control { bounds: Rect(16, 6, 100, 20), layer: 1, clip: bar, backing: bar }
+  (clip, height, tapped) = each((row.clip, 44, 2), (header.clip, 32, 0))
+  map = HitMap([row, header, Control { bounds: Rect(350, 6, 20, 20), layer: 1, clip }], 44)
+  expect map.areas[2].target == Rect(338, 0, 44, height)
+  expect tap(map, 360, 43) == tapped
+}

@@ -1,5 +1,5 @@
-import touchtargets { Control, Cover, HitMap, Point, Rect }
-import ./helpers { icon, targets }
+import touchtargets { Control, Cover, HitMap, Point, Rect, TooSmall }
+import ./helpers { icon, on_phone, tap, targets }
 
 expect HitMap([], 44).control_at(Point { x: 0, y: 0 }) is none
 
@@ -82,4 +82,12 @@ test "a link's target is centered, if its neighbor ends up out of the way" {
   expect map.areas[0].target == Rect(73, 94, 44, 44)
   expect map.areas[1].target == Rect(117, 116, 44, 44)
   expect map.control_at(Point { x: 95, y: 127 }) == 0
+}
+
+test "a small obstacle blocks a long link's whole side" {
+  link = on_phone(Control { bounds: Rect(0, 0, 200, 16) })
+  map = HitMap([link], 44, [Cover { bounds: Rect(100, 20, 4, 4), layer: 1 }])
+  expect map.areas[0].target == Rect(0, 0, 200, 20)
+  expect map.too_small() == [TooSmall { control: 0, width: 200, height: 20 }]
+  expect tap(map, 20, 19) == 0 and tap(map, 20, 20) is none
 }

@@ -1,5 +1,5 @@
 import touchtargets { Control, Cover, HitMap, Point, Rect, TooSmall }
-import ./helpers { delete, icon }
+import ./helpers { delete, icon, tap }
 
 test "a safe control gets all of the gap that it wants, and the risky one borrows elsewhere" {
   map = HitMap([Control { ..delete(28, 0), layer: each(-1, 0, 1) }, icon(0, 0)], 44)
@@ -89,4 +89,25 @@ test "a risky control gives up some width, if that gains it much more height" {
   risky = Control { bounds: Rect(12, 52, 24, 16), clip, is_risky: true }
   map = HitMap([risky, Control { bounds: Rect(42, 50, 40, 48), clip }], 44)
   expect map.too_small() == [TooSmall { control: 0, width: 36, height: 35 }]
+}
+
+test "a risky control grows in full from a sliver" {
+  map = HitMap([Control { ..delete(300, 25), clip: Rect(0, 44, 390, 800) }], 44)
+  expect map.areas[0].target == Rect(288, 44, 44, 44)
+  expect tap(map, 310, 87) == 0
+  expect map.too_small() == []
+}
+
+test "a risky sliver that's clipped to its row stays in it, and is reported" {
+  map = HitMap([Control { ..delete(300, 25), clip: Rect(0, 44, 390, 23) }], 44)
+  expect map.areas[0].target == Rect(288, 44, 44, 23)
+  expect tap(map, 310, 87) is none
+  expect map.too_small() == [TooSmall { control: 0, width: 44, height: 23 }]
+}
+
+test "a safe control holds a risky one back across a cover" {
+  divider = Cover { bounds: Rect(-100, 50, 300, 2), layer: 1 }
+  map = HitMap([Control { bounds: Rect(0, 0, 100, 50) }, delete(40, 52)], 44, [divider])
+  expect map.areas[1].target == Rect(38, 52, 24, 44)
+  expect map.too_small() == [TooSmall { control: 1, width: 24, height: 44 }]
 }

@@ -130,3 +130,14 @@ test "maps can still be compared, and used as keys" {
   maps = [0, 0, 1].map(layer => HitMap([Control { ..icon(100, 100), layer }, icon(155, 100)], 44))
   expect maps[0] == maps[1] and Set.of(maps).size == 2
 }
+
+test "a backing doesn't stop a forgiven tap, as a cover does" {
+  bar = Rect(0, 100, 390, 6)
+  backed = HitMap([icon(100, 80), Control { ..all_backing(bar), layer: 1, clip: bar }], 44)
+  expect backed.areas[0].target == Rect(88, 56, 44, 44)
+  expect tap(backed, 110, 106, thumb) == 0
+
+  covered = HitMap([icon(100, 80)], 44, [Cover { bounds: bar, layer: 1 }])
+  expect covered.areas[0].target == Rect(88, 56, 44, 44)
+  expect tap(covered, 110, 106, thumb) is none
+}

@@ -1,5 +1,5 @@
 import touchtargets { Control, Cover, HitMap, Point, Rect, TooSmall }
-import ./helpers { all_backing, on_phone }
+import ./helpers { all_backing, icon, on_phone }
 
 test "the middle of a tight row is reported, and its ends aren't" {
   row = [0, 28, 56].map(x => Control { bounds: Rect(x, 0, 20, 20) })
@@ -78,4 +78,20 @@ test "a row whose bounds are scrolled away isn't reported, though a strip of its
   }
 
   expect HitMap([row], 44).too_small() == []
+}
+
+test "an L-shaped backing is reported by its roomier arm, or of equal arms by the wider" {
+  (bounds, width, height) = each((Rect(30, 30, 30, 30), 60, 30), (Rect(31, 30, 29, 30), 31, 60))
+  map = HitMap([all_backing(Rect(0, 0, 60, 60))], 44, [Cover { bounds, layer: 1 }])
+  expect map.too_small() == [TooSmall { control: 0, width, height }]
+}
+
+test "small targets and small backings are reported together, in the order of the controls" {
+  clipped = Control { ..icon(100, 0), clip: Rect(100, 0, 30, 50) }
+  map = HitMap([all_backing(Rect(0, 0, 10, 10)), clipped, all_backing(Rect(200, 0, 50, 20))], 44)
+  expect map.too_small() == [
+    TooSmall { control: 0, width: 10, height: 10 },
+    TooSmall { control: 1, width: 30, height: 44 },
+    TooSmall { control: 2, width: 50, height: 20 },
+  ]
 }
