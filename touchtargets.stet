@@ -7,7 +7,7 @@ import ./src/fit
 import ./src/forgiveness
 import ./src/geometry
 import ./src/growth
-import ./src/outcome
+import ./src/proofs/target_lemmas
 import ./src/plot
 import ./src/region
 import ./src/rules
@@ -250,7 +250,14 @@ pub fn HitMap.new(controls: [Control], minimum_size: MinimumSize, covers: [Cover
       }
     }
   } by {
-    outcome.takes_only_open_backings(plots[index], target, controls, covers, index, minimum_size)
+    target_lemmas.takes_only_open_backings(
+      plots[index],
+      target,
+      controls,
+      covers,
+      index,
+      minimum_size,
+    )
   }
 
   leftovers = List.filled_by(count, index => scene.backing_part(controls, covers, index, targets))
@@ -265,7 +272,7 @@ pub fn HitMap.new(controls: [Control], minimum_size: MinimumSize, covers: [Cover
     }
   } by {
     if not rules.backing_shows(controls, covers, index, point) {
-      outcome.keeps_rules(plots[index], targets[index], controls, covers, index, point)
+      target_lemmas.keeps_rules(plots[index], targets[index], controls, covers, index, point)
     }
   }
 
@@ -284,10 +291,10 @@ pub fn HitMap.new(controls: [Control], minimum_size: MinimumSize, covers: [Cover
   spec before = growth.without_risky_growth(plots, minimum_size)
   prove every index, own in plots {
     if not own.anchors.is_empty() {
-      outcome.is_good_target(controls, covers, shown, index, targets[index], minimum_size)
+      target_lemmas.is_good_target(controls, covers, shown, index, targets[index], minimum_size)
     }
   } by {
-    outcome.target_is_good(
+    target_lemmas.target_is_good(
       plots, first, before, targets, shown, controls, covers, index, minimum_size,
     )
   }

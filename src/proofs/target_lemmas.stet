@@ -1,13 +1,13 @@
 // Lemmas that turn what's proved of plots and targets into the words of the rules.
 
-import ./fit
-import ./geometry { Point, Rect }
-import ./giving
-import ./growth
-import ./nearness
-import ./plot { MinimumSize, Plot }
-import ./rules
-import ./scene { Control, Cover }
+import ../fit
+import ../geometry { Point, Rect }
+import ../giving
+import ../growth
+import ../nearness
+import ../plot { MinimumSize, Plot }
+import ../rules
+import ../scene { Control, Cover }
 
 // A target that fits keeps the rules at each of its points, and so does the visible part.
 pub proof fn keeps_rules(
