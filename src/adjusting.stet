@@ -307,8 +307,7 @@ fn Board.party(self, index: Size, moving: Size) -> Party {
 
   claim result.could_have(result.target) by {
     prove every other in result.taken { not result.target.overlaps(other) } by {
-      prove not (result.target.has(result.target.intersection(other).corner())
-        and other.has(result.target.intersection(other).corner()))
+      geometry.overlap_shares_pixel(result.target, other)
     }
   }
 

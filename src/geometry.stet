@@ -54,6 +54,14 @@ pub fn Rect.overlaps(self, other: Rect) -> Bool {
     and max(@left, other.left) < min(@right, other.right)
 }
 
+// `overlaps` compares edges, but the rules speak of pixels. This links the two.
+pub proof fn overlap_shares_pixel(a: Rect, b: Rect) {
+  claim a.overlaps(b) == any pixel: Point { a.has(pixel) and b.has(pixel) }
+
+  corner = a.intersection(b).corner()
+  prove if a.overlaps(b) { a.has(corner) and b.has(corner) }
+}
+
 // Returns the pixels that are in both, which is an empty rectangle if there are none.
 pub fn Rect.intersection(self, other: Rect) -> Rect {
   claim every point: Point { result.has(point) == (@has(point) and other.has(point)) }

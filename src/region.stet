@@ -16,8 +16,7 @@ pub proof fn overlap_has_point(rect: Rect, pieces: [Rect]) {
     == any point: Point { rect.has(point) and has(pieces, point) }
 
   if pieces.first_where(piece => rect.overlaps(piece)) is some(piece) {
-    prove rect.has(rect.intersection(piece).corner())
-      and has(pieces, rect.intersection(piece).corner())
+    geometry.overlap_shares_pixel(rect, piece)
   }
 }
 

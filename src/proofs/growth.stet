@@ -18,8 +18,7 @@ proof fn start_is_free(board: Board, starts: [Rect], is_risky: Bool, index: Size
   claim every other, target in board.targets {
     other == index or not target.overlaps(starts[index])
   } by {
-    prove not target.overlaps(starts[index])
-      or board.plots[other].is_open(starts[index].intersection(target).corner())
+    geometry.overlap_shares_pixel(starts[index], target)
   }
 
   prove every other in 0..board.plots.size {
@@ -36,8 +35,7 @@ proof fn starts_are_apart(board: Board, starts: [Rect], is_risky: Bool, index: S
   claim other == index or not starts[index].overlaps(starts[other])
 
   if starts[index].overlaps(starts[other]) {
-    point = starts[index].intersection(starts[other]).corner()
-    prove region.has(board.plots[index].anchors, point) and board.plots[other].is_open(point)
+    geometry.overlap_shares_pixel(starts[index], starts[other])
   }
 }
 
@@ -70,8 +68,7 @@ proof fn only_rivals_overlap(board: Board, index: Size) {
       }
     }
   } by {
-    point = rect.intersection(target).corner()
-    prove board.plots[index].is_open(point) and board.plots[other].is_open(point)
+    geometry.overlap_shares_pixel(rect, target)
   }
 }
 
@@ -88,8 +85,7 @@ proof fn free_is_allowed(board: Board, index: Size, rect: Rect) {
   claim every other, target in board.targets {
     if is_vacant(rect, board.targets, index) and target.overlaps(rect) { other == index }
   } by {
-    point = rect.intersection(target).corner()
-    prove rect.has(point) and target.has(point)
+    geometry.overlap_shares_pixel(rect, target)
   }
 }
 

@@ -266,8 +266,7 @@ proof fn moves_are_available(
     prove every at, other in standing {
       if rect.overlaps(other) { at == index or at == moving }
     } by {
-      point = rect.intersection(other).corner()
-      prove rect.has(point) and other.has(point)
+      geometry.overlap_shares_pixel(rect, other)
     }
   }
 }
@@ -313,23 +312,13 @@ proof fn gets_all_back(
     prove growth.is_available(near, own, standing, index, rival)
     if near.overlaps(held) {
       moves_are_available(plots, standing, targets, controls, covers, rival, index, minimum)
-      prove other.can_grow by {
-        point = rect.intersection(held).corner()
-        prove held.has(point) and rules.is_in_the_open(controls, covers, index, point)
-        prove not rules.shows(controls, covers, rival, point)
-      }
+      prove other.can_grow by { geometry.overlap_shares_pixel(rect, held) }
 
       kept = giving.kept(held, other.face, own.face, standing[index])
       prove own.face == rules.face(controls[index]) and other.face == rules.face(controls[rival])
-      prove not rect.overlaps(kept) by {
-        prove not (rect.has(rect.intersection(kept).corner())
-          and kept.has(rect.intersection(kept).corner()))
-      }
+      prove not rect.overlaps(kept) by { geometry.overlap_shares_pixel(rect, kept) }
 
-      prove not rect.overlaps(moved) by {
-        prove not (rect.has(rect.intersection(moved).corner())
-          and moved.has(rect.intersection(moved).corner()))
-      }
+      prove not rect.overlaps(moved) by { geometry.overlap_shares_pixel(rect, moved) }
 
       prove growth.is_available(moved.intersection(other.reach), other, standing, rival, index)
       prove growth.withholds_nothing(plots, standing, index, rival, minimum)
@@ -403,8 +392,7 @@ proof fn gets_own_share(
         prove rules.is_on_own_half(near.corner(), starts[index], starts[other])
         prove rules.is_on_own_half(near.far_corner(), starts[index], starts[other])
       } else if near.overlaps(starts[other]) {
-        point = near.intersection(starts[other]).corner()
-        prove share.has(point) and starts[other].has(point)
+        geometry.overlap_shares_pixel(near, starts[other])
       }
     }
   }
