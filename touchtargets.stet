@@ -378,16 +378,16 @@ fn HitMap.forgive(self, tap: Point, tolerance: Tolerance) -> Size? {
     // The winner is the best so far, and least is its squared distance.
     invariant @is_winner(winner, tap, tolerance, index)
     invariant every pixel: Point {
-      if winner is some(rival) and @may_forgive(rival, tap, tolerance, pixel) {
+      if winner is some(leader) and @may_forgive(leader, tap, tolerance, pixel) {
         least == rules.squared_distance(tap, pixel)
       }
     }
 
     miss = forgiveness.forgivable_miss(@layout, index, area.pieces, tap, tolerance, to_safe)
       else continue
-    if winner is some(rival)
+    if winner is some(leader)
         and (least < miss
-          or (least == miss and scene.is_in_front(@layout.controls, rival, index))) {
+          or (least == miss and scene.is_in_front(@layout.controls, leader, index))) {
       continue
     }
 

@@ -96,22 +96,22 @@ spec fn Board.is_ahead_of(self, before: Board) -> Bool {
   (@shortfall(), @off_center()) < (before.shortfall(), before.off_center())
 }
 
-// Only one control's target and its equals' have changed, and none for the worse.
-spec fn Board.keeps_all_but_equals(self, before: Board, index: Size) -> Bool {
+// Only one control's target and its growing rivals' have changed, and none for the worse.
+spec fn Board.keeps_all_but_rivals(self, before: Board, index: Size) -> Bool {
   index < @plots.size
     and identical(@plots, before.plots)
     and @minimum == before.minimum
     and every at, target in @targets {
-      (at == index or are_equals(@plots, index, at) or target == before.targets[at])
+      (at == index or is_growing_rival(@plots, index, at) or target == before.targets[at])
         and rules.comfort(before.targets[at], @minimum) <= rules.comfort(target, @minimum)
     }
 }
 
-// Whether these all show, and include each one's equals.
+// Whether these all show, and include each one's growing rivals.
 spec fn is_group(growers: [Size], plots: [Plot]) -> Bool {
   all_show(growers, plots) and every index in growers {
-    every other, rival in plots {
-      if rival.is_risky == plots[index].is_risky and rival.can_grow { growers.has(other) }
+    every at, other in plots {
+      if other.is_risky == plots[index].is_risky and other.can_grow { growers.has(at) }
     }
   }
 }
@@ -167,7 +167,7 @@ fn Board.reclaim(edit self, index: Size) -> Bool {
   require index < @plots.size
   proved require shows(@plots, index)
 
-  claim @keeps_all_but_equals(old self, index)
+  claim @keeps_all_but_rivals(old self, index)
   claim if result { @shortfall() < (old self).shortfall() } else { identical(self, old self) }
   claim result or is_owed_nothing(@plots, @targets, index, @minimum)
 
@@ -191,36 +191,37 @@ fn Board.trespassers(self, index: Size) -> List<Size> {
   proved require shows(@plots, index)
 
   claim every rival in result {
-    rival < @plots.size and rival != index and are_equals(@plots, index, rival)
+    rival < @plots.size and rival != index and is_growing_rival(@plots, index, rival)
   }
 
   claim every rival in 0..@plots.size {
-    if rival != index and are_equals(@plots, index, rival) and not result.has(rival) {
+    if rival != index and is_growing_rival(@plots, index, rival) and not result.has(rival) {
       withholds_nothing(@plots, @targets, index, rival, @minimum)
     }
   }
 
   rooms = @better_rooms(index)
   var found = List<Size>()
-  for at, rival in @rivals[index] {
-    invariant every done in @rivals[index][..at] {
-      if are_equals(@plots, index, done) and not found.has(done) {
+  for at, neighbor in @neighbors[index] {
+    invariant every done in @neighbors[index][..at] {
+      if is_growing_rival(@plots, index, done) and not found.has(done) {
         withholds_nothing(@plots, @targets, index, done, @minimum)
       }
     }
 
-    if rooms.any(room => room.overlaps(@targets[rival])) and are_equals(@plots, index, rival) {
-      found.push(rival)
+    if rooms.any(room => room.overlaps(@targets[neighbor]))
+        and is_growing_rival(@plots, index, neighbor) {
+      found.push(neighbor)
     }
   }
 
   found.sort_by(rival => fit.reading_order(@targets[rival]))
   prove every other in 0..@plots.size {
     other == index
-      or @rivals[index].has(other)
+      or @neighbors[index].has(other)
       or withholds_nothing(@plots, @targets, index, other, @minimum)
   } by {
-    only_rivals_overlap(self, index)
+    only_neighbors_overlap(self, index)
   }
 
   found
@@ -245,7 +246,7 @@ fn Board.better_rooms(self, index: Size) -> List<Rect> {
   if comfort == @minimum * @minimum { return [] }
 
   own = @plots[index]
-  kept = @rivals[index].map(rival => @kept(rival, index))
+  kept = @neighbors[index].map(neighbor => @kept(neighbor, index))
   prove every rival in 0..@plots.size {
     every better: Rect {
       if is_available(better, own, @targets, index, rival)
@@ -255,7 +256,7 @@ fn Board.better_rooms(self, index: Size) -> List<Rect> {
     }
   } by {
     prove every at, piece in kept { not better.overlaps(piece) } by {
-      prove @targets[@rivals[index][at]].contains(piece) or piece.is_empty()
+      prove @targets[@neighbors[index][at]].contains(piece) or piece.is_empty()
     }
 
     region.overlap_has_point(better, kept)
@@ -269,7 +270,7 @@ fn Board.reclaim_from(edit self, index: Size, rival: Size) -> Bool {
   proved require shows(@plots, index),
     shows(@plots, rival),
     rival != index,
-    are_equals(@plots, index, rival)
+    is_growing_rival(@plots, index, rival)
 
   claim @keeps_the_rest(old self, [index, rival])
   claim if result { @shortfall() < (old self).shortfall() } else { identical(self, old self) }
@@ -285,13 +286,13 @@ fn Board.reclaim_from(edit self, index: Size, rival: Size) -> Bool {
   true
 }
 
-// The part of a control's target that a rival can't ask for.
-fn Board.kept(self, index: Size, rival: Size) -> Rect {
-  require index < @plots.size, rival < @plots.size
+// The part of a control's target that another can't ask for.
+fn Board.kept(self, index: Size, other: Size) -> Rect {
+  require index < @plots.size, other < @plots.size
 
-  if not are_equals(@plots, rival, index) { return @targets[index] }
+  if not is_growing_rival(@plots, other, index) { return @targets[index] }
 
-  giving.kept(@targets[index], @plots[index].face, @plots[rival].face, @targets[rival])
+  giving.kept(@targets[index], @plots[index].face, @plots[other].face, @targets[other])
 }
 
 fn Board.party(self, index: Size, moving: Size) -> Party {
@@ -302,7 +303,7 @@ fn Board.party(self, index: Size, moving: Size) -> Party {
   claim every rect: Rect {
     result.could_have(rect) == is_available(rect, @plots[index], @targets, index, moving)
   } by {
-    only_rivals_overlap(self, index)
+    only_neighbors_overlap(self, index)
   }
 
   claim result.could_have(result.target) by {
@@ -311,6 +312,7 @@ fn Board.party(self, index: Size, moving: Size) -> Party {
     }
   }
 
-  taken = @rivals[index].filter(rival => rival != moving).map(rival => @targets[rival])
+  taken =
+    @neighbors[index].filter(neighbor => neighbor != moving).map(neighbor => @targets[neighbor])
   Party { plot: @plots[index], target: @targets[index], taken }
 }

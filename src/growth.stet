@@ -17,13 +17,13 @@ type Edge = (Size, Side)  // A control, and one side of its target.
 type Board {
   minimum: MinimumSize,
   plots: [Plot],
-  rivals: List<List<Size>>,  // The other controls that can reach some of the same pixels.
+  neighbors: List<List<Size>>,  // The other controls that can reach some of the same pixels.
   targets: List<Rect>,
-} where rivals.size == plots.size and targets.size == plots.size
+} where neighbors.size == plots.size and targets.size == plots.size
   claim are_anchors_reserved(@plots)
   claim is_division(@plots, @targets)
   claim every index, own in @plots { fit.is_well_sized(@targets[index], own, @minimum) }
-  claim every index, listed in @rivals { has_every_rival(listed, @plots, index) }
+  claim every index, listed in @neighbors { has_every_neighbor(listed, @plots, index) }
 
 // Each target fits its plot, and no pixel is in two.
 pub spec fn is_division(plots: [Plot], targets: [Rect]) -> Bool {
@@ -53,7 +53,7 @@ pub spec fn all_grow_unless_stuck(plots: [Plot], minimum: Int) -> Bool {
   every own in plots { own.can_grow or own.is_stuck(minimum) }
 }
 
-spec fn has_every_rival(listed: [Size], plots: [Plot], index: Int) -> Bool {
+spec fn has_every_neighbor(listed: [Size], plots: [Plot], index: Int) -> Bool {
   0 <= index < plots.size
     and (every at in listed {
       at < plots.size and at != index and plots[at].reach.overlaps(plots[index].reach)
@@ -93,9 +93,9 @@ pub spec fn is_settled(own: Plot, targets: [Rect], index: Int, minimum: Int) -> 
   }
 }
 
-// Whether another control has the same right to the space between them. One that never grows has
-// no use for any.
-pub fn are_equals(plots: [Plot], index: Size, other: Size) -> Bool {
+// Whether `index` has to share a gap with `other`. A control's rivals are the others of its kind,
+// safe or risky, but one that never grows has no use for its half. So this isn't symmetric.
+pub fn is_growing_rival(plots: [Plot], index: Size, other: Size) -> Bool {
   require index < plots.size, other < plots.size
 
   plots[other].is_risky == plots[index].is_risky and plots[other].can_grow
@@ -132,18 +132,18 @@ pub spec fn has_share(
   }
 }
 
-// Whether a rectangle leaves alone each control that can reach some of the same pixels.
+// Whether a rectangle leaves alone each of a control's neighbors.
 pub spec fn is_own_side(rect: Rect, plots: [Plot], starts: [Rect], index: Int) -> Bool {
   opaque
 
-  0 <= index < plots.size and every other, rival in plots {
+  0 <= index < plots.size and every other, neighbor in plots {
     other == index
-      or not rival.reach.overlaps(plots[index].reach)
+      or not neighbor.reach.overlaps(plots[index].reach)
       or leaves_alone(rect, plots, starts, index, other)
   }
 }
 
-// An equal has a right to its half of the gap, and any other control to what it started with.
+// A growing rival has a right to its half of the gap, and any other control to its start.
 pub spec fn leaves_alone(
   rect: Rect,
   plots: [Plot],
@@ -154,7 +154,7 @@ pub spec fn leaves_alone(
   0 <= index < plots.size
     and 0 <= other < plots.size
     and starts.size == plots.size
-    and if are_equals(plots, index, other) {
+    and if is_growing_rival(plots, index, other) {
       own_half(starts[index], starts[other]).contains(rect)
     } else {
       not rect.overlaps(starts[other])
@@ -274,7 +274,7 @@ fn before_risky(plots: [Plot], minimum: MinimumSize) -> Board {
   var board = Board {
     minimum,
     plots,
-    rivals: List.filled_by(plots.size, index => rivals_of(plots, index)),
+    neighbors: List.filled_by(plots.size, index => neighbors_of(plots, index)),
     targets: first_targets(plots, minimum),
   }
 
@@ -343,20 +343,20 @@ fn Board.growers(self, is_risky: Bool) -> List<Size> {
   growers
 }
 
-fn rivals_of(plots: [Plot], index: Size) -> List<Size> {
+fn neighbors_of(plots: [Plot], index: Size) -> List<Size> {
   require index < plots.size
 
-  claim has_every_rival(result, plots, index)
+  claim has_every_neighbor(result, plots, index)
 
   reach = plots[index].reach
-  var rivals = List<Size>()
-  if reach.is_empty() { return rivals }
+  var neighbors = List<Size>()
+  if reach.is_empty() { return neighbors }
 
   for at, other in plots {
-    if other.reach.overlaps(reach) and at != index { rivals.push(at) }
+    if other.reach.overlaps(reach) and at != index { neighbors.push(at) }
   }
 
-  rivals
+  neighbors
 }
 
 // Moves every edge outward at the same speed, until it's blocked or its target is large enough.
@@ -461,7 +461,7 @@ fn Board.improve(edit self, index: Size) -> Bool {
   comfort = fit.comfort(@targets[index], @minimum)
   if comfort == @minimum * @minimum { return false }
 
-  taken = @rivals[index].map(rival => @targets[rival])
+  taken = @neighbors[index].map(neighbor => @targets[neighbor])
   @targets[index] = fit.best_target(@plots[index], taken, comfort + 1, @minimum) else return false
   true
 }
@@ -492,8 +492,8 @@ fn Board.enforce_shares(edit self, growers: [Size], starts: [Rect], is_risky: Bo
     index = waiting.pop() else return has_changed
     share = @better_share(index, starts, is_risky) else continue
     spec work = waiting.size + may_trespass.count(may => may)
-    rivals = @rivals[index]
-    for at, rival in rivals {
+    neighbors = @neighbors[index]
+    for at, neighbor in neighbors {
       invariant waiting.size + may_trespass.count(may => may) <= work
       invariant @grew_from(starts, is_risky) and @keeps_to_own_sides(may_trespass, starts)
       invariant every other in growers {
@@ -502,17 +502,17 @@ fn Board.enforce_shares(edit self, growers: [Size], starts: [Rect], is_risky: Bo
           or has_share(@targets[other], @plots, starts, other, @minimum)
       }
 
-      invariant every done in rivals[..at] { not @targets[done].overlaps(share) }
+      invariant every done in neighbors[..at] { not @targets[done].overlaps(share) }
 
-      if not @targets[rival].overlaps(share) { continue }
+      if not @targets[neighbor].overlaps(share) { continue }
 
-      // The lemma shows first that the rival is trespassing, and then that it's out of the way.
-      proof only_trespassers_overlap(self, starts, is_risky, index, rival, share)
-      proof start_is_free(self, starts, is_risky, rival)
-      @place(rival, starts[rival])
-      proof only_trespassers_overlap(self, starts, is_risky, index, rival, share)
-      spec may_trespass[rival] = false
-      waiting.push(rival)
+      // The lemma shows first that this is a trespassing rival, and then that it's out of the way.
+      proof only_trespassers_overlap(self, starts, is_risky, index, neighbor, share)
+      proof start_is_free(self, starts, is_risky, neighbor)
+      @place(neighbor, starts[neighbor])
+      proof only_trespassers_overlap(self, starts, is_risky, index, neighbor, share)
+      spec may_trespass[neighbor] = false
+      waiting.push(neighbor)
     }
 
     @place(index, share)
@@ -553,18 +553,20 @@ fn Board.ceded(self, index: Size, starts: [Rect]) -> List<Rect> {
   }
 
   var own_side = geometry.everywhere, ceded = List<Rect>()
-  for at, rival in @rivals[index] {
+  for at, neighbor in @neighbors[index] {
     invariant every rect: Rect {
       if not rect.is_empty() {
         (own_side.contains(rect) and every piece in ceded { not rect.overlaps(piece) })
-          == every done in @rivals[index][..at] { leaves_alone(rect, @plots, starts, index, done) }
+          == every done in @neighbors[index][..at] {
+            leaves_alone(rect, @plots, starts, index, done)
+          }
       }
     }
 
-    if are_equals(@plots, index, rival) {
-      own_side = own_side.intersection(own_half(starts[index], starts[rival]))
+    if is_growing_rival(@plots, index, neighbor) {
+      own_side = own_side.intersection(own_half(starts[index], starts[neighbor]))
     } else {
-      ceded.push(starts[rival])
+      ceded.push(starts[neighbor])
     }
   }
 
@@ -575,9 +577,9 @@ fn Board.ceded(self, index: Size, starts: [Rect]) -> List<Rect> {
 fn Board.place(edit self, index: Size, target: Rect) {
   require index < @plots.size
   proved require @plots[index].fits(target), fit.is_well_sized(target, @plots[index], @minimum)
-  proved require every rival in @rivals[index] { not @targets[rival].overlaps(target) }
+  proved require every neighbor in @neighbors[index] { not @targets[neighbor].overlaps(target) }
 
-  claim identical(@plots, old @plots) and @minimum == old @minimum and @rivals == old @rivals
+  claim identical(@plots, old @plots) and @minimum == old @minimum and @neighbors == old @neighbors
   claim every at, now in @targets {
     now == if at == index { target } else { (old @targets)[at] }
   }
@@ -589,5 +591,5 @@ fn Board.place(edit self, index: Size, target: Rect) {
 fn Board.is_taken(self, index: Size, rect: Rect) -> Bool {
   require index < @plots.size
 
-  @rivals[index].any(rival => @targets[rival].overlaps(rect))
+  @neighbors[index].any(neighbor => @targets[neighbor].overlaps(rect))
 }

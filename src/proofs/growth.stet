@@ -44,27 +44,27 @@ proof fn only_trespassers_overlap(
   starts: [Rect],
   is_risky: Bool,
   index: Size,
-  rival: Size,
+  neighbor: Size,
   share: Rect,
 ) {
   require board.grew_from(starts, is_risky), is_grower(board.plots, index, is_risky)
-  require board.rivals[index].has(rival), is_own_side(share, board.plots, starts, index)
+  require board.neighbors[index].has(neighbor), is_own_side(share, board.plots, starts, index)
 
-  claim if board.targets[rival].overlaps(share) {
-    is_grower(board.plots, rival, is_risky)
-      and not is_own_side(board.targets[rival], board.plots, starts, rival)
+  claim if board.targets[neighbor].overlaps(share) {
+    is_grower(board.plots, neighbor, is_risky)
+      and not is_own_side(board.targets[neighbor], board.plots, starts, neighbor)
   }
 
-  starts_are_apart(board, starts, is_risky, index, rival)
+  starts_are_apart(board, starts, is_risky, index, neighbor)
 }
 
-proof fn only_rivals_overlap(board: Board, index: Size) {
+proof fn only_neighbors_overlap(board: Board, index: Size) {
   require index < board.plots.size
 
   claim every rect: Rect {
     every other, target in board.targets {
       if board.plots[index].fits(rect) and rect.overlaps(target) and other != index {
-        board.rivals[index].has(other)
+        board.neighbors[index].has(other)
       }
     }
   } by {

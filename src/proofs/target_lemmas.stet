@@ -388,7 +388,7 @@ proof fn gets_own_share(
     prove every other in 0..plots.size {
       other == index or growth.leaves_alone(near, plots, starts, index, other)
     } by {
-      if growth.are_equals(plots, index, other) {
+      if growth.is_growing_rival(plots, index, other) {
         prove rules.is_on_own_half(near.corner(), starts[index], starts[other])
         prove rules.is_on_own_half(near.far_corner(), starts[index], starts[other])
       } else if near.overlaps(starts[other]) {
