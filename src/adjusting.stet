@@ -36,7 +36,7 @@ pub spec fn withholds_nothing(
     return false
   }
 
-  kept = giving.kept(targets[rival], plots[rival].face, plots[index].face, targets[index])
+  kept = gaps.kept_half(targets[rival], plots[rival].face, plots[index].face, targets[index])
   every better: Rect {
     every moved: Rect {
       if is_available(better, plots[index], targets, index, rival)
@@ -292,7 +292,7 @@ fn Board.kept(self, index: Size, other: Size) -> Rect {
 
   if not is_growing_rival(@plots, other, index) { return @targets[index] }
 
-  giving.kept(@targets[index], @plots[index].face, @plots[other].face, @targets[other])
+  gaps.kept_half(@targets[index], @plots[index].face, @plots[other].face, @targets[other])
 }
 
 fn Board.party(self, index: Size, moving: Size) -> Party {

@@ -1,7 +1,7 @@
 // Finds how a control can give back space that's past the middle of a gap, at no cost to itself.
 
 import ./fit
-import ./geometry { Coordinate, Point, Rect, Side }
+import ./geometry { Coordinate, Rect, Side }
 import ./plot { MinimumSize, Plot }
 import ./region
 import ./rules
@@ -30,32 +30,6 @@ pub spec fn Party.would_gain(self, rect: Rect, gain: Int, minimum: Int) -> Bool 
 pub spec fn Party.may_move_to(self, rect: Rect, gain: Int, minimum: Int) -> Bool {
   @would_gain(rect, gain, minimum)
     and any anchor in @plot.anchors { rules.is_grown_from(rect, anchor, minimum) }
-}
-
-// Returns the part of a control's target that isn't past the middle of its gap to a rival. One
-// that's off a corner lies in two directions. In each, the gap that counts is the one on that axis
-// if their targets are apart on it, and otherwise the larger one. An odd pixel goes right, or down.
-pub fn kept(target: Rect, own: Rect, rival: Rect, rival_target: Rect) -> Rect {
-  claim every point: Point {
-    result.has(point)
-      == (target.has(point) and not rules.is_past_middle(point, own, target, rival, rival_target))
-  }
-
-  (across, down) = gaps(own, rival)
-  (between_across, between_down) = gaps(target, rival_target)
-  wide = if between_across >= 0 { across } else { max(across, down) }
-  tall = if between_down >= 0 { down } else { max(across, down) }
-  var half = geometry.everywhere
-  if rival.right <= own.left { half.left = max(half.left, own.left - (wide + 1) / 2) }
-  if own.right <= rival.left { half.right = min(half.right, own.right + wide / 2) }
-  if rival.bottom <= own.top { half.top = max(half.top, own.top - (tall + 1) / 2) }
-  if own.bottom <= rival.top { half.bottom = min(half.bottom, own.bottom + tall / 2) }
-  target.intersection(half)
-}
-
-// The columns and the rows between two rectangles. Each is negative if they have some in common.
-fn gaps(a: Rect, b: Rect) -> (Int, Int) {
-  (max(a.left - b.right, b.left - a.right), max(a.top - b.bottom, b.top - a.bottom))
 }
 
 // Returns a better target for a control, and one for its rival that's no worse, if both can fit.

@@ -4,9 +4,9 @@
 part adjusting, proofs/growth
 
 import ./fit
+import ./gaps
 import ./geometry { Point, Rect, Side }
 import ./giving { Party }
-import ./nearness
 import ./plot { MinimumSize, Plot }
 import ./region
 import ./rules
@@ -101,18 +101,6 @@ pub fn is_growing_rival(plots: [Plot], index: Size, other: Size) -> Bool {
   plots[other].is_risky == plots[index].is_risky and plots[other].can_grow
 }
 
-// Returns all that's no farther toward a rival than half of the gap. If it's off to one side that
-// limits one edge, and if it's off a corner, two.
-fn own_half(own: Rect, rival: Rect) -> Rect {
-  limit = own.widened(max(0, nearness.gap(own, rival)) / 2, geometry.everywhere)
-  Rect {
-    left: if rival.right <= own.left { limit.left } else { geometry.everywhere.left },
-    top: if rival.bottom <= own.top { limit.top } else { geometry.everywhere.top },
-    right: if own.right <= rival.left { limit.right } else { geometry.everywhere.right },
-    bottom: if own.bottom <= rival.top { limit.bottom } else { geometry.everywhere.bottom },
-  }
-}
-
 // Whether a target is as comfortable as any that's on its own half of every gap.
 pub spec fn has_share(
   target: Rect,
@@ -155,7 +143,7 @@ pub spec fn leaves_alone(
     and 0 <= other < plots.size
     and starts.size == plots.size
     and if is_growing_rival(plots, index, other) {
-      own_half(starts[index], starts[other]).contains(rect)
+      gaps.assured_half(starts[index], starts[other]).contains(rect)
     } else {
       not rect.overlaps(starts[other])
     }
@@ -564,7 +552,7 @@ fn Board.ceded(self, index: Size, starts: [Rect]) -> List<Rect> {
     }
 
     if is_growing_rival(@plots, index, neighbor) {
-      own_side = own_side.intersection(own_half(starts[index], starts[neighbor]))
+      own_side = own_side.intersection(gaps.assured_half(starts[index], starts[neighbor]))
     } else {
       ceded.push(starts[neighbor])
     }

@@ -3,6 +3,7 @@
 
 part proofs/nearness
 
+import ./gaps
 import ./geometry { Coordinate, Length, Point, Rect }
 import ./rules { square }
 
@@ -83,11 +84,6 @@ pub spec fn keeps_clear(rect: Rect, anchor: Rect, shunned: [Rect]) -> Bool {
   }
 }
 
-// The pixels between two rectangles, on the axis where there are more.
-pub fn gap(a: Rect, b: Rect) -> Int {
-  max(max(a.left - b.right, b.left - a.right), max(a.top - b.bottom, b.top - a.bottom))
-}
-
 // No pixel of a rectangle is farther than this from the anchor inside it.
 fn overhang(rect: Rect, anchor: Rect) -> Int {
   max(anchor.left - rect.left, rect.right - anchor.right)
@@ -117,7 +113,7 @@ pub inline fn is_nearer(rect: Rect, anchor: Rect, other: Rect) -> Bool {
 
   proof far_pieces_are_no_threat(rect, anchor, other)
   other.is_empty()
-    or gap(rect, other) >= overhang(rect, anchor)
+    or gaps.larger(rect, other) >= overhang(rect, anchor)
     or leads_everywhere(rect, anchor, other)
 }
 

@@ -76,11 +76,11 @@ proof fn lead_decides(point: Point, anchor: Rect, other: Rect) {
 proof fn far_pieces_are_no_threat(rect: Rect, anchor: Rect, other: Rect) {
   require rect.contains(anchor), not anchor.is_empty()
 
-  claim if other.is_empty() or gap(rect, other) >= overhang(rect, anchor) {
+  claim if other.is_empty() or gaps.larger(rect, other) >= overhang(rect, anchor) {
     has_no_near_miss(rect, anchor, other)
   }
 
-  if not other.is_empty() and gap(rect, other) >= overhang(rect, anchor) {
+  if not other.is_empty() and gaps.larger(rect, other) >= overhang(rect, anchor) {
     prove every point: Point {
       if rect.has(point) { not is_near_miss(point, anchor, other) }
     } by {

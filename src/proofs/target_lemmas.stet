@@ -1,8 +1,8 @@
 // Lemmas that turn what's proved of plots and targets into the words of the rules.
 
 import ../fit
+import ../gaps
 import ../geometry { Point, Rect }
-import ../giving
 import ../growth
 import ../nearness
 import ../plot { MinimumSize, Plot }
@@ -314,7 +314,7 @@ proof fn gets_all_back(
       moves_are_available(plots, standing, targets, controls, covers, rival, index, minimum)
       prove other.can_grow by { geometry.overlap_shares_pixel(rect, held) }
 
-      kept = giving.kept(held, other.face, own.face, standing[index])
+      kept = gaps.kept_half(held, other.face, own.face, standing[index])
       prove own.face == rules.face(controls[index]) and other.face == rules.face(controls[rival])
       prove not rect.overlaps(kept) by { geometry.overlap_shares_pixel(rect, kept) }
 
