@@ -1,0 +1,83 @@
+// The targets while they grow, and what every step has to keep true of them.
+
+part of growth
+
+// Each list has an item for each control.
+type Board {
+  minimum: MinimumSize,
+  plots: [Plot],
+  neighbors: List<List<Size>>,  // The other controls that can reach some of the same pixels.
+  targets: List<Rect>,
+} where neighbors.size == plots.size and targets.size == plots.size
+  claim are_anchors_reserved(@plots)
+  claim is_division(@plots, @targets)
+  claim every index, own in @plots { fit.is_well_sized(@targets[index], own, @minimum) }
+  claim every index, listed in @neighbors { has_every_neighbor(listed, @plots, index) }
+
+// Each control starts from its most comfortable anchor.
+pub fn first_targets(plots: [Plot], minimum: MinimumSize) -> List<Rect> {
+  claim are_first_targets(plots, result, minimum)
+
+  plots.map(own => fit.best_anchor(own, minimum) else geometry.nowhere)
+}
+
+fn neighbors_of(plots: [Plot], index: Size) -> List<Size> {
+  require index < plots.size
+
+  claim has_every_neighbor(result, plots, index)
+
+  reach = plots[index].reach
+  var neighbors = List<Size>()
+  if reach.is_empty() { return neighbors }
+
+  for at, other in plots {
+    if other.reach.overlaps(reach) and at != index { neighbors.push(at) }
+  }
+
+  neighbors
+}
+
+// Returns the safe or the risky controls that can grow, in reading order.
+fn Board.growers(self, is_risky: Bool) -> List<Size> {
+  claim every index in result { is_grower(@plots, index, is_risky) }
+  claim every index in 0..@plots.size {
+    if is_grower(@plots, index, is_risky) { result.has(index) }
+  }
+
+  var growers = List<Size>()
+  for index, own in @plots {
+    if own.is_risky == is_risky and own.can_grow { growers.push(index) }
+  }
+
+  growers.sort_by(index => fit.reading_order(@targets[index]))
+  growers
+}
+
+// Whether `index` has to share a gap with `other`. A control's rivals are the others of its kind,
+// safe or risky, but one that never grows has no use for its half. So this isn't symmetric.
+pub fn is_growing_rival(plots: [Plot], index: Size, other: Size) -> Bool {
+  require index < plots.size, other < plots.size
+
+  plots[other].is_risky == plots[index].is_risky and plots[other].can_grow
+}
+
+// Gives a control a target that no other is in the way of.
+fn Board.place(edit self, index: Size, target: Rect) {
+  require index < @plots.size
+  proved require @plots[index].fits(target), fit.is_well_sized(target, @plots[index], @minimum)
+  proved require every neighbor in @neighbors[index] { not @targets[neighbor].overlaps(target) }
+
+  claim identical(@plots, old @plots) and @minimum == old @minimum and @neighbors == old @neighbors
+  claim every at, now in @targets {
+    now == if at == index { target } else { (old @targets)[at] }
+  }
+
+  @targets[index] = target
+}
+
+// Whether another control's target overlaps a rectangle in this one's reach.
+fn Board.is_taken(self, index: Size, rect: Rect) -> Bool {
+  require index < @plots.size
+
+  @neighbors[index].any(neighbor => @targets[neighbor].overlaps(rect))
+}
