@@ -61,6 +61,14 @@ pub fn is_growing_rival(plots: [Plot], index: Size, other: Size) -> Bool {
   plots[other].is_risky == plots[index].is_risky and plots[other].can_grow
 }
 
+// The least comfort that would beat a control's target, or none if that's already full size.
+fn Board.better_comfort(self, index: Size) -> Int? {
+  require index < @plots.size
+
+  comfort = fit.comfort(@targets[index], @minimum)
+  if comfort == @minimum * @minimum { none } else { comfort + 1 }
+}
+
 // Gives a control a target that no other is in the way of.
 fn Board.place(edit self, index: Size, target: Rect) {
   require index < @plots.size

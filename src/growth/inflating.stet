@@ -10,7 +10,7 @@ type Edge = (Size, Side)  // A control, and one side of its target.
 // All the left edges move, then all the right ones, and so on. Two edges that face the same way
 // can't want the same pixel, so the order of the controls makes no difference.
 fn Board.inflate(edit self, growers: [Size]) {
-  proved require all_show(growers, @plots)
+  proved require all_have_anchors(growers, @plots)
 
   claim @keeps_the_rest(old self, growers)
 
@@ -44,7 +44,7 @@ fn edges_of(growers: [Size]) -> List<Edge> {
 // Moves one edge out by a pixel, or returns false if it can't or needn't move.
 fn Board.advance(edit self, index: Size, side: Side) -> Bool {
   require index < @plots.size
-  proved require shows(@plots, index)
+  proved require has_anchors(@plots, index)
 
   claim @keeps_the_rest(old self, [index])
 

@@ -12,22 +12,29 @@ spec fn has_every_neighbor(listed: [Size], plots: [Plot], index: Int) -> Bool {
     }
 }
 
-spec fn shows(plots: [Plot], index: Int) -> Bool {
+spec fn has_anchors(plots: [Plot], index: Int) -> Bool {
   0 <= index < plots.size and not plots[index].anchors.is_empty()
 }
 
-spec fn all_show(growers: [Size], plots: [Plot]) -> Bool {
-  every index in growers { shows(plots, index) }
+spec fn all_have_anchors(growers: [Size], plots: [Plot]) -> Bool {
+  every index in growers { has_anchors(plots, index) }
 }
 
 // Whether a control is one of the safe ones or the risky ones, and can grow.
 spec fn is_grower(plots: [Plot], index: Int, is_risky: Bool) -> Bool {
-  shows(plots, index) and plots[index].is_risky == is_risky and plots[index].can_grow
+  has_anchors(plots, index) and plots[index].is_risky == is_risky and plots[index].can_grow
 }
 
-// Whether these all show, and include each one's growing rivals.
+// A control, and its rivals that can grow.
+spec fn with_growing_rivals(plots: [Plot], index: Size) -> [Int] {
+  require index < plots.size
+
+  range_list(0, plots.size).filter(at => at == index or is_growing_rival(plots, index, at))
+}
+
+// Whether these all have anchors, and include each one's growing rivals.
 spec fn is_group(growers: [Size], plots: [Plot]) -> Bool {
-  all_show(growers, plots) and every index in growers {
+  all_have_anchors(growers, plots) and every index in growers {
     every at, other in plots {
       if other.is_risky == plots[index].is_risky and other.can_grow { growers.has(at) }
     }
@@ -47,23 +54,12 @@ spec fn Board.grew_from(self, starts: [Rect], is_risky: Bool) -> Bool {
 }
 
 // Only the growers' targets have changed, and none for the worse.
-spec fn Board.keeps_the_rest(self, before: Board, growers: [Size]) -> Bool {
+spec fn Board.keeps_the_rest(self, before: Board, growers: [Int]) -> Bool {
   identical(@plots, before.plots)
     and @minimum == before.minimum
     and every index, target in @targets {
       (growers.has(index) or target == before.targets[index])
         and rules.comfort(before.targets[index], @minimum) <= rules.comfort(target, @minimum)
-    }
-}
-
-// Only one control's target and its growing rivals' have changed, and none for the worse.
-spec fn Board.keeps_all_but_rivals(self, before: Board, index: Size) -> Bool {
-  index < @plots.size
-    and identical(@plots, before.plots)
-    and @minimum == before.minimum
-    and every at, target in @targets {
-      (at == index or is_growing_rival(@plots, index, at) or target == before.targets[at])
-        and rules.comfort(before.targets[at], @minimum) <= rules.comfort(target, @minimum)
     }
 }
 

@@ -6,9 +6,9 @@ part of growth
 // gap and can do as well elsewhere. Returns false if there's no such rival.
 fn Board.reclaim(edit self, index: Size) -> Bool {
   require index < @plots.size
-  proved require shows(@plots, index)
+  proved require has_anchors(@plots, index)
 
-  claim @keeps_all_but_rivals(old self, index)
+  claim @keeps_the_rest(old self, with_growing_rivals(@plots, index))
   claim if result { @shortfall() < (old self).shortfall() } else { identical(self, old self) }
   claim result or is_owed_nothing(@plots, @targets, index, @minimum)
 
@@ -29,7 +29,7 @@ fn Board.reclaim(edit self, index: Size) -> Bool {
 // seldom any, so this saves a search for each.
 fn Board.trespassers(self, index: Size) -> List<Size> {
   require index < @plots.size
-  proved require shows(@plots, index)
+  proved require has_anchors(@plots, index)
 
   claim every rival in result {
     rival < @plots.size and rival != index and is_growing_rival(@plots, index, rival)
@@ -71,7 +71,7 @@ fn Board.trespassers(self, index: Size) -> List<Size> {
 // Returns the rooms where a control would do better, if all of its rivals gave its halves back.
 fn Board.better_rooms(self, index: Size) -> List<Rect> {
   require index < @plots.size
-  proved require shows(@plots, index)
+  proved require has_anchors(@plots, index)
 
   claim every rival in 0..@plots.size {
     every better: Rect {
@@ -83,9 +83,7 @@ fn Board.better_rooms(self, index: Size) -> List<Rect> {
     }
   }
 
-  comfort = fit.comfort(@targets[index], @minimum)
-  if comfort == @minimum * @minimum { return [] }
-
+  least = @better_comfort(index) else return []
   own = @plots[index]
   kept = @neighbors[index].map(neighbor => @kept(neighbor, index))
   prove every rival in 0..@plots.size {
@@ -103,13 +101,13 @@ fn Board.better_rooms(self, index: Size) -> List<Rect> {
     region.overlap_has_point(better, kept)
   }
 
-  fit.all_free_rooms(own, kept, comfort + 1, @minimum)
+  fit.all_free_rooms(own, kept, least, @minimum)
 }
 
 fn Board.reclaim_from(edit self, index: Size, rival: Size) -> Bool {
   require index < @plots.size, rival < @plots.size
-  proved require shows(@plots, index),
-    shows(@plots, rival),
+  proved require has_anchors(@plots, index),
+    has_anchors(@plots, rival),
     rival != index,
     is_growing_rival(@plots, index, rival)
 
@@ -138,7 +136,7 @@ fn Board.kept(self, index: Size, other: Size) -> Rect {
 
 fn Board.party(self, index: Size, moving: Size) -> Party {
   require index < @plots.size
-  proved require shows(@plots, index)
+  proved require has_anchors(@plots, index)
 
   claim identical(result.plot, @plots[index]) and result.target == @targets[index]
   claim every rect: Rect {

@@ -5,7 +5,7 @@ part of growth
 // Inflating can wedge a target in a narrow slot, when there's more room beside it. So this moves
 // targets to better places until none is left. One that moves may free some room for another.
 fn Board.settle(edit self, growers: [Size]) {
-  proved require all_show(growers, @plots)
+  proved require all_have_anchors(growers, @plots)
 
   claim @keeps_the_rest(old self, growers)
   claim every index in growers { is_settled(@plots[index], @targets, index, @minimum) }
@@ -36,16 +36,14 @@ fn Board.settle(edit self, growers: [Size]) {
 // Gives one control a more comfortable target, or returns false if there's no room for one.
 fn Board.improve(edit self, index: Size) -> Bool {
   require index < @plots.size
-  proved require shows(@plots, index)
+  proved require has_anchors(@plots, index)
 
   claim if result { @shortfall() < (old self).shortfall() } else { identical(self, old self) }
   claim @keeps_the_rest(old self, [index])
   claim result or is_settled(@plots[index], @targets, index, @minimum)
 
-  comfort = fit.comfort(@targets[index], @minimum)
-  if comfort == @minimum * @minimum { return false }
-
+  least = @better_comfort(index) else return false
   taken = @neighbors[index].map(neighbor => @targets[neighbor])
-  @targets[index] = fit.best_target(@plots[index], taken, comfort + 1, @minimum) else return false
+  @targets[index] = fit.best_target(@plots[index], taken, least, @minimum) else return false
   true
 }

@@ -67,10 +67,8 @@ fn Board.better_share(self, index: Size, starts: [Rect], is_risky: Bool) -> Rect
       and is_own_side(share, @plots, starts, index)
   }
 
-  comfort = fit.comfort(@targets[index], @minimum)
-  if comfort == @minimum * @minimum { return none }
-
-  fit.best_target(@plots[index], @ceded(index, starts), comfort + 1, @minimum)
+  least = @better_comfort(index) else return none
+  fit.best_target(@plots[index], @ceded(index, starts), least, @minimum)
 }
 
 // Returns what a control has to leave to others, given where they all started.

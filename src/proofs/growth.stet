@@ -91,7 +91,7 @@ proof fn free_is_allowed(board: Board, index: Size, rect: Rect) {
 
 // A control that never grows has all that it could ask for.
 proof fn stuck_is_at_rest(board: Board, starts: [Rect], index: Size) {
-  require shows(board.plots, index), starts.size == board.plots.size
+  require has_anchors(board.plots, index), starts.size == board.plots.size
   require board.plots[index].is_stuck(board.minimum),
     board.plots[index].anchors.has(board.targets[index])
 
