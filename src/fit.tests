@@ -6,7 +6,6 @@ fn best_around(anchor: Rect, walls: [Rect]) -> Rect? {
     walls,
     shunned: [],
     is_risky: false,
-    can_grow: true,
   }
 
   best_target(own, [], least: 0, minimum: 44)

@@ -16,7 +16,7 @@ import ./rules
 
 // Returns each plot's target, which is empty if the plot has no anchors.
 pub fn grow(plots: [Plot], minimum: MinimumSize) -> List<Rect> {
-  proved require are_anchors_reserved(plots), all_grow_unless_stuck(plots, minimum)
+  proved require are_anchors_reserved(plots)
 
   claim is_division(plots, result)
   claim is_fully_grown(
@@ -34,7 +34,7 @@ pub fn grow(plots: [Plot], minimum: MinimumSize) -> List<Rect> {
 
 // Only claims call this.
 pub fn without_risky_growth(plots: [Plot], minimum: MinimumSize) -> List<Rect> {
-  proved require are_anchors_reserved(plots), all_grow_unless_stuck(plots, minimum)
+  proved require are_anchors_reserved(plots)
 
   claim is_unopposed(plots, result, minimum)
 
@@ -43,7 +43,7 @@ pub fn without_risky_growth(plots: [Plot], minimum: MinimumSize) -> List<Rect> {
 
 // Grows the safe controls, while each risky one has only what can be seen of it.
 fn before_risky(plots: [Plot], minimum: MinimumSize) -> Board {
-  proved require are_anchors_reserved(plots), all_grow_unless_stuck(plots, minimum)
+  proved require are_anchors_reserved(plots)
 
   claim identical(result.plots, plots) and result.minimum == minimum
   claim is_unopposed(plots, result.targets, minimum)
@@ -54,12 +54,13 @@ fn before_risky(plots: [Plot], minimum: MinimumSize) -> Board {
   }
 
   claim every index, own in plots {
-    own.can_grow or result.targets[index] == first_targets(plots, minimum)[index]
+    own.can_grow(minimum) or result.targets[index] == first_targets(plots, minimum)[index]
   }
 
   var board = Board {
     minimum,
     plots,
+    can_grow: plots.map(own => own.can_grow(minimum)),
     neighbors: List.filled_by(plots.size, index => neighbors_of(plots, index)),
     targets: first_targets(plots, minimum),
   }
@@ -70,7 +71,7 @@ fn before_risky(plots: [Plot], minimum: MinimumSize) -> Board {
 
 // Takes either the safe controls or the risky ones through steps 1 to 5.
 fn Board.grow_group(edit self, is_risky: Bool) {
-  proved require @grew_from(@targets, is_risky), all_grow_unless_stuck(@plots, @minimum)
+  proved require @grew_from(@targets, is_risky)
 
   claim identical(@plots, old @plots) and @minimum == old @minimum
   claim every index, own in @plots {
@@ -79,7 +80,7 @@ fn Board.grow_group(edit self, is_risky: Bool) {
         and has_share(@targets[index], @plots, old @targets, index, @minimum)
     }
   } by {
-    if not own.can_grow { stuck_is_at_rest(self, old @targets, index) }
+    if not @can_grow[index] { stuck_is_at_rest(self, old @targets, index) }
   }
 
   claim @grew_from(old @targets, is_risky)
@@ -98,7 +99,7 @@ fn Board.grow_group(edit self, is_risky: Bool) {
 
 // Repeats steps 2, 4 and 5 until no move is left, since each move may lead to others.
 fn Board.come_to_rest(edit self, growers: [Size]) {
-  proved require is_group(growers, @plots)
+  proved require is_group(growers, @plots, @minimum)
   proved require every index in growers { is_settled(@plots[index], @targets, index, @minimum) }
 
   claim @keeps_the_rest(old self, growers)
@@ -114,7 +115,7 @@ fn Board.come_to_rest(edit self, growers: [Size]) {
 
 // Makes one round of the moves that leave no control worse off, and returns whether there were any.
 fn Board.adjust(edit self, growers: [Size]) -> Bool {
-  proved require is_group(growers, @plots)
+  proved require is_group(growers, @plots, @minimum)
 
   claim @keeps_the_rest(old self, growers)
   claim if result { @is_ahead_of(old self) } else { identical(self, old self) }

@@ -17,10 +17,7 @@ pub data Plot {
   walls: List<Rect>,    // The target stays out of these.
   shunned: List<Rect>,  // Each pixel of the target is nearer to that anchor than to any of these.
   is_risky: Bool,
-  can_grow: Bool,  // It's too small, and would have some room if no other control grew.
-}
-  where (not can_grow or not anchors.is_empty())
-    and every anchor in anchors { not anchor.is_empty() }
+} where every anchor in anchors { not anchor.is_empty() }
 
 pub fn Plot.is_in_full_view(self) -> Bool {
   not @anchors.is_empty() and @anchors.all(anchor => anchor == @face)
@@ -63,7 +60,8 @@ pub spec fn Plot.is_stuck(self, minimum: Int) -> Bool {
   }
 }
 
-fn Plot.would_grow(self, minimum: MinimumSize) -> Bool {
+// Whether a control is too small, and would have some room if no other control grew.
+pub fn Plot.can_grow(self, minimum: MinimumSize) -> Bool {
   claim if result { not @anchors.is_empty() } else { @is_stuck(minimum) }
 
   prove every anchor in @anchors {
@@ -183,7 +181,6 @@ pub spec fn Plot.is_survey_of(
     and are_views(@anchors, controls, covers, index)
     and @reaches_far_enough(controls[index], minimum)
     and @face == controls[index].clipped_bounds()
-    and (@can_grow or @is_stuck(minimum))
     and @is_risky == controls[index].is_risky
     and (@is_risky or @shunned.is_empty())
 }
@@ -219,7 +216,6 @@ pub fn survey(
       walls: [],
       shunned: [],
       is_risky: control.is_risky,
-      can_grow: false,
     }
   }
 
@@ -229,18 +225,7 @@ pub fn survey(
 
   walls = walls_of(controls, covers, visible, seen, index, reach)
   shunned = shunned_by(controls, covers, seen, index, anchors, reach)
-  var own = Plot {
-    face,
-    anchors,
-    reach,
-    walls,
-    shunned,
-    is_risky: control.is_risky,
-    can_grow: true,
-  }
-
-  own.can_grow = own.would_grow(minimum)
-  own
+  Plot { face, anchors, reach, walls, shunned, is_risky: control.is_risky }
 }
 
 // Returns the covers, the other controls and the backings that are in a control's way.

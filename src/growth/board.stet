@@ -6,10 +6,12 @@ part of growth
 type Board {
   minimum: MinimumSize,
   plots: [Plot],
+  can_grow: List<Bool>,
   neighbors: List<List<Size>>,  // The other controls that can reach some of the same pixels.
   targets: List<Rect>,
-} where neighbors.size == plots.size and targets.size == plots.size
+} where can_grow.size == plots.size and neighbors.size == plots.size and targets.size == plots.size
   claim are_anchors_reserved(@plots)
+  claim every index, own in @plots { @can_grow[index] == own.can_grow(@minimum) }
   claim is_division(@plots, @targets)
   claim every index, own in @plots { fit.is_well_sized(@targets[index], own, @minimum) }
   claim every index, listed in @neighbors { has_every_neighbor(listed, @plots, index) }
@@ -39,14 +41,14 @@ fn neighbors_of(plots: [Plot], index: Size) -> List<Size> {
 
 // Returns the safe or the risky controls that can grow, in reading order.
 fn Board.growers(self, is_risky: Bool) -> List<Size> {
-  claim every index in result { is_grower(@plots, index, is_risky) }
+  claim every index in result { is_grower(@plots, index, is_risky, @minimum) }
   claim every index in 0..@plots.size {
-    if is_grower(@plots, index, is_risky) { result.has(index) }
+    if is_grower(@plots, index, is_risky, @minimum) { result.has(index) }
   }
 
   var growers = List<Size>()
   for index, own in @plots {
-    if own.is_risky == is_risky and own.can_grow { growers.push(index) }
+    if own.is_risky == is_risky and @can_grow[index] { growers.push(index) }
   }
 
   growers.sort_by(index => fit.reading_order(@targets[index]))
@@ -55,15 +57,25 @@ fn Board.growers(self, is_risky: Bool) -> List<Size> {
 
 // Whether `index` has to share a gap with `other`. A control's rivals are the others of its kind,
 // safe or risky, but one that never grows has no use for its half. So this isn't symmetric.
-pub fn is_growing_rival(plots: [Plot], index: Size, other: Size) -> Bool {
-  require index < plots.size, other < plots.size
+fn Board.is_growing_rival(self, index: Size, other: Size) -> Bool {
+  require index < @plots.size, other < @plots.size
 
-  plots[other].is_risky == plots[index].is_risky and plots[other].can_grow
+  claim result == is_growing_rival(@plots, index, other, @minimum)
+
+  @plots[other].is_risky == @plots[index].is_risky and @can_grow[other]
 }
 
 // The least comfort that would beat a control's target, or none if that's already full size.
 fn Board.better_comfort(self, index: Size) -> Int? {
   require index < @plots.size
+
+  spec now = rules.comfort(@targets[index], @minimum)
+
+  claim if result is some(least) {
+    least == now + 1
+  } else {
+    every rect: Rect { rules.comfort(rect, @minimum) <= now }
+  }
 
   comfort = fit.comfort(@targets[index], @minimum)
   if comfort == @minimum * @minimum { none } else { comfort + 1 }

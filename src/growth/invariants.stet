@@ -21,22 +21,22 @@ spec fn all_have_anchors(growers: [Size], plots: [Plot]) -> Bool {
 }
 
 // Whether a control is one of the safe ones or the risky ones, and can grow.
-spec fn is_grower(plots: [Plot], index: Int, is_risky: Bool) -> Bool {
-  has_anchors(plots, index) and plots[index].is_risky == is_risky and plots[index].can_grow
+spec fn is_grower(plots: [Plot], index: Int, is_risky: Bool, minimum: MinimumSize) -> Bool {
+  has_anchors(plots, index) and plots[index].is_risky == is_risky and plots[index].can_grow(minimum)
 }
 
 // A control, and its rivals that can grow.
-spec fn with_growing_rivals(plots: [Plot], index: Size) -> [Int] {
+spec fn with_growing_rivals(plots: [Plot], index: Size, minimum: MinimumSize) -> [Int] {
   require index < plots.size
 
-  range_list(0, plots.size).filter(at => at == index or is_growing_rival(plots, index, at))
+  range_list(0, plots.size).filter(at => at == index or is_growing_rival(plots, index, at, minimum))
 }
 
 // Whether these all have anchors, and include each one's growing rivals.
-spec fn is_group(growers: [Size], plots: [Plot]) -> Bool {
+spec fn is_group(growers: [Size], plots: [Plot], minimum: MinimumSize) -> Bool {
   all_have_anchors(growers, plots) and every index in growers {
-    every at, other in plots {
-      if other.is_risky == plots[index].is_risky and other.can_grow { growers.has(at) }
+    every other in 0..plots.size {
+      if is_growing_rival(plots, index, other, minimum) { growers.has(other) }
     }
   }
 }
@@ -44,11 +44,11 @@ spec fn is_group(growers: [Size], plots: [Plot]) -> Bool {
 // Each safe control, or else each risky one, started from an anchor, and the rest haven't moved.
 spec fn Board.grew_from(self, starts: [Rect], is_risky: Bool) -> Bool {
   starts.size == @plots.size and every index, own in @plots {
-    if is_grower(@plots, index, is_risky) {
+    if is_grower(@plots, index, is_risky, @minimum) {
       own.anchors.has(starts[index]) and fit.is_well_sized(starts[index], own, @minimum)
     } else {
       @targets[index] == starts[index]
-        and (own.can_grow or own.anchors.is_empty() or own.anchors.has(starts[index]))
+        and (@can_grow[index] or own.anchors.is_empty() or own.anchors.has(starts[index]))
     }
   }
 }

@@ -14,10 +14,6 @@ pub spec fn are_anchors_reserved(plots: [Plot]) -> Bool {
   }
 }
 
-pub spec fn all_grow_unless_stuck(plots: [Plot], minimum: Int) -> Bool {
-  every own in plots { own.can_grow or own.is_stuck(minimum) }
-}
-
 // Each target fits its plot, and no pixel is in two.
 pub spec fn is_division(plots: [Plot], targets: [Rect]) -> Bool {
   targets.size == plots.size
@@ -68,7 +64,7 @@ pub spec fn is_fully_grown(
     and last.size == plots.size
     and every index, own in plots {
       fit.is_well_sized(last[index], own, minimum)
-        and (own.can_grow or last[index] == first[index])
+        and (own.can_grow(minimum) or last[index] == first[index])
         and if own.is_risky {
           own.anchors.is_empty()
             or (is_at_rest(plots, last, index, minimum)
@@ -118,13 +114,14 @@ pub spec fn has_share(
   plots: [Plot],
   starts: [Rect],
   index: Int,
-  minimum: Int,
+  minimum: MinimumSize,
 ) -> Bool {
   opaque
 
   0 <= index < plots.size and starts.size == plots.size and every anchor in plots[index].anchors {
     every rect: Rect {
-      if fit.is_free(rect, anchor, plots[index], []) and is_own_side(rect, plots, starts, index) {
+      if fit.is_free(rect, anchor, plots[index], [])
+          and is_own_side(rect, plots, starts, index, minimum) {
         rules.comfort(rect, minimum) <= rules.comfort(target, minimum)
       }
     }
@@ -132,14 +129,27 @@ pub spec fn has_share(
 }
 
 // Whether a rectangle leaves alone each of a control's neighbors.
-pub spec fn is_own_side(rect: Rect, plots: [Plot], starts: [Rect], index: Int) -> Bool {
+pub spec fn is_own_side(
+  rect: Rect,
+  plots: [Plot],
+  starts: [Rect],
+  index: Int,
+  minimum: MinimumSize,
+) -> Bool {
   opaque
 
   0 <= index < plots.size and every other, neighbor in plots {
     other == index
       or not neighbor.reach.overlaps(plots[index].reach)
-      or leaves_alone(rect, plots, starts, index, other)
+      or leaves_alone(rect, plots, starts, index, other, minimum)
   }
+}
+
+pub spec fn is_growing_rival(plots: [Plot], index: Int, other: Int, minimum: MinimumSize) -> Bool {
+  0 <= index < plots.size
+    and 0 <= other < plots.size
+    and plots[other].is_risky == plots[index].is_risky
+    and plots[other].can_grow(minimum)
 }
 
 // A growing rival has a right to its half of the gap, and any other control to its start.
@@ -149,11 +159,12 @@ pub spec fn leaves_alone(
   starts: [Rect],
   index: Int,
   other: Int,
+  minimum: MinimumSize,
 ) -> Bool {
   0 <= index < plots.size
     and 0 <= other < plots.size
     and starts.size == plots.size
-    and if is_growing_rival(plots, index, other) {
+    and if is_growing_rival(plots, index, other, minimum) {
       gaps.assured_half(starts[index], starts[other]).contains(rect)
     } else {
       not rect.overlaps(starts[other])
@@ -197,9 +208,14 @@ pub spec fn withholds_nothing(
   }
 }
 
-pub spec fn is_owed_nothing(plots: [Plot], targets: [Rect], index: Int, minimum: Int) -> Bool {
-  0 <= index < plots.size and every rival, other in plots {
-    if rival != index and other.is_risky == plots[index].is_risky and other.can_grow {
+pub spec fn is_owed_nothing(
+  plots: [Plot],
+  targets: [Rect],
+  index: Int,
+  minimum: MinimumSize,
+) -> Bool {
+  0 <= index < plots.size and every rival in 0..plots.size {
+    if rival != index and is_growing_rival(plots, index, rival, minimum) {
       withholds_nothing(plots, targets, index, rival, minimum)
     }
   }

@@ -8,7 +8,7 @@ fn Board.reclaim(edit self, index: Size) -> Bool {
   require index < @plots.size
   proved require has_anchors(@plots, index)
 
-  claim @keeps_the_rest(old self, with_growing_rivals(@plots, index))
+  claim @keeps_the_rest(old self, with_growing_rivals(@plots, index, @minimum))
   claim if result { @shortfall() < (old self).shortfall() } else { identical(self, old self) }
   claim result or is_owed_nothing(@plots, @targets, index, @minimum)
 
@@ -32,11 +32,11 @@ fn Board.trespassers(self, index: Size) -> List<Size> {
   proved require has_anchors(@plots, index)
 
   claim every rival in result {
-    rival < @plots.size and rival != index and is_growing_rival(@plots, index, rival)
+    rival < @plots.size and rival != index and @is_growing_rival(index, rival)
   }
 
   claim every rival in 0..@plots.size {
-    if rival != index and is_growing_rival(@plots, index, rival) and not result.has(rival) {
+    if rival != index and @is_growing_rival(index, rival) and not result.has(rival) {
       withholds_nothing(@plots, @targets, index, rival, @minimum)
     }
   }
@@ -45,13 +45,12 @@ fn Board.trespassers(self, index: Size) -> List<Size> {
   var found = List<Size>()
   for at, neighbor in @neighbors[index] {
     invariant every done in @neighbors[index][..at] {
-      if is_growing_rival(@plots, index, done) and not found.has(done) {
+      if @is_growing_rival(index, done) and not found.has(done) {
         withholds_nothing(@plots, @targets, index, done, @minimum)
       }
     }
 
-    if rooms.any(room => room.overlaps(@targets[neighbor]))
-        and is_growing_rival(@plots, index, neighbor) {
+    if rooms.any(room => room.overlaps(@targets[neighbor])) and @is_growing_rival(index, neighbor) {
       found.push(neighbor)
     }
   }
@@ -109,7 +108,7 @@ fn Board.reclaim_from(edit self, index: Size, rival: Size) -> Bool {
   proved require has_anchors(@plots, index),
     has_anchors(@plots, rival),
     rival != index,
-    is_growing_rival(@plots, index, rival)
+    @is_growing_rival(index, rival)
 
   claim @keeps_the_rest(old self, [index, rival])
   claim if result { @shortfall() < (old self).shortfall() } else { identical(self, old self) }
@@ -129,7 +128,11 @@ fn Board.reclaim_from(edit self, index: Size, rival: Size) -> Bool {
 fn Board.kept(self, index: Size, other: Size) -> Rect {
   require index < @plots.size, other < @plots.size
 
-  if not is_growing_rival(@plots, other, index) { return @targets[index] }
+  claim every point: Point {
+    if result.has(point) { @targets[index].has(point) }
+  }
+
+  if not @is_growing_rival(other, index) { return @targets[index] }
 
   gaps.kept_half(@targets[index], @plots[index].face, @plots[other].face, @targets[other])
 }

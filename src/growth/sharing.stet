@@ -9,7 +9,7 @@ part of growth
 // Returns whether any target changed.
 fn Board.enforce_shares(edit self, growers: [Size], starts: [Rect], is_risky: Bool) -> Bool {
   proved require @grew_from(starts, is_risky)
-  proved require every index in growers { is_grower(@plots, index, is_risky) }
+  proved require every index in growers { is_grower(@plots, index, is_risky, @minimum) }
 
   claim identical(@plots, old @plots) and @minimum == old @minimum
   claim @grew_from(starts, is_risky) and (result or identical(self, old self))
@@ -20,7 +20,7 @@ fn Board.enforce_shares(edit self, growers: [Size], starts: [Rect], is_risky: Bo
   var waiting = copy growers, has_changed = false
   loop {
     decreases waiting.size + may_trespass.count(may => may)
-    invariant every other in waiting { is_grower(@plots, other, is_risky) }
+    invariant every other in waiting { is_grower(@plots, other, is_risky, @minimum) }
     invariant every other in growers {
       waiting.has(other) or has_share(@targets[other], @plots, starts, other, @minimum)
     }
@@ -58,13 +58,13 @@ fn Board.enforce_shares(edit self, growers: [Size], starts: [Rect], is_risky: Bo
 
 // Returns the best target on a control's own half of every gap, if that beats the one that it has.
 fn Board.better_share(self, index: Size, starts: [Rect], is_risky: Bool) -> Rect? {
-  proved require @grew_from(starts, is_risky), is_grower(@plots, index, is_risky)
+  proved require @grew_from(starts, is_risky), is_grower(@plots, index, is_risky, @minimum)
 
   claim has_share(result else @targets[index], @plots, starts, index, @minimum)
   claim if result is some(share) {
     @plots[index].fits(share)
       and fit.is_well_sized(share, @plots[index], @minimum)
-      and is_own_side(share, @plots, starts, index)
+      and is_own_side(share, @plots, starts, index, @minimum)
   }
 
   least = @better_comfort(index) else return none
@@ -77,7 +77,7 @@ fn Board.ceded(self, index: Size, starts: [Rect]) -> List<Rect> {
 
   claim every rect: Rect {
     if not rect.is_empty() {
-      is_own_side(rect, @plots, starts, index) == every point: Point {
+      is_own_side(rect, @plots, starts, index, @minimum) == every point: Point {
         if rect.has(point) { not region.has(result, point) }
       }
     }
@@ -92,12 +92,12 @@ fn Board.ceded(self, index: Size, starts: [Rect]) -> List<Rect> {
       if not rect.is_empty() {
         (own_side.contains(rect) and every piece in ceded { not rect.overlaps(piece) })
           == every done in @neighbors[index][..at] {
-            leaves_alone(rect, @plots, starts, index, done)
+            leaves_alone(rect, @plots, starts, index, done, @minimum)
           }
       }
     }
 
-    if is_growing_rival(@plots, index, neighbor) {
+    if @is_growing_rival(index, neighbor) {
       own_side = own_side.intersection(gaps.assured_half(starts[index], starts[neighbor]))
     } else {
       ceded.push(starts[neighbor])

@@ -6,15 +6,15 @@ part of growth
 // keep to their own sides are never in each other's way.
 spec fn Board.keeps_to_own_sides(self, may_trespass: [Bool], starts: [Rect]) -> Bool {
   may_trespass.size == @plots.size and every index, target in @targets {
-    may_trespass[index] or is_own_side(target, @plots, starts, index)
+    may_trespass[index] or is_own_side(target, @plots, starts, index, @minimum)
   }
 }
 
 proof fn start_is_free(board: Board, starts: [Rect], is_risky: Bool, index: Size) {
-  require board.grew_from(starts, is_risky), is_grower(board.plots, index, is_risky)
+  require board.grew_from(starts, is_risky), is_grower(board.plots, index, is_risky, board.minimum)
 
   claim board.plots[index].fits(starts[index])
-    and is_own_side(starts[index], board.plots, starts, index)
+    and is_own_side(starts[index], board.plots, starts, index, board.minimum)
   claim every other, target in board.targets {
     other == index or not target.overlaps(starts[index])
   } by {
@@ -22,14 +22,14 @@ proof fn start_is_free(board: Board, starts: [Rect], is_risky: Bool, index: Size
   }
 
   prove every other in 0..board.plots.size {
-    other == index or leaves_alone(starts[index], board.plots, starts, index, other)
+    other == index or leaves_alone(starts[index], board.plots, starts, index, other, board.minimum)
   } by {
     starts_are_apart(board, starts, is_risky, index, other)
   }
 }
 
 proof fn starts_are_apart(board: Board, starts: [Rect], is_risky: Bool, index: Size, other: Size) {
-  require board.grew_from(starts, is_risky), is_grower(board.plots, index, is_risky)
+  require board.grew_from(starts, is_risky), is_grower(board.plots, index, is_risky, board.minimum)
   require other < board.plots.size
 
   claim other == index or not starts[index].overlaps(starts[other])
@@ -47,12 +47,13 @@ proof fn only_trespassers_overlap(
   neighbor: Size,
   share: Rect,
 ) {
-  require board.grew_from(starts, is_risky), is_grower(board.plots, index, is_risky)
-  require board.neighbors[index].has(neighbor), is_own_side(share, board.plots, starts, index)
+  require board.grew_from(starts, is_risky), is_grower(board.plots, index, is_risky, board.minimum)
+  require board.neighbors[index].has(neighbor),
+    is_own_side(share, board.plots, starts, index, board.minimum)
 
   claim if board.targets[neighbor].overlaps(share) {
-    is_grower(board.plots, neighbor, is_risky)
-      and not is_own_side(board.targets[neighbor], board.plots, starts, neighbor)
+    is_grower(board.plots, neighbor, is_risky, board.minimum)
+      and not is_own_side(board.targets[neighbor], board.plots, starts, neighbor, board.minimum)
   }
 
   starts_are_apart(board, starts, is_risky, index, neighbor)

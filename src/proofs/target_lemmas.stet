@@ -288,7 +288,7 @@ proof fn gets_all_back(
     own.is_survey_of(controls, covers, at, minimum)
       and if own.is_risky == plots[index].is_risky and targets[at] is some(target) {
         target == standing[at]
-          and (own.can_grow or own.anchors.has(target))
+          and (own.can_grow(minimum) or own.anchors.has(target))
           and are_out_of_bounds(standing, targets, controls, covers, at)
       }
   }
@@ -312,7 +312,7 @@ proof fn gets_all_back(
     prove growth.is_available(near, own, standing, index, rival)
     if near.overlaps(held) {
       moves_are_available(plots, standing, targets, controls, covers, rival, index, minimum)
-      prove other.can_grow by { geometry.overlap_shares_pixel(rect, held) }
+      prove other.can_grow(minimum) by { geometry.overlap_shares_pixel(rect, held) }
 
       kept = gaps.kept_half(held, other.face, own.face, standing[index])
       prove own.face == rules.face(controls[index]) and other.face == rules.face(controls[rival])
@@ -386,9 +386,9 @@ proof fn gets_own_share(
     near = share.intersection(own.reach)
     is_free_within_reach(own, view, share, controls, covers, index, minimum)
     prove every other in 0..plots.size {
-      other == index or growth.leaves_alone(near, plots, starts, index, other)
+      other == index or growth.leaves_alone(near, plots, starts, index, other, minimum)
     } by {
-      if growth.is_growing_rival(plots, index, other) {
+      if growth.is_growing_rival(plots, index, other, minimum) {
         prove rules.is_on_own_half(near.corner(), starts[index], starts[other])
         prove rules.is_on_own_half(near.far_corner(), starts[index], starts[other])
       } else if near.overlaps(starts[other]) {
