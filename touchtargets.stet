@@ -21,7 +21,7 @@ pub type Control = scene.Control
 pub type Cover = scene.Cover
 pub type MinimumSize = plot.MinimumSize
 pub type Tolerance = forgiveness.Tolerance
-pub type Layout = forgiveness.Layout
+pub type Layout = scene.Layout
 
 // Where one control can be tapped.
 pub data HitArea {
@@ -235,9 +235,8 @@ pub fn HitMap.new(controls: [Control], minimum_size: MinimumSize, covers: [Cover
 
   count = controls.size
   visible = List.filled_by(count, index => scene.visible_part(controls, covers, index))
-  seen = List.filled_by(count, at => visible[at] + scene.backing_part(controls, covers, at, []))
-  plots =
-    List.filled_by(count, at => plot.survey(controls, covers, visible, seen, at, minimum_size))
+  layout = scene.layout_of(controls, covers, visible)
+  plots = List.filled_by(count, at => plot.survey(layout, visible, at, minimum_size))
   targets = growth.grow(plots, minimum_size)
   prove every index, target in targets {
     every point: Point {
@@ -300,7 +299,7 @@ pub fn HitMap.new(controls: [Control], minimum_size: MinimumSize, covers: [Cover
   }
 
   has_backing = controls.map(control => control.backing is not none)
-  HitMap { minimum_size, areas, has_backing, layout: forgiveness.layout_of(controls, covers, seen) }
+  HitMap { minimum_size, areas, has_backing, layout }
 }
 
 spec fn HitMap.may_forgive(self, index: Int, tap: Point, tolerance: Int, pixel: Point) -> Bool {

@@ -4,33 +4,9 @@ import ./distance
 import ./geometry { Point, Rect }
 import ./region
 import ./rules { squared_distance }
-import ./scene { Control, Cover }
+import ./scene { Control, Cover, Layout }
 
 pub type Tolerance = Int where 0 <= it <= 65_535
-
-// What a map remembers of its screen. With a private field, callers couldn't compare maps.
-pub type Layout {
-  pub readonly controls: List<Control>,
-  pub readonly covers: List<Cover>,
-  // For each control, its visible part and what shows of its backing.
-  pub readonly seen: List<List<Rect>>,
-} where seen.size == controls.size
-  claim is_what_shows(@seen, @controls, @covers)
-
-spec fn is_what_shows(seen: [List<Rect>], controls: [Control], covers: [Cover]) -> Bool {
-  every index, pieces in seen {
-    every point: Point {
-      region.has(pieces, point) == rules.is_seen(controls, covers, index, point)
-    }
-  }
-}
-
-pub fn layout_of(controls: [Control], covers: [Cover], take seen: List<List<Rect>>) -> Layout {
-  require seen.size == controls.size
-  proved require is_what_shows(seen, controls, covers)
-
-  Layout { controls, covers, seen }
-}
 
 // Whether a squared distance is the least to the safe ones among the first few controls.
 pub spec fn is_distance_to_safe(least: i128?, layout: Layout, tap: Point, count: Int) -> Bool {

@@ -1,3 +1,5 @@
+import ./scene { layout_of }
+
 const square = Rect(0, 0, 10, 10)
 const plain = Control { bounds: square }
 const near = Point { x: 14, y: 5 }

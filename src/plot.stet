@@ -4,7 +4,7 @@ import ./geometry { Point, Rect, Side }
 import ./nearness
 import ./region
 import ./rules
-import ./scene { Control, Cover }
+import ./scene { Control, Cover, Layout }
 
 // The side of the square that a finger needs. Targets grow a pixel at a time, so the upper limit,
 // which is wider than any screen, bounds the work.
@@ -157,18 +157,6 @@ pub spec fn shuns_near_misses(
   }
 }
 
-pub spec fn are_visible_parts(visible: [List<Rect>], controls: [Control], covers: [Cover]) -> Bool {
-  every index, pieces in visible { scene.is_visible_part(pieces, controls, covers, index) }
-}
-
-pub spec fn are_seen_parts(seen: [List<Rect>], controls: [Control], covers: [Cover]) -> Bool {
-  every index, pieces in seen {
-    every point: Point {
-      region.has(pieces, point) == rules.is_seen(controls, covers, index, point)
-    }
-  }
-}
-
 pub spec fn Plot.is_survey_of(
   self,
   controls: [Control],
@@ -185,28 +173,26 @@ pub spec fn Plot.is_survey_of(
     and (@is_risky or @shunned.is_empty())
 }
 
-// Returns one control's plot, given the visible part of every control, and all that's seen of each,
-// which includes its backing.
+// Returns one control's plot, given the visible part of every control.
 pub fn survey(
-  controls: [Control],
-  covers: [Cover],
-  visible: [List<Rect>],
-  seen: [List<Rect>],
+  layout: Layout,
+  visible_parts: [List<Rect>],
   index: Size,
   minimum: MinimumSize,
 ) -> Plot {
-  require index < controls.size, visible.size == controls.size, seen.size == controls.size
-  proved require are_visible_parts(visible, controls, covers),
-    are_seen_parts(seen, controls, covers)
+  require index < layout.controls.size, visible_parts.size == layout.controls.size
+  proved require scene.are_visible_parts(visible_parts, layout.controls, layout.covers)
 
-  claim result.is_survey_of(controls, covers, index, minimum)
-  claim result.anchors.is_empty() == visible[index].is_empty()
+  claim result.is_survey_of(layout.controls, layout.covers, index, minimum)
+  claim result.anchors.is_empty() == visible_parts[index].is_empty()
 
-  control = controls[index]
+  control = layout.controls[index]
   face = control.clipped_bounds()
-  if visible[index].is_empty() {
-    prove every rect: Rect { not rules.shows_all_of(controls, covers, index, rect) } by {
-      prove not rules.shows(controls, covers, index, rect.corner())
+  if visible_parts[index].is_empty() {
+    prove every rect: Rect {
+      not rules.shows_all_of(layout.controls, layout.covers, index, rect)
+    } by {
+      prove not rules.shows(layout.controls, layout.covers, index, rect.corner())
     }
 
     return Plot {
@@ -219,49 +205,49 @@ pub fn survey(
     }
   }
 
-  prove rules.shows(controls, covers, index, visible[index][0].corner())
+  prove rules.shows(layout.controls, layout.covers, index, visible_parts[index][0].corner())
   reach = face.widened(minimum, control.clip)
-  anchors = anchors_of(controls, covers, index)
+  anchors = anchors_of(layout.controls, layout.covers, index)
 
-  walls = walls_of(controls, covers, visible, seen, index, reach)
-  shunned = shunned_by(controls, covers, seen, index, anchors, reach)
+  walls = walls_of(layout, visible_parts, index, reach)
+  shunned = shunned_by(layout, index, anchors, reach)
   Plot { face, anchors, reach, walls, shunned, is_risky: control.is_risky }
 }
 
 // Returns the covers, the other controls and the backings that are in a control's way.
-fn walls_of(
-  controls: [Control],
-  covers: [Cover],
-  visible: [List<Rect>],
-  seen: [List<Rect>],
-  index: Size,
-  reach: Rect,
-) -> List<Rect> {
-  require index < controls.size, visible.size == controls.size, seen.size == controls.size
-  proved require are_visible_parts(visible, controls, covers),
-    are_seen_parts(seen, controls, covers)
-  proved require controls[index].clip.contains(reach)
+fn walls_of(layout: Layout, visible_parts: [List<Rect>], index: Size, reach: Rect) -> List<Rect> {
+  require index < layout.controls.size, visible_parts.size == layout.controls.size
+  proved require scene.are_visible_parts(visible_parts, layout.controls, layout.covers)
+  proved require layout.controls[index].clip.contains(reach)
 
   claim every point: Point {
     if reach.has(point) {
-      region.has(result, point) == not rules.is_in_the_open(controls, covers, index, point)
+      region.has(result, point)
+        == not rules.is_in_the_open(layout.controls, layout.covers, index, point)
     }
   }
 
-  var walls = scene.covering(covers, controls[index], reach)
-  for other in 0..controls.size {
+  var walls = scene.covering(layout.covers, layout.controls[index], reach)
+  for other in 0..layout.controls.size {
     invariant every point: Point {
       if reach.has(point) {
         region.has(walls, point)
-          == (rules.is_covered(controls[index], covers, point) or any done in 0..other {
-            done != index and rules.is_blocked_by(controls, covers, index, done, point)
-          })
+          == (rules.is_covered(layout.controls[index], layout.covers, point)
+            or any done in 0..other {
+              done != index
+                and rules.is_blocked_by(layout.controls, layout.covers, index, done, point)
+            })
       }
     }
 
     // Most controls are far away, and this finds that out with the least reading.
-    if other == index or not seen[other].any(piece => piece.overlaps(reach)) { continue }
-    pieces = if scene.may_grow_over(controls, index, other) { visible[other] } else { seen[other] }
+    if other == index or not layout.seen[other].any(piece => piece.overlaps(reach)) { continue }
+    pieces = if scene.may_grow_over(layout.controls, index, other) {
+      visible_parts[other]
+    } else {
+      layout.seen[other]
+    }
+
     walls.append(pieces.filter(piece => piece.overlaps(reach)))
   }
 
@@ -271,44 +257,39 @@ fn walls_of(
 // Returns the pieces of safe controls and their backings whose near misses a risky one could reach.
 // A near miss mustn't set off a risky control, even if the safe one is so large that it has no use
 // for the space.
-fn shunned_by(
-  controls: [Control],
-  covers: [Cover],
-  seen: [List<Rect>],
-  index: Size,
-  anchors: [Rect],
-  reach: Rect,
-) -> List<Rect> {
-  require index < controls.size, seen.size == controls.size
-  proved require are_seen_parts(seen, controls, covers)
-  proved require scene.is_visible_part(anchors, controls, covers, index)
+fn shunned_by(layout: Layout, index: Size, anchors: [Rect], reach: Rect) -> List<Rect> {
+  require index < layout.controls.size
+  proved require scene.is_visible_part(anchors, layout.controls, layout.covers, index)
   proved require every anchor in anchors { reach.contains(anchor) }
 
-  claim controls[index].is_risky or result.is_empty()
-  claim shuns_near_misses(result, anchors, reach, controls, covers, index)
+  claim layout.controls[index].is_risky or result.is_empty()
+  claim shuns_near_misses(result, anchors, reach, layout.controls, layout.covers, index)
   claim every anchor in anchors { nearness.keeps_clear(anchor, anchor, result) } by {
     prove every point: Point {
-      if anchor.has(point) { not rules.must_avoid(controls, covers, index, anchor, point) }
+      if anchor.has(point) {
+        not rules.must_avoid(layout.controls, layout.covers, index, anchor, point)
+      }
     }
   }
 
   var shunned = List<Rect>()
-  if not controls[index].is_risky { return shunned }
+  if not layout.controls[index].is_risky { return shunned }
 
   // A backing may have thousands of pieces, and those beyond this are quickly passed over.
   horizon = nearness.horizon(reach)
-  for other, pieces in seen {
+  for other, pieces in layout.seen {
     invariant every anchor in anchors {
       every point: Point {
         if reach.has(point) {
           nearness.is_shunned(point, anchor, shunned) == any done in 0..other {
-            not controls[done].is_risky and nearness.is_shunned(point, anchor, seen[done])
+            not layout.controls[done].is_risky
+              and nearness.is_shunned(point, anchor, layout.seen[done])
           }
         }
       }
     }
 
-    if controls[other].is_risky { continue }
+    if layout.controls[other].is_risky { continue }
     shunned.append(
       pieces.filter(
         piece => piece.overlaps(horizon)

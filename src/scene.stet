@@ -19,6 +19,35 @@ pub data Control {
 // The controls on its own layer sit on top of it.
 pub data Cover { bounds: Rect, layer: Int }
 
+// What a map remembers of its screen. With a private field, callers couldn't compare maps.
+pub type Layout {
+  pub readonly controls: List<Control>,
+  pub readonly covers: List<Cover>,
+  // For each control, its visible part and what shows of its backing.
+  pub readonly seen: List<List<Rect>>,
+} where seen.size == controls.size
+  claim are_seen_parts(@seen, @controls, @covers)
+
+spec fn are_seen_parts(seen: [List<Rect>], controls: [Control], covers: [Cover]) -> Bool {
+  every index, pieces in seen {
+    every point: Point {
+      region.has(pieces, point) == rules.is_seen(controls, covers, index, point)
+    }
+  }
+}
+
+// Adds what shows of each control's backing to its visible part.
+pub fn layout_of(controls: [Control], covers: [Cover], visible_parts: [List<Rect>]) -> Layout {
+  require visible_parts.size == controls.size
+  proved require are_visible_parts(visible_parts, controls, covers)
+
+  claim identical(result.controls, controls) and identical(result.covers, covers)
+
+  seen =
+    List.filled_by(controls.size, at => visible_parts[at] + backing_part(controls, covers, at, []))
+  Layout { controls, covers, seen }
+}
+
 // The rectangle that would be seen if nothing were in front of it.
 internal fn Control.clipped_bounds(self) -> Rect { @bounds.intersection(@clip) }
 
@@ -110,6 +139,10 @@ pub spec fn is_visible_part(
   region.none_empty(pieces) and every point: Point {
     region.has(pieces, point) == rules.shows(controls, covers, index, point)
   }
+}
+
+pub spec fn are_visible_parts(visible: [List<Rect>], controls: [Control], covers: [Cover]) -> Bool {
+  every index, pieces in visible { is_visible_part(pieces, controls, covers, index) }
 }
 
 // Returns what can be seen of a control, as rectangles that don't overlap.
