@@ -2,6 +2,8 @@
 
 pub module
 
+part src/map/misses, src/map/report
+
 import ./src/distance
 import ./src/fit
 import ./src/forgiveness
@@ -51,10 +53,6 @@ spec fn HitArea.is_joined(
   }
 }
 
-spec fn HitArea.holds_square(self, side: Int) -> Bool {
-  any corner: Point { region.has_square_at(@pieces, corner, side) }
-}
-
 fn hit_area(visible: [Rect], target: Rect, leftover: [Rect]) -> HitArea {
   proved require region.are_apart(visible), region.are_apart(leftover)
   proved require every point: Point {
@@ -82,38 +80,6 @@ pub fn HitArea.has(self, point: Point) -> Bool {
   claim result == region.has(@pieces, point)
 
   @pieces.any(piece => piece.has(point))
-}
-
-// Whether this is the size of the rectangle in an area that holds most of a minimum-sized square,
-// and of several, the widest and then the tallest. For an empty area, that's 0 by 0.
-spec fn HitArea.is_roomiest(self, width: Int, height: Int, minimum: Int) -> Bool {
-  opaque
-
-  comfort = min(width, minimum) * min(height, minimum)
-  ((width, height) == (0, 0) or any room: Rect {
-    region.has_all(@pieces, room)
-      and (room.right - room.left, room.bottom - room.top) == (width, height)
-  })
-    and every rect: Rect {
-      if region.has_all(@pieces, rect) {
-        (rules.comfort(rect, minimum), rect.right - rect.left, rect.bottom - rect.top)
-          <= (comfort, width, height)
-      }
-    }
-}
-
-fn HitArea.roomiest(self, minimum: MinimumSize) -> Rect {
-  claim @is_roomiest(result.width(), result.height(), minimum)
-
-  rooms = region.maximal_in(@pieces)
-  prove every room in rooms {
-    every rect: Rect {
-      if room.contains(rect) { rules.comfort(rect, minimum) <= rules.comfort(room, minimum) }
-    }
-  }
-
-  rooms.max_by(room => (fit.comfort(room, minimum), room.width(), room.height()))
-    else geometry.nowhere
 }
 
 // The hit areas of one screen. A control is known by its index in the list that the map was made
@@ -302,38 +268,6 @@ pub fn HitMap.new(controls: [Control], minimum_size: MinimumSize, covers: [Cover
   HitMap { minimum_size, areas, has_backing, layout }
 }
 
-spec fn HitMap.may_forgive(self, index: Int, tap: Point, tolerance: Int, pixel: Point) -> Bool {
-  0 <= index < @areas.size
-    and rules.may_forgive(
-      @layout.controls,
-      @layout.covers,
-      index,
-      @areas[index].pieces,
-      tap,
-      tolerance,
-      pixel,
-    )
-}
-
-// Whether a miss goes to the nearest of the first few controls that may have it, and to the one in
-// front if there's a tie.
-spec fn HitMap.is_winner(self, winner: Size?, tap: Point, tolerance: Int, count: Int) -> Bool {
-  index = winner else return every other in 0..count {
-    every pixel: Point { not @may_forgive(other, tap, tolerance, pixel) }
-  }
-
-  index < count and any own: Point {
-    @may_forgive(index, tap, tolerance, own) and every other in 0..count {
-      every pixel: Point {
-        if other != index and @may_forgive(other, tap, tolerance, pixel) {
-          lead = rules.squared_distance(tap, pixel) - rules.squared_distance(tap, own)
-          lead > 0 or (lead == 0 and rules.is_in_front(@layout.controls, index, other))
-        }
-      }
-    }
-  }
-}
-
 // Returns the index of the control that a tap belongs to. One that misses every area goes to the
 // nearest within the tolerance. But no control gets a tap outside its clip or through a cover, and
 // a risky one gets none that's as near to a safe one.
@@ -366,57 +300,16 @@ pub fn HitMap.control_at(self, point: Point, tolerance: Tolerance = 0) -> Size? 
   @forgive(point, tolerance)
 }
 
-fn HitMap.forgive(self, tap: Point, tolerance: Tolerance) -> Size? {
-  require distance.is_measurable(tap)
-
-  claim @is_winner(result, tap, tolerance, @areas.size)
-
-  to_safe = forgiveness.distance_to_safe(@layout, tap)
-  var winner: Size? = none, least = i128(0)
-  for index, area in @areas {
-    // The winner is the best so far, and least is its squared distance.
-    invariant @is_winner(winner, tap, tolerance, index)
-    invariant every pixel: Point {
-      if winner is some(leader) and @may_forgive(leader, tap, tolerance, pixel) {
-        least == rules.squared_distance(tap, pixel)
-      }
-    }
-
-    miss = forgiveness.forgivable_miss(@layout, index, area.pieces, tap, tolerance, to_safe)
-      else continue
-    if winner is some(leader)
-        and (least < miss
-          or (least == miss and scene.is_in_front(@layout.controls, leader, index))) {
-      continue
-    }
-
-    winner = index
-    least = miss
-  }
-
-  winner
-}
-
 // A control that's too narrow or too short, and the size that it did reach. That's the size of its
 // target, or if it's all backing, of the roomiest rectangle in its area.
 pub data TooSmall { control: Size, width: Length, height: Length }
 
-// Whether a control has empty bounds, and some of its backing shows.
-fn HitMap.is_all_backing(self, index: Size) -> Bool {
-  require index < @areas.size
-
-  claim result == rules.is_all_backing(@layout.controls, @layout.covers, index) by {
-    prove every piece in @layout.seen[index] {
-      piece.is_empty() or region.has(@layout.seen[index], Point { x: piece.left, y: piece.top })
-    }
-  }
-
-  @layout.controls[index].bounds.is_empty()
-    and @layout.seen[index].any(piece => not piece.is_empty())
-}
-
-// Lists the controls that didn't reach the minimum size, in order. A hidden control isn't listed,
-// since nobody aims at it. Nor is one with a backing, if its area holds a square of that size.
+// Lists the controls that are too small for a finger, in order. There are two kinds:
+// - One whose target is below the minimum size, unless it has a backing and its area holds a square
+//   of that size.
+// - One with empty bounds, whose backing shows but whose area holds no such square.
+//
+// A hidden control isn't listed, since nobody aims at it.
 pub fn HitMap.too_small(self) -> List<TooSmall> {
   claim never panics
   claim every index, area in @areas {
@@ -455,14 +348,9 @@ pub fn HitMap.too_small(self) -> List<TooSmall> {
   }
 
   var report = List<TooSmall>()
-  for control, area in @areas {
-    if area.target is some(target) and min(target.width(), target.height()) < @minimum_size {
-      if @has_backing[control] and region.holds_square(area.pieces, @minimum_size) { continue }
-      report.push(TooSmall { control, width: target.width(), height: target.height() })
-    } else if @is_all_backing(control) and not region.holds_square(area.pieces, @minimum_size) {
-      room = area.roomiest(@minimum_size)
-      report.push(TooSmall { control, width: room.width(), height: room.height() })
-    }
+  for control in 0..@areas.size {
+    rect = @reported_rect(control) else continue
+    report.push(TooSmall { control, width: rect.width(), height: rect.height() })
   }
 
   report
