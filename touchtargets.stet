@@ -1,8 +1,9 @@
-// Grows small controls into larger, invisible hit areas.
+// Grows small controls into larger, invisible hit areas. This file is the interface and its claims.
+// Their words are defined in src/rules.stet and in src/map/, which also has the workings.
 
 pub module
 
-part src/map/misses, src/map/report
+part src/map/areas, src/map/misses, src/map/report, src/proofs/map
 
 import ./src/distance
 import ./src/fit
@@ -10,7 +11,7 @@ import ./src/forgiveness
 import ./src/geometry
 import ./src/growth
 import ./src/proofs/target_lemmas
-import ./src/plot
+import ./src/plot { Plot }
 import ./src/region
 import ./src/rules
 import ./src/scene
@@ -32,48 +33,6 @@ pub data HitArea {
   // The whole area, as rectangles that don't overlap. That's the target, the rest of the visible
   // part if something in front leaves that an uneven shape, and what's left of the backing.
   pieces: List<Rect>,
-}
-
-spec fn HitArea.is_joined(
-  self,
-  controls: [Control],
-  covers: [Cover],
-  targets: [Rect?],
-  index: Int,
-) -> Bool {
-  target = @target else return every point: Point {
-    @has(point) == rules.is_left_over(controls, covers, targets, index, point)
-  }
-
-  rules.shows_within(controls, covers, index, target) and every point: Point {
-    @has(point)
-      == (target.has(point)
-        or rules.shows(controls, covers, index, point)
-        or rules.is_left_over(controls, covers, targets, index, point))
-  }
-}
-
-fn hit_area(visible: [Rect], target: Rect, leftover: [Rect]) -> HitArea {
-  proved require region.are_apart(visible), region.are_apart(leftover)
-  proved require every point: Point {
-    if region.has(leftover, point) { not region.has(visible, point) and not target.has(point) }
-  }
-
-  claim result.target == if visible.is_empty() { none } else { some(target) }
-  claim every point: Point {
-    result.has(point)
-      == (region.has(leftover, point)
-        or (not visible.is_empty() and (region.has(visible, point) or target.has(point))))
-  }
-
-  claim region.are_apart(result.pieces)
-
-  if visible.is_empty() { return HitArea { target: none, pieces: leftover } }
-
-  var pieces = region.without(visible, target)
-  pieces.push(target)
-  pieces.extend(leftover)
-  HitArea { target, pieces }
 }
 
 pub fn HitArea.has(self, point: Point) -> Bool {
@@ -105,8 +64,6 @@ pub type HitMap {
   claim every index, area in @areas {
     if @layout.controls[index].bounds.is_empty() { area.target is none }
   }
-
-internal spec fn HitMap.targets(self) -> [Rect?] { @areas.map(area => area.target) }
 
 // Grows each control toward a square of the minimum size.
 pub fn HitMap.new(controls: [Control], minimum_size: MinimumSize, covers: [Cover] = []) -> HitMap {
@@ -199,72 +156,15 @@ pub fn HitMap.new(controls: [Control], minimum_size: MinimumSize, covers: [Cover
     }
   }
 
-  count = controls.size
-  visible = List.filled_by(count, index => scene.visible_part(controls, covers, index))
-  layout = scene.layout_of(controls, covers, visible)
-  plots = List.filled_by(count, at => plot.survey(layout, visible, at, minimum_size))
+  visible_parts = List.filled_by(controls.size, at => scene.visible_part(controls, covers, at))
+  layout = scene.layout_of(controls, covers, visible_parts)
+  plots = List.filled_by(controls.size, at => plot.survey(layout, visible_parts, at, minimum_size))
   targets = growth.grow(plots, minimum_size)
-  prove every index, target in targets {
-    every point: Point {
-      if target.has(point) {
-        not visible[index].is_empty() and every owner in 0..count {
-          if rules.backing_shows(controls, covers, owner, point) {
-            rules.may_grow_over(controls, index, owner) and not controls[index].is_risky
-          }
-        }
-      }
-    }
-  } by {
-    target_lemmas.takes_only_open_backings(
-      plots[index],
-      target,
-      controls,
-      covers,
-      index,
-      minimum_size,
-    )
-  }
-
-  leftovers = List.filled_by(count, index => scene.backing_part(controls, covers, index, targets))
-  areas = List.filled_by(count, index => hit_area(visible[index], targets[index], leftovers[index]))
-  prove every index, area in areas {
-    every point: Point {
-      if area.has(point) {
-        rules.may_take(controls, covers, index, point)
-          and (not controls[index].is_risky
-            or rules.beats_safe_controls(controls, covers, index, point))
-      }
-    }
-  } by {
-    if not rules.backing_shows(controls, covers, index, point) {
-      target_lemmas.keeps_rules(plots[index], targets[index], controls, covers, index, point)
-    }
-  }
-
-  spec shown = areas.map(area => area.target)
-  prove every index, leftover in leftovers {
-    every point: Point {
-      region.has(leftover, point) == rules.is_left_over(controls, covers, shown, index, point)
-    }
-  } by {
-    if targets.find_where(target => target.has(point)) is some(at) {
-      prove shown[at] == some(targets[at])
-    }
-  }
-
-  spec first = growth.first_targets(plots, minimum_size)
-  spec before = growth.without_risky_growth(plots, minimum_size)
-  prove every index, own in plots {
-    if not own.anchors.is_empty() {
-      target_lemmas.is_good_target(controls, covers, shown, index, targets[index], minimum_size)
-    }
-  } by {
-    target_lemmas.target_is_good(
-      plots, first, before, targets, shown, controls, covers, index, minimum_size,
-    )
-  }
-
+  areas = hit_areas(controls, covers, visible_parts, targets)
   has_backing = controls.map(control => control.backing is not none)
+
+  proof areas_keep_the_rules(areas, controls, covers, visible_parts, plots, targets, minimum_size)
+  proof targets_are_good(areas, controls, covers, plots, targets, minimum_size)
   HitMap { minimum_size, areas, has_backing, layout }
 }
 

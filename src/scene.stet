@@ -158,6 +158,18 @@ pub fn visible_part(controls: [Control], covers: [Cover], index: Size) -> List<R
   region.without_all(face, in_front_of(controls, covers, index, face))
 }
 
+pub spec fn is_in_backing_part(
+  controls: [Control],
+  covers: [Cover],
+  index: Int,
+  targets: [Rect],
+  point: Point,
+) -> Bool {
+  rules.backing_shows(controls, covers, index, point) and not any at, target in targets {
+    rules.may_grow_over(controls, at, index) and target.has(point)
+  }
+}
+
 // Returns what shows of a control's backing, outside the targets that may have grown over it.
 pub fn backing_part(
   controls: [Control],
@@ -169,10 +181,7 @@ pub fn backing_part(
 
   claim region.none_empty(result) and region.are_apart(result)
   claim every point: Point {
-    region.has(result, point)
-      == (rules.backing_shows(controls, covers, index, point) and not any at, target in targets {
-        rules.may_grow_over(controls, at, index) and target.has(point)
-      })
+    region.has(result, point) == is_in_backing_part(controls, covers, index, targets, point)
   }
 
   face = controls[index].clipped_backing()

@@ -401,17 +401,17 @@ proof fn gets_own_share(
 pub spec fn is_good_target(
   controls: [Control],
   covers: [Cover],
-  shown: [Rect?],
+  targets: [Rect?],
   index: Int,
   target: Rect,
   minimum: Int,
 ) -> Bool {
   rules.shows_within(controls, covers, index, target)
     and rules.is_well_sized(controls, covers, index, target, minimum)
-    and rules.had_no_more_room(controls, covers, shown, index, target, minimum)
-    and rules.got_half_of_every_gap(controls, covers, shown, index, target, minimum)
-    and rules.has_nothing_to_get_back(controls, covers, shown, index, target, minimum)
-    and rules.is_centered_if_free(controls, covers, shown, index, target, minimum)
+    and rules.had_no_more_room(controls, covers, targets, index, target, minimum)
+    and rules.got_half_of_every_gap(controls, covers, targets, index, target, minimum)
+    and rules.has_nothing_to_get_back(controls, covers, targets, index, target, minimum)
+    and rules.is_centered_if_free(controls, covers, targets, index, target, minimum)
 }
 
 // The three lists of targets are from the start, from before the risky controls grew, and from the
@@ -421,25 +421,25 @@ pub proof fn target_is_good(
   first: [Rect],
   before: [Rect],
   last: [Rect],
-  shown: [Rect?],
+  targets: [Rect?],
   controls: [Control],
   covers: [Cover],
   index: Int,
   minimum: MinimumSize,
 ) {
-  require 0 <= index < controls.size, plots.size == controls.size, shown.size == controls.size
+  require 0 <= index < controls.size, plots.size == controls.size, targets.size == controls.size
   require growth.are_first_targets(plots, first, minimum),
     growth.is_unopposed(plots, before, minimum),
     growth.is_division(plots, last)
   require growth.is_fully_grown(plots, first, before, last, minimum)
   require every at, own in plots {
     own.is_survey_of(controls, covers, at, minimum)
-      and shown[at] == if own.anchors.is_empty() { none } else { some(last[at]) }
+      and targets[at] == if own.anchors.is_empty() { none } else { some(last[at]) }
   }
 
   require not plots[index].anchors.is_empty()
 
-  claim is_good_target(controls, covers, shown, index, last[index], minimum)
+  claim is_good_target(controls, covers, targets, index, last[index], minimum)
 
   own = plots[index]
   shows_in_target(own, last[index], controls, covers, index)
@@ -447,11 +447,11 @@ pub proof fn target_is_good(
   starts = if own.is_risky { before } else { first }
   standing = if own.is_risky { last } else { before }
   prove every at, other in plots {
-    if other.is_risky == own.is_risky { are_out_of_bounds(standing, shown, controls, covers, at) }
+    if other.is_risky == own.is_risky { are_out_of_bounds(standing, targets, controls, covers, at) }
   }
 
-  has_no_more_room(own, standing, shown, controls, covers, index, minimum)
-  is_centered_on_screen(own, standing, shown, controls, covers, index, minimum)
-  gets_all_back(plots, standing, shown, controls, covers, index, minimum)
-  gets_own_share(plots, starts, last[index], shown, controls, covers, index, minimum)
+  has_no_more_room(own, standing, targets, controls, covers, index, minimum)
+  is_centered_on_screen(own, standing, targets, controls, covers, index, minimum)
+  gets_all_back(plots, standing, targets, controls, covers, index, minimum)
+  gets_own_share(plots, starts, last[index], targets, controls, covers, index, minimum)
 }
