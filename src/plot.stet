@@ -186,13 +186,12 @@ pub fn survey(
   claim result.is_survey_of(layout.controls, layout.covers, index, minimum)
   claim result.anchors.is_empty() == visible_parts[index].is_empty()
 
-  control = layout.controls[index]
+  Layout { controls, covers, .. } = layout
+  control = controls[index]
   face = control.clipped_bounds()
   if visible_parts[index].is_empty() {
-    prove every rect: Rect {
-      not rules.shows_all_of(layout.controls, layout.covers, index, rect)
-    } by {
-      prove not rules.shows(layout.controls, layout.covers, index, rect.corner())
+    prove every rect: Rect { not rules.shows_all_of(controls, covers, index, rect) } by {
+      prove not rules.shows(controls, covers, index, rect.corner())
     }
 
     return Plot {
@@ -205,9 +204,9 @@ pub fn survey(
     }
   }
 
-  prove rules.shows(layout.controls, layout.covers, index, visible_parts[index][0].corner())
+  prove rules.shows(controls, covers, index, visible_parts[index][0].corner())
   reach = face.widened(minimum, control.clip)
-  anchors = anchors_of(layout.controls, layout.covers, index)
+  anchors = anchors_of(controls, covers, index)
 
   walls = walls_of(layout, visible_parts, index, reach)
   shunned = shunned_by(layout, index, anchors, reach)
@@ -227,25 +226,24 @@ fn walls_of(layout: Layout, visible_parts: [List<Rect>], index: Size, reach: Rec
     }
   }
 
-  var walls = scene.covering(layout.covers, layout.controls[index], reach)
-  for other in 0..layout.controls.size {
+  Layout { controls, covers, seen } = layout
+  var walls = scene.covering(covers, controls[index], reach)
+  for other in 0..controls.size {
     invariant every point: Point {
       if reach.has(point) {
         region.has(walls, point)
-          == (rules.is_covered(layout.controls[index], layout.covers, point)
-            or any done in 0..other {
-              done != index
-                and rules.is_blocked_by(layout.controls, layout.covers, index, done, point)
-            })
+          == (rules.is_covered(controls[index], covers, point) or any done in 0..other {
+            done != index and rules.is_blocked_by(controls, covers, index, done, point)
+          })
       }
     }
 
     // Most controls are far away, and this finds that out with the least reading.
-    if other == index or not layout.seen[other].any(piece => piece.overlaps(reach)) { continue }
-    pieces = if scene.may_grow_over(layout.controls, index, other) {
+    if other == index or not seen[other].any(piece => piece.overlaps(reach)) { continue }
+    pieces = if scene.may_grow_over(controls, index, other) {
       visible_parts[other]
     } else {
-      layout.seen[other]
+      seen[other]
     }
 
     walls.append(pieces.filter(piece => piece.overlaps(reach)))
@@ -272,24 +270,24 @@ fn shunned_by(layout: Layout, index: Size, anchors: [Rect], reach: Rect) -> List
     }
   }
 
+  Layout { controls, seen, .. } = layout
   var shunned = List<Rect>()
-  if not layout.controls[index].is_risky { return shunned }
+  if not controls[index].is_risky { return shunned }
 
   // A backing may have thousands of pieces, and those beyond this are quickly passed over.
   horizon = nearness.horizon(reach)
-  for other, pieces in layout.seen {
+  for other, pieces in seen {
     invariant every anchor in anchors {
       every point: Point {
         if reach.has(point) {
           nearness.is_shunned(point, anchor, shunned) == any done in 0..other {
-            not layout.controls[done].is_risky
-              and nearness.is_shunned(point, anchor, layout.seen[done])
+            not controls[done].is_risky and nearness.is_shunned(point, anchor, seen[done])
           }
         }
       }
     }
 
-    if layout.controls[other].is_risky { continue }
+    if controls[other].is_risky { continue }
     shunned.append(
       pieces.filter(
         piece => piece.overlaps(horizon)
