@@ -14,7 +14,6 @@ fn Board.reclaim(edit self, index: Size) -> Bool {
 
   trespassers = @trespassers(index)
   for at, rival in trespassers {
-    invariant identical(self, old self)
     invariant every done in trespassers[..at] {
       withholds_nothing(@plots, @targets, index, done, @minimum)
     }

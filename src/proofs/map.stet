@@ -29,8 +29,6 @@ proof fn areas_keep_the_rules(
         }
       }
     }
-  } by {
-    target_lemmas.takes_only_open_backings(plots[index], target, controls, covers, index, minimum)
   }
 
   // So a backing's owner is left with all of it that's in no target.
@@ -38,10 +36,6 @@ proof fn areas_keep_the_rules(
     every point: Point {
       scene.is_in_backing_part(controls, covers, index, targets, point)
         == rules.is_left_over(controls, covers, targets_of(areas), index, point)
-    }
-  } by {
-    if targets.find_where(target => target.has(point)) is some(at) {
-      prove targets_of(areas)[at] == some(targets[at])
     }
   }
 

@@ -32,28 +32,6 @@ pub proof fn keeps_rules(
   avoiding_is_enough(controls, covers, index, anchor, point)
 }
 
-// A target takes a point of a backing only if its control may grow over that.
-pub proof fn takes_only_open_backings(
-  own: Plot,
-  target: Rect,
-  controls: [Control],
-  covers: [Cover],
-  index: Int,
-  minimum: MinimumSize,
-) {
-  require own.is_survey_of(controls, covers, index, minimum), own.fits(target)
-
-  claim every point: Point {
-    if target.has(point) {
-      not own.anchors.is_empty() and every owner in 0..controls.size {
-        if rules.backing_shows(controls, covers, owner, point) {
-          rules.may_grow_over(controls, index, owner) and not controls[index].is_risky
-        }
-      }
-    }
-  }
-}
-
 proof fn avoiding_is_enough(
   controls: [Control],
   covers: [Cover],
@@ -215,7 +193,6 @@ proof fn is_centered_on_screen(
 
   claim rules.is_centered_if_free(controls, covers, targets, index, standing[index], minimum)
 
-  prove own.face == rules.face(controls[index])
   prove every rect: Rect {
     if rules.is_centered_on(rect, own.face, minimum)
         and rules.could_have(controls, covers, targets, index, own.face, rect) {
@@ -225,7 +202,6 @@ proof fn is_centered_on_screen(
     is_free_within_reach(own, own.face, rect, controls, covers, index, minimum)
     prove rules.is_in_the_open(controls, covers, index, rect.corner())
       and rules.is_in_the_open(controls, covers, index, rect.far_corner())
-    prove rect.intersection(own.reach) == rect
     prove every anchor in own.anchors { anchor == own.face } by {
       prove rules.is_view(controls, covers, index, anchor)
       prove rules.shows(controls, covers, index, anchor.corner())
