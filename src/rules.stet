@@ -288,7 +288,7 @@ pub spec fn respects(
     }
 }
 
-// Whether a control may have a point, if no rival grows there first.
+// Whether a control may have a point, if no other grows there first.
 pub spec fn may_take(controls: [Control], covers: [Cover], index: Int, point: Point) -> Bool {
   0 <= index < controls.size
     and controls[index].clip.has(point)
@@ -390,7 +390,7 @@ pub spec fn is_owed_to(
 }
 
 // Whether a rectangle around one of a control's views is in the open, and on its own half of every
-// gap. Unlike could_have, it doesn't matter where the rivals of its own kind ended up.
+// gap. Unlike could_have, it doesn't matter where its rivals ended up.
 pub spec fn is_own_share(
   controls: [Control],
   covers: [Cover],

@@ -6,7 +6,7 @@ part of growth
 type Board {
   minimum: MinimumSize,
   plots: [Plot],
-  can_grow: List<Bool>,
+  can_grow: List<Bool>,         // Each plot's answer, which is slow to work out.
   neighbors: List<List<Size>>,  // The other controls that can reach some of the same pixels.
   targets: List<Rect>,
 } where can_grow.size == plots.size and neighbors.size == plots.size and targets.size == plots.size
