@@ -248,8 +248,9 @@ pub fn HitMap.too_small(self) -> List<TooSmall> {
   }
 
   var report = List<TooSmall>()
-  for control in 0..@areas.size {
-    rect = @reported_rect(control) else continue
+  for control, area in @areas {
+    if not @is_too_small(control) { continue }
+    rect = area.target else area.roomiest(@minimum_size)
     report.push(TooSmall { control, width: rect.width(), height: rect.height() })
   }
 

@@ -2,19 +2,16 @@
 
 part of touchtargets
 
-// Returns the rectangle whose size a control is reported with, or none if it isn't reported.
-fn HitMap.reported_rect(self, index: Size) -> Rect? {
+fn HitMap.is_too_small(self, index: Size) -> Bool {
   require index < @areas.size
 
   area = @areas[index]
   if area.target is some(target) {
-    if min(target.width(), target.height()) >= @minimum_size { return none }
-    if @has_backing[index] and region.holds_square(area.pieces, @minimum_size) { return none }
-    return target
+    min(target.width(), target.height()) < @minimum_size
+      and not (@has_backing[index] and region.holds_square(area.pieces, @minimum_size))
+  } else {
+    @is_all_backing(index) and not region.holds_square(area.pieces, @minimum_size)
   }
-
-  if not @is_all_backing(index) or region.holds_square(area.pieces, @minimum_size) { return none }
-  area.roomiest(@minimum_size)
 }
 
 // Whether a control has empty bounds, and some of its backing shows.
